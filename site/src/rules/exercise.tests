@@ -1,0 +1,20 @@
+fn at_90(task: Task) -> Exercise { Exercise { task, head: :average, cut: Cut { lift: 90 } } }
+
+// The target's ends are [185, 165, 154, 150, 152, 159, 174].
+test "a sketch passes if every end is within 2 cm, and fails if just one isn't" {
+  exercise = at_90(:sketch)
+  expect exercise.is_passed_by(:sketched([205, 145, 174, 150, 132, 179, 154]))
+  expect not exercise.is_passed_by(:sketched([206, 165, 154, 150, 152, 159, 174]))
+  expect not exercise.is_passed_by(:sketched([185, 165, 154, 150, 152, 159, 153]))
+}
+
+test "a lift other than the target's own passes if it lands close enough" {
+  lifts = List.filled_by(37, step => step * 5)
+  passing = lifts.filter(lift => at_90(:choose_lift).is_passed_by(:lifted(lift)))
+  expect passing == [80, 85, 90, 95, 100]
+}
+
+test "a lift that's 45° off never passes" (head: Head, cut: Cut, lift: Lift) {
+  exercise = Exercise { task: :choose_lift, head, cut }
+  expect (lift - cut.lift).abs() < 45 or not exercise.is_passed_by(:lifted(lift))
+}

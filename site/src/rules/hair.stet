@@ -1,0 +1,56 @@
+// A section of hair on a head. Cutting is the only thing that can change one.
+import arrays
+import ./cut { Cut }
+import ./head { Head, Strand, strand_count }
+import ./path { Length, Path, Pull, gravity, max_length }
+import ./plane { Line, point }
+
+// How far from its root each strand ends.
+pub type Ends = [Length; strand_count]
+
+// Uncut hair hangs level, down to this far below the middle of the skull.
+pub const uncut_hem = 270.0
+
+pub type Hair { pub readonly head: Head, pub readonly ends: Ends }
+
+pub fn uncut(head: Head) -> Hair {
+  claim result.head == head
+
+  hem = Line { through: point(0.0, uncut_hem), facing: 0.0 }
+  Hair { head, ends: arrays.filled_by(strand => reach(head, strand, gravity, hem)) }
+}
+
+// What a cut leaves of uncut hair.
+pub fn after_cut(head: Head, cut: Cut) -> Hair { uncut(head).trimmed(cut) }
+
+// Lifts the section and cuts it. A strand that doesn't reach the line is left as it was.
+pub fn Hair.trimmed(self, cut: Cut) -> Hair {
+  claim result.head == @head
+  claim every strand in 0..strand_count {
+    result.ends[strand] == min(@ends[strand], reach(@head, strand, cut.pull(), cut.line(@head)))
+  }
+
+  // A cut never lengthens a strand.
+  claim every strand in 0..strand_count { result.ends[strand] <= @ends[strand] }
+
+  line = cut.line(@head)
+  var ends = @ends
+  for strand in 0..strand_count {
+    ends[strand] = min(ends[strand], reach(@head, strand, cut.pull(), line))
+  }
+
+  Hair { head: @head, ends }
+}
+
+// How a strand lies while it's lifted, falling or dropped.
+pub fn Hair.path(self, strand: Strand, pull: Pull) -> Path {
+  // Lifting or dropping never changes a strand's length.
+  claim result.links.sum(link => link.length) == @ends[strand]
+
+  path.lay(@head, strand, @ends[strand], pull)
+}
+
+// How long a strand has to be to touch the line.
+fn reach(head: Head, strand: Strand, pull: Pull, line: Line) -> Length {
+  path.lay(head, strand, max_length, pull).length_to(line) else max_length
+}
