@@ -1,0 +1,66 @@
+fn sketch_of(head: Head, cut: Cut) -> Exercise { Exercise { task: :sketch, head, cut } }
+
+fn drawn_as(head: Head, cut: Cut) -> Answer { :sketched(hair.after_cut(head, cut).ends) }
+
+test "a sketch of another lift's shape is put down to that lift" {
+  lift = each(0, 45, 135, 180)
+  answer = drawn_as(:average, Cut { lift })
+  expect diagnose(sketch_of(:average, Cut { lift: 90 }), answer) == :other_lift(lift)
+}
+
+test "a shaky sketch of 45° is still put down to about 45°" {
+  answer = Answer.sketched([238, 196, 177, 150, 126, 122, 106])
+  expect diagnose(sketch_of(:average, Cut { lift: 90 }), answer) is some(:other_lift(40..=50))
+}
+
+test "a sketch that overlooks the line's tilt, or mirrors it, is put down to the line" {
+  (lift, tilt) = (each(45, 90, 135), each(0, -30))
+  exercise = sketch_of(:average, Cut { lift, tilt: 30 })
+  expect diagnose(exercise, drawn_as(:average, Cut { lift, tilt })) == :other_line(tilt)
+}
+
+// On the round head, the strands spend 59, 27, 9 and 1 mm on getting around the skull, from the
+// crown to the guide, and the cut leaves them [206, 178, 159, 150, 154, 168, 190].
+test "a sketch that lets the crown drop through the skull is put down to curvature" {
+  answer = Answer.sketched([265, 205, 168, 150, 154, 168, 190])
+  expect diagnose(sketch_of(:round, Cut { lift: 90 }), answer) == :no_drape
+}
+
+test "a sketch of the flat head's outline on the round head is put down to curvature" {
+  cut = Cut { lift: 75 }
+  answer = Answer.sketched(pictured(:round, cut, :other_head(:flat)))
+  expect diagnose(sketch_of(:round, cut), answer) == :other_head(:flat)
+}
+
+test "another head's outline is pictured at the same heights as it hangs there" {
+  cut = Cut { lift: 45 }
+  for strand, length in pictured(:round, cut, :other_head(:flat)) {
+    here = path.lay(:round, strand, length, path.gravity).tip().y
+    expect here.is_near(hair.after_cut(:flat, cut).path(strand, path.gravity).tip().y, 5.0)
+  }
+}
+
+test "a zigzag is put down to nothing" {
+  answer = Answer.sketched([145, 205, 114, 150, 112, 199, 134])
+  expect diagnose(sketch_of(:average, Cut { lift: 90 }), answer) is none
+}
+
+test "choosing too low a lift means that it was expected to do a higher one's work" {
+  exercise = Exercise { task: :choose_lift, head: :average, cut: Cut { lift: 120 } }
+  expect diagnose(exercise, :lifted(60)) == :other_lift(120)
+}
+
+test "a near miss on the lift isn't blamed on the head" {
+  exercise = Exercise { task: :choose_lift, head: :average, cut: Cut { lift: 45, tilt: 30 } }
+  expect diagnose(exercise, :lifted(60)) == :other_lift(45)
+}
+
+test "choosing the lift that would suit a square line is put down to the line" {
+  exercise = Exercise { task: :choose_lift, head: :average, cut: Cut { lift: 90, tilt: 30 } }
+  expect diagnose(exercise, :lifted(50)) == :other_line(0)
+}
+
+test "a wrong lift always gets an explanation" (head: Head, cut: Cut, lift: Lift) {
+  exercise = Exercise { task: :choose_lift, head, cut }
+  expect (diagnose(exercise, :lifted(lift)) is none) == exercise.is_passed_by(:lifted(lift))
+}
