@@ -1,0 +1,60 @@
+// Two exercises that follow a mistake, and that differ only in the factor that was misread.
+import json { Json }
+import ./cut { Cut, Lift, max_lift, max_tilt }
+import ./diagnosis { Factor }
+import ./exercise { Exercise }
+
+pub type Pair {
+  pub readonly factor: Factor,
+  pub readonly first: Exercise,
+  pub readonly second: Exercise,
+}
+  claim agree_apart_from(@factor, @first, @second) and @first.task == @second.task
+  claim @first != @second
+
+pub Pair is Json
+
+// Whether two exercises have the same head and cut, leaving one factor aside.
+pub fn agree_apart_from(factor: Factor, a: Exercise, b: Exercise) -> Bool {
+  (factor == :lift or a.cut.lift == b.cut.lift)
+    and (factor == :line or a.cut.tilt == b.cut.tilt)
+    and (factor == :curvature or a.head == b.head)
+    and a.cut.guide_cm == b.cut.guide_cm
+}
+
+// Two lifts have to be this far apart, or the ends that one leaves could pass for the other's.
+const lift_gap = 60
+
+pub fn after_miss(missed: Exercise, factor: Factor) -> Pair {
+  claim result.factor == factor
+  claim agree_apart_from(factor, missed, result.first)
+  claim agree_apart_from(factor, missed, result.second)
+
+  // If only the line or the head changed, the lift to choose would be the same twice. So those
+  // pairs are always sketched.
+  sketch = Exercise { ..missed, task: :sketch }
+  (first, second) = match factor {
+    :lift => lifts_around(missed)
+    :line => (
+      Exercise { ..sketch, cut: Cut { ..missed.cut, tilt: -max_tilt } },
+      Exercise { ..sketch, cut: Cut { ..missed.cut, tilt: max_tilt } },
+    )
+    :curvature => (Exercise { ..sketch, head: :flat }, Exercise { ..sketch, head: :round })
+  }
+
+  // The cut that was missed has only just been shown, so it never comes first.
+  if first.head == missed.head and first.cut == missed.cut {
+    return Pair { factor, first: second, second: first }
+  }
+
+  Pair { factor, first, second }
+}
+
+// A lift on each side of the one that was missed, as far as the controls go.
+fn lifts_around(missed: Exercise) -> (Exercise, Exercise) {
+  low: Lift = (missed.cut.lift - 15).clamp(0, max_lift - lift_gap)
+  (
+    Exercise { ..missed, cut: Cut { ..missed.cut, lift: low + lift_gap } },
+    Exercise { ..missed, cut: Cut { ..missed.cut, lift: low } },
+  )
+}

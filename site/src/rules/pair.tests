@@ -1,0 +1,52 @@
+import ./head { Head }
+
+fn missed_at(lift: Lift, tilt: cut.Tilt = 0) -> Exercise {
+  Exercise { task: :choose_lift, head: :average, cut: Cut { lift, tilt, guide_cm: 14 } }
+}
+
+fn lifts(pair: Pair) -> (Int, Int) { (pair.first.cut.lift, pair.second.cut.lift) }
+
+expect lifts(after_miss(missed_at(90), :lift)) == (135, 75)
+expect lifts(after_miss(missed_at(0), :lift)) == (60, 0)
+expect lifts(after_miss(missed_at(180), :lift)) == (120, 180)
+
+test "a pair on the line tilts it one way and then the other, with the missed way last" {
+  tilt = each(-30, 30)
+  pair = after_miss(missed_at(90, tilt: tilt), :line)
+  expect (pair.first.cut.tilt, pair.second.cut.tilt) == (-tilt, tilt)
+  expect pair.first.task == :sketch
+}
+
+test "a pair on curvature sets the flat head against the round one" {
+  pair = after_miss(missed_at(90), :curvature)
+  expect (pair.first.head, pair.second.head) == (Head.flat, Head.round)
+}
+
+test "on one head, copying the first half's ends never passes the second" (missed: Exercise) {
+  pair = after_miss(missed, each(Factor.lift, Factor.line))
+  gap = exercise.widest_gap(pair.first.target().ends, pair.second.target().ends)
+  expect gap > pair.second.task.tolerance
+}
+
+test "that holds at a low lift too, where a change of lift does least" {
+  missed = Exercise { task: :sketch, head: :flat, cut: Cut { lift: 20, tilt: 25, guide_cm: 12 } }
+  pair = after_miss(missed, :lift)
+  expect not pair.second.is_passed_by(:sketched(pair.first.target().ends))
+}
+
+// A level cutting line leaves both heads the same lengths, and then it's the drape that differs.
+test "on two heads, some strand differs plainly in its length or in how high it hangs" (
+  missed: Exercise,
+) {
+  pair = after_miss(missed, :curvature)
+  (first, second) = (pair.first.target(), pair.second.target())
+  redrawn = diagnosis.pictured(second.head, pair.second.cut, :other_head(first.head))
+  expect exercise.widest_gap(first.ends, second.ends) > 15
+    or exercise.widest_gap(redrawn, second.ends) > 15
+}
+
+test "a saved pair that differs in two things isn't read back" {
+  saved = json.encode(after_miss(missed_at(90), :curvature))
+  expect json.try_decode<Pair>(saved) is not none
+  expect json.try_decode<Pair>(saved.replace("curvature", "line")) is none
+}
