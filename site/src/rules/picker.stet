@@ -1,0 +1,54 @@
+// Picks fresh exercises, and comes back most often to the angles that an apprentice misjudges.
+import random { Rng }
+import ./cut { Cut, Lift, Tilt, max_lift }
+import ./exercise { Exercise, Task }
+import ./head { Head }
+import ./record { Band, Grade, Record }
+
+pub const opener = Exercise { task: :sketch, head: :average, cut: Cut { lift: 90 } }
+
+// One factor comes in at a time, after this many passes.
+pub const passes_before_tilts = 3
+pub const passes_before_heads = 6
+
+table weight(grade: Grade) -> F64 {
+  :misjudged => 8.0
+  :untried   => 5.0
+  :settling  => 3.0
+  :steady    => 1.0
+}
+
+pub fn pick(record: Record, edit rng: Rng) -> Exercise {
+  weights = Band.all.map(band => weight(record.standing(band).grade()))
+  band = Band.all[rng.weighted(weights) else panic("every band has a weight")]
+  lifts = [band.middle - 15, band.middle, band.middle + 15].filter(lift => 0 <= lift <= max_lift)
+  tilts: List<Tilt> = if record.passed < passes_before_tilts { [0] } else { [-30, 0, 0, 30] }
+  heads: List<Head> = if record.passed < passes_before_heads { [:average] } else { Head.all }
+
+  Exercise {
+    task: task_for(band, record),
+    head: one_of(heads, edit rng),
+    cut: Cut {
+      lift: one_of(lifts, edit rng),
+      tilt: one_of(tilts, edit rng),
+      guide_cm: rng.between(13, 16),
+    },
+  }
+}
+
+// The tasks take turns. But hair that's held down already hangs as it will fall, which leaves
+// nothing to sketch.
+fn task_for(band: Band, record: Record) -> Task {
+  if band == :down or record.answered % 2 == 1 { :choose_lift } else { :sketch }
+}
+
+fn one_of<T: Copy>(choices: [T], edit rng: Rng) -> T { choices[rng.below(choices.size)] }
+
+// Where the lift control starts. It's never near the answer, and varies so as not to hint at it.
+pub fn starting_lift(exercise: Exercise, number: Int) -> Lift {
+  claim (result - exercise.cut.lift).abs() >= 45
+
+  start = 45 * number.floor_mod(5)
+  if (start - exercise.cut.lift).abs() >= 45 { return start }
+  if start < 90 { start + 90 } else { start - 90 }
+}

@@ -1,0 +1,43 @@
+import ./hair
+import ./record { band_of, judge }
+
+fn picks(record: Record) -> List<Exercise> {
+  var rng = random.new(7), picked = List<Exercise>()
+  for _ in 0..600 { picked.push(pick(record, edit rng)) }
+  picked
+}
+
+// Two tries at each of the five angles, all passed apart from those at `missed`.
+fn record_missing(missed: Lift?) -> Record {
+  var record = Record()
+  for lift in [0, 0, 45, 45, 90, 90, 135, 135, 180, 180] {
+    exercise = Exercise { task: :choose_lift, head: :average, cut: Cut { lift } }
+    record.add(judge(exercise, :lifted(if lift == missed { (lift + 90) % 180 } else { lift })))
+  }
+
+  record
+}
+
+test "a misjudged angle comes up about two times in three, and the rest aren't forgotten" {
+  missed = each(45, 135)
+  picked = picks(record_missing(missed))
+  for band in Band.all {
+    count = picked.count(exercise => band_of(exercise.cut.lift) == band)
+    if band.middle == missed { expect 360 < count < 440 } else { expect 25 < count < 75 }
+  }
+}
+
+test "a beginner gets square lines on the average head" {
+  expect picks(Record()).all(exercise => exercise.cut.tilt == 0 and exercise.head == :average)
+}
+
+test "after a few passes, every head, tilt and lift comes up" {
+  picked = picks(record_missing(none))
+  expect Set.of(picked.map(exercise => exercise.head)).size == 3
+  expect Set.of(picked.map(exercise => exercise.cut.tilt)).size == 3
+  expect Set.of(picked.map(exercise => exercise.cut.lift)).size == 13
+}
+
+test "hair that's held down is never set as a sketch" {
+  expect picks(Record()).all(exercise => (exercise.task == :sketch) == (exercise.cut.lift >= 30))
+}
