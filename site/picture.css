@@ -1,0 +1,48 @@
+/* The side view. One unit is a millimeter. */
+
+.stage { display: block; width: 100%; user-select: none }
+.stage.interactive { cursor: crosshair; touch-action: none }
+.stage polyline { fill: none; stroke-linejoin: round }
+.stage text { text-anchor: middle; dominant-baseline: central }
+
+.mannequin { stroke-linecap: round; stroke-linejoin: round }
+.mannequin .skin { fill: #ebc7a8; stroke: #c99c7a; stroke-width: 1 }
+.mannequin .shade { fill: #dcb08e }
+.mannequin .blush { fill: #e58f7a; opacity: 0.22 }
+.mannequin .lips { fill: #c4645c }
+.mannequin .stand { fill: light-dark(#d9cdbd, #4a423b) }
+.mannequin .pinned { fill: light-dark(#4b3229, #5b4034) }
+.mannequin .pin { stroke: var(--pencil); stroke-width: 3.5 }
+.mannequin .combing { fill: none; stroke: #7a5847; stroke-width: 1.1 }
+.mannequin .feature { fill: none; stroke: #4b3229; stroke-width: 1.8 }
+.mannequin .crease { fill: none; stroke: #c99c7a; stroke-width: 1.4 }
+
+.strand-0 { --shade: #e9b365 }
+.strand-1 { --shade: #e19f52 }
+.strand-2 { --shade: #d68a43 }
+.strand-3 { --shade: #c87538 }
+.strand-4 { --shade: #b76231 }
+.strand-5 { --shade: #a4512c }
+.strand-6 { --shade: #8f4329 }
+
+.lock { --dark: color-mix(in srgb, var(--shade) 68%, #2a1208) }
+.lock .edge { stroke: var(--dark); stroke-width: 6.6 }
+.lock .body { stroke: var(--shade); stroke-width: 5.6 }
+.lock .fibers { stroke: color-mix(in srgb, var(--shade) 72%, white); stroke-width: 2.6 }
+.lock .core { stroke: var(--shade); stroke-width: 1.6 }
+.lock .root { fill: var(--shade) }
+.veil { stroke: var(--shade); stroke-width: 1.5; opacity: 0.42 }
+.offcut { stroke: var(--shade); stroke-width: 5.6; opacity: 0.18 }
+
+/* A dash every 50 mm makes a ruler of a strand. */
+.ruler { stroke: #2a1208; stroke-width: 6.6; stroke-dasharray: 1.2 48.8; stroke-dashoffset: 1.2; opacity: 0.6 }
+
+.cutting-line { stroke: var(--cut); stroke-width: 1.8; stroke-dasharray: 6 3.5 }
+.cutting .blade { fill: #c3c9cf; stroke: #5c666f; stroke-width: 0.8; stroke-linejoin: round }
+.cutting .finger-ring { fill: none; stroke: var(--cut); stroke-width: 2.6 }
+.cutting .screw { fill: #39424a }
+
+.dial line { stroke: var(--muted-foreground); stroke-width: 0.7; opacity: 0.5 }
+.dial .major { stroke-width: 1.4 }
+.dial .reading circle { fill: var(--foreground) }
+.dial .reading text { fill: var(--backdrop); font-size: 13px; font-weight: 700 }
