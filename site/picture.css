@@ -46,3 +46,9 @@
 .dial .major { stroke-width: 1.4 }
 .dial .reading circle { fill: var(--foreground) }
 .dial .reading text { fill: var(--backdrop); font-size: 13px; font-weight: 700 }
+
+.outline { stroke: var(--ink); fill: var(--backdrop) }
+.outline .thread { stroke-width: 1.3 }
+.outline .hem { stroke-width: 1.8 }
+.outline .tip { stroke-width: 1.8 }
+.outline.preview { --ink: var(--pencil); opacity: 0.85 }

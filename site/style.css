@@ -61,6 +61,13 @@ h2 { font-family: var(--font-heading); font-size: 1.75rem; line-height: 1.15 }
 .slider b { grid-column: 2; font-variant-numeric: tabular-nums }
 .slider input { grid-column: 1 / -1; width: 100% }
 
+.spread { justify-content: space-between }
+
+.lengths { display: grid; gap: 0.2rem; margin: 0; padding: 1rem 0 0; border-top: 1px solid var(--rule); font-size: 0.85rem }
+.lengths li { display: grid; grid-template-columns: 6rem 1fr 4rem; align-items: center; margin: 0 }
+.lengths b { text-align: end; font-variant-numeric: tabular-nums }
+.lengths .bar { height: 0.5rem; border-radius: 1rem; background: var(--shade); transition: width 0.5s }
+
 @media (max-width: 50rem) {
   .salon { padding-inline: 0.75rem }
   .bench { grid-template: "brief" "easel" "desk" / minmax(0, 1fr); gap: 0.75rem }

@@ -1,35 +1,142 @@
 // The free cut: every control, and nothing to get right.
+import icons { Icon }
+import extra/undo
+import ../picture/fall { Fall }
 import ../picture/hold { Dial, Hold, lift_toward }
+import ../picture/outline { Outline }
 import ../picture/stage { Stage }
 import ../rules/cut { Cut }
-import ../rules/hair
+import ../rules/hair { Hair }
+import ../rules/head { Head }
+import ../rules/path
 import ./controls { GuideSlider, LiftSlider, TiltSlider }
+import ./words
 
 var section = hair.uncut(:average)
+var history = undo.History<Hair>.new()
 var plan = Cut { lift: 90 }
+
+// The hair as it was before the cut that's on show. It's none while the section is held.
+var before_cut: Hair? = none
+
+live preview = @section.trimmed(@plan)
+
+fn hold(next: Cut) {
+  @plan = next
+  @before_cut = none
+}
+
+fn make_cut() {
+  @before_cut = @section
+  change_to(@preview)
+}
+
+fn start_over(head: Head) {
+  @before_cut = none
+  change_to(hair.uncut(head))
+}
+
+fn change_to(next: Hair) { @history.change(edit @section, it => it = next) }
+
+fn step_back() {
+  @before_cut = none
+  @history.undo(edit @section)
+}
 
 pub view Studio() {
   <div class="bench">
     <hgroup class="brief">
       <h2>"Try any cut"</h2>
-      <p>"Drag the hair to lift it."</p>
+      <p>
+        "Drag the hair to lift it, and the thin lines show where it would fall. Cut again to build on what's left."
+      </p>
     </hgroup>
-    <figure class="easel">
-      <Stage
-        label="The section, held at {@plan.lift}°"
-        head={@section.head}
-        is_interactive={true}
-        on.press={@plan.lift = lift_toward(@section.head, value)}
-        on.drag={@plan.lift = lift_toward(@section.head, value)}
-      >
-        <Hold hair={@section} cut={@plan}/>
-        <Dial head={@section.head} lift={@plan.lift}/>
-      </Stage>
-    </figure>
+    <figure class="easel"><Picture/></figure>
     <div class="desk">
-      <LiftSlider lift={@plan.lift} on.slide={@plan.lift = value}/>
-      <TiltSlider tilt={@plan.tilt} on.slide={@plan.tilt = value}/>
-      <GuideSlider guide_cm={@plan.guide_cm} on.slide={@plan.guide_cm = value}/>
+      <LiftSlider lift={@plan.lift} on.slide={hold(Cut { ..@plan, lift: value })}/>
+      <TiltSlider tilt={@plan.tilt} on.slide={hold(Cut { ..@plan, tilt: value })}/>
+      <GuideSlider guide_cm={@plan.guide_cm} on.slide={hold(Cut { ..@plan, guide_cm: value })}/>
+      <HeadPicker/>
+      <Buttons/>
+      <Lengths/>
     </div>
   </div>
+}
+
+view Picture() {
+  live state = if @before_cut is none { "held at {@plan.lift}°" } else { "cut and dropped" }
+
+  <Stage
+    label="The section, {@state}"
+    head={@section.head}
+    is_interactive={true}
+    on.press={hold(Cut { ..@plan, lift: lift_toward(@section.head, value) })}
+    on.drag={hold(Cut { ..@plan, lift: lift_toward(@section.head, value) })}
+  >
+    if @before_cut is some(before) {
+      <Fall before={before} cut={@plan}></Fall>
+    } else {
+      <Hold hair={@section} cut={@plan}/>
+      <Outline kind="preview" head={@section.head} ends={@preview.ends}/>
+      <Dial head={@section.head} lift={@plan.lift}/>
+    }
+  </Stage>
+}
+
+view HeadPicker() {
+  <div class="row spread">
+    <span id="head-picker">"Start on another head"</span>
+    <div class="segmented" role="group" aria-labelledby="head-picker">
+      for head in Head.all {
+        <button
+          aria-pressed={head == @section.head}
+          on.click={if head != @section.head { start_over(head) }}
+        >
+          {words.head_name(head)}
+        </button>
+      }
+    </div>
+  </div>
+}
+
+view Buttons() {
+  live would_miss = @before_cut is none and @preview == @section
+
+  <div class="row">
+    <button
+      class="primary"
+      disabled={@would_miss}
+      on.click={if @before_cut is none { make_cut() } else { hold(@plan) }}
+    >
+      if @before_cut is none {
+        <Icon name={icons.scissors}/>
+        "Cut and drop"
+      } else {
+        "Lift it again"
+      }
+    </button>
+    <button class="ghost" disabled={not @history.can_undo()} on.click={step_back()}>"Undo"</button>
+    <button
+      class="ghost"
+      disabled={@section == hair.uncut(@section.head)}
+      on.click={start_over(@section.head)}
+    >
+      "Fresh hair"
+    </button>
+  </div>
+  if @would_miss {
+    <p class="muted">"No strand reaches past this line, so there's nothing to cut."</p>
+  }
+}
+
+view Lengths() {
+  <ul class="lengths" aria-label="Each strand's length">
+    for strand, length in @section.ends key strand {
+      <li class="strand-{strand}">
+        <span>{words.strand_name(strand)}</span>
+        <span class="bar" style.width="{length * 100 / path.max_length}%"></span>
+        <b>{words.centimeters(length)}</b>
+      </li>
+    }
+  </ul>
 }

@@ -1,4 +1,4 @@
-import test_tabs { BrowserTab, css, open_tab }
+import test_tabs { BrowserTab, css, open_tab, wait }
 import ../reading { drawn_lengths, drawn_tip, points_of }
 
 with test_tabs
@@ -30,4 +30,59 @@ test "dragging lifts the hair toward the pointer, and stops at straight up" {
   tab.pointer_up()
   tab.point_at(css(".stage"), 192.0, 94.0)
   expect tab.value("Lift") == "180" and tab.texts(css(".reading")) == ["180°"]
+}
+
+fn listed(tab: BrowserTab) -> List<Text> { tab.texts(css(".lengths b")) }
+
+test "each lock keeps its drawn length all the way down, and lands where the preview said" {
+  tab = open_studio()
+  tab.set_frame_rate(10)
+  promised = points_of(tab, ".preview .hem")
+  tab.click("Cut and drop")
+  var crown_heights = Set<Text>()
+  for _ in 0..11 {
+    wait(200ms)
+    expect drawn_lengths(tab) == [185, 165, 154, 150, 152, 159, 174]
+    crown_heights.add(drawn_tip(tab, 0).y.to_fixed(0))
+  }
+
+  expect crown_heights.size > 3
+  expect List.filled_by(7, strand => drawn_tip(tab, strand)) == promised
+  expect drawn_tip(tab, 6).y == 73.0 + 174.0
+}
+
+test "a second cut only takes more off, and Undo takes back one cut at a time" {
+  tab = open_studio()
+  uncut = listed(tab)
+  expect uncut[6] == "19.7 cm" and tab.is_disabled("Undo") and tab.is_disabled("Fresh hair")
+  tab.click("Cut and drop")
+  once = listed(tab)
+  expect once == ["18.5 cm", "16.5 cm", "15.4 cm", "15.0 cm", "15.2 cm", "15.9 cm", "17.4 cm"]
+
+  tab.type("Cutting line", "-30")
+  tab.click("Cut and drop")
+  expect listed(tab)
+    == ["14.0 cm", "13.3 cm", "13.7 cm", "15.0 cm", "15.2 cm", "15.9 cm", "17.4 cm"]
+  tab.click("Undo")
+  expect listed(tab) == once
+  tab.click("Fresh hair")
+  expect listed(tab) == uncut
+}
+
+test "a line that no strand reaches has nothing to cut" {
+  tab = open_studio()
+  tab.click("Cut and drop")
+  tab.type("Guide length", "20")
+  expect tab.is_disabled("Cut and drop")
+  expect tab.is_visible("No strand reaches past this line, so there's nothing to cut.")
+  expect drawn_lengths(tab) == [185, 165, 154, 150, 152, 159, 174]
+}
+
+test "another head starts with fresh hair, but the same head keeps its cut" {
+  tab = open_studio()
+  tab.click("Cut and drop")
+  tab.click("Average")
+  expect listed(tab)[0] == "18.5 cm"
+  tab.click("Round")
+  expect listed(tab)[0] == "41.3 cm" and drawn_lengths(tab)[0] == 206
 }

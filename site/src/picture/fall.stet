@@ -1,0 +1,44 @@
+// Plays a cut once: the scissors close, the offcuts drop, and the section swings down.
+import ../rules/cut { Cut }
+import ../rules/hair { Hair }
+import ../rules/head { strand_count }
+import ../rules/path { gravity }
+import ./hold { CuttingLine }
+import ./locks { Locks, Offcut }
+import ./timeline { total_seconds }
+
+// `children` are drawn once the hair has come to rest.
+pub view Fall(before: Hair, cut: Cut, children: view()) {
+  var seconds = if Window.matches_media("(prefers-reduced-motion: reduce)") {
+    total_seconds
+  } else {
+    0.0
+  }
+
+  live after = before.trimmed(cut)
+
+  task play {
+    started = await Window.next_frame()
+    while @seconds < total_seconds {
+      now = await Window.next_frame()
+      @seconds = (now - started) / 1000.0
+    }
+  }
+
+  if @seconds >= total_seconds {
+    <Locks hair={@after} pull={gravity}/>
+    <g class="settled">children()</g>
+    return
+  }
+
+  for strand in 0..strand_count {
+    falling = timeline.falling_for(strand, @seconds)
+    <g transform="translate(0 {450.0 * falling * falling})" opacity={max(0.0, 1.0 - falling)}>
+      <Offcut before={before} after={@after} strand={strand} pull={cut.pull()}/>
+    </g>
+  }
+  <Locks hair={@after} pull={timeline.pull(cut.lift, @seconds)}/>
+  if timeline.is_held(@seconds) {
+    <CuttingLine head={before.head} cut={cut} closed={timeline.snipped(@seconds)}/>
+  }
+}
