@@ -1,0 +1,132 @@
+// An apprentice's guess at where each strand will end, and the gestures that change it.
+import ./cut { Cut }
+import ./exercise { Exercise }
+import ./hair { Ends }
+import ./head { Head, Strand, guide, strand_count }
+import ./path { Length, gravity, max_length, nearest_length }
+import ./plane { Point }
+
+// A pencil marks a strand that it passes within this many millimeters of.
+const pencil_reach = 7.0
+
+// A pencil that's this near is right on the strand, so it marks it again in the same stroke.
+const on_strand = 1.0
+
+pub const shortest_end = 10
+
+// A press on a strand's end drags just that end. A press anywhere else draws, and marks each strand
+// where the pencil came nearest to it.
+type Gesture = dragging(Strand) | drawing(nearest: [F64; strand_count])
+
+// `before` has the ends as they were when the gesture began.
+data Stroke { gesture: Gesture, before: Ends, trace: List<Point> }
+
+// `longest` is the uncut hair. A sketch is held to it, since no cut could leave more.
+pub type Sketch {
+  pub readonly head: Head,
+  pub readonly longest: Ends,
+  pub readonly ends: Ends,
+  stroke: Stroke? = none,
+}
+
+// A sketch starts as a level line through the end of the guide, which is given.
+pub fn Sketch.new(exercise: Exercise) -> Sketch {
+  Sketch {
+    head: exercise.head,
+    longest: hair.uncut(exercise.head).ends,
+    ends: hair.after_cut(exercise.head, Cut { lift: 0, guide_cm: exercise.cut.guide_cm }).ends,
+  }
+}
+
+pub fn Sketch.set_end(edit self, strand: Strand, length: Int) {
+  claim @ends[guide] == old @ends[guide]
+  claim strand == guide or @ends[strand] <= @longest[strand]
+  claim every other in 0..strand_count { other == strand or @ends[other] == old @ends[other] }
+
+  if strand != guide {
+    @ends[strand] = min(max(length, shortest_end), @longest[strand])
+  }
+}
+
+// `grip` is how near a strand's end a press has to be to pick it up.
+pub fn Sketch.press(edit self, at: Point, grip: F64) {
+  gesture: Gesture = if @end_near(at, grip) is some(strand) {
+    :dragging(strand)
+  } else {
+    :drawing([pencil_reach; strand_count])
+  }
+
+  @stroke = Stroke { gesture, before: @ends, trace: [at] }
+  @drag(at)
+}
+
+pub fn Sketch.drag(edit self, to: Point) {
+  var stroke = @stroke.take() else return
+  match edit stroke.gesture {
+    :dragging(strand) => @set_end(strand, spot_on(@lane(strand), strand, to).length)
+    :drawing(nearest) => @draw(stroke.trace.last() else to, to, edit nearest)
+  }
+
+  stroke.trace.push(to)
+  @stroke = stroke
+}
+
+pub fn Sketch.release(edit self) { @stroke = none }
+
+// Takes back a gesture that the apprentice didn't get to finish.
+pub fn Sketch.interrupt(edit self) {
+  if @stroke.take() is some(stroke) { @ends = stroke.before }
+}
+
+// The line that the pencil is drawing now, if it's drawing.
+pub fn Sketch.trace(self) -> List<Point> {
+  if @stroke is some(stroke) and stroke.gesture is :drawing(_) { stroke.trace } else { [] }
+}
+
+fn Sketch.end_near(self, at: Point, grip: F64) -> Strand? {
+  distances = List.filled_by(strand_count, strand => {
+    (strand, (path.lay(@head, strand, @ends[strand], gravity).tip() - at).length())
+  })
+
+  (strand, distance) = try distances.min_by(it => it.1)
+  if strand != guide and distance <= grip { strand } else { none }
+}
+
+// A fast pointer is only heard from now and then, so this visits every millimeter between reports.
+fn Sketch.draw(edit self, from: Point, to: Point, edit nearest: [F64; strand_count]) {
+  lanes = List.filled_by(strand_count, strand => @lane(strand))
+  steps = (to - from).length().ceil().to_int_clamped(1, 1000)
+  for step in 1..=steps {
+    at = from.mix(to, F64(step) / F64(steps))
+    spots = List.filled_by(strand_count, strand => spot_on(lanes[strand], strand, at))
+    spot = spots.min_by(it => it.distance) else continue
+    if spot.distance > max(nearest[spot.strand], on_strand) { continue }
+    nearest[spot.strand] = spot.distance
+    @set_end(spot.strand, spot.length)
+  }
+}
+
+// The way that a strand would fall if it were as long as can be, so that a line that's drawn below
+// the uncut hair still counts.
+fn Sketch.lane(self, strand: Strand) -> List<Point> {
+  path.lay(@head, strand, max_length, gravity).points()
+}
+
+// The place on a strand that's nearest to the pointer.
+data Spot { strand: Strand, length: Length, distance: F64 }
+
+fn spot_on(lane: [Point], strand: Strand, at: Point) -> Spot {
+  var best = Spot { strand, length: 0, distance: F64.infinity() }, walked = 0.0
+  for i in 1..lane.size {
+    link = lane[i] - lane[i - 1]
+    share = ((at - lane[i - 1]).dot(link) / link.length_squared()).clamp(0.0, 1.0)
+    distance = (lane[i - 1] + link * share - at).length()
+    if distance < best.distance {
+      best = Spot { strand, length: nearest_length(walked + share * link.length()), distance }
+    }
+
+    walked += link.length()
+  }
+
+  best
+}

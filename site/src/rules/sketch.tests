@@ -1,0 +1,68 @@
+import ./plane { point }
+
+// On the average head, the nape strand hangs straight down at x = 68.4 from y = 73, and the one
+// above it at x = 82.7 from y = 50. The level line that a sketch starts as is at y = 142.
+fn fresh() -> Sketch {
+  Sketch(Exercise { task: :sketch, head: :average, cut: Cut { lift: 90 } })
+}
+
+fn traced(sketch: Sketch, points: [Point]) -> Sketch {
+  var drawn = sketch
+  drawn.press(points[0], 6.0)
+  for at in points[1..] { drawn.drag(at) }
+  drawn.release()
+  drawn
+}
+
+fn height_of_end(sketch: Sketch, strand: Strand) -> F64 {
+  path.lay(sketch.head, strand, sketch.ends[strand], gravity).tip().y
+}
+
+expect fresh().ends == [260, 219, 183, 150, 120, 92, 69]
+
+test "one quick stroke marks every strand that it crosses, apart from the guide" {
+  sketch = traced(fresh(), [point(20.0, 200.0), point(200.0, 200.0)])
+  for strand in 0..strand_count {
+    expect height_of_end(sketch, strand).is_near(if strand == guide { 142.0 } else { 200.0 }, 1.0)
+  }
+}
+
+test "tracing the true outline passes, from either end" (head: Head, cut: Cut, is_upward: Bool) {
+  exercise = Exercise { task: :sketch, head, cut }
+  var tips = List.filled_by(strand_count, strand => exercise.target().path(strand, gravity).tip())
+  if is_upward { tips.reverse() }
+  run_up = tips[0] + point(if is_upward { -15.0 } else { 15.0 }, 0.0)
+  expect exercise.is_passed_by(:sketched(traced(Sketch(exercise), [run_up] + tips).ends))
+}
+
+test "a tap marks only the nearest strand, and a tap away from the hair marks none" {
+  expect traced(fresh(), [point(79.0, 220.0)]).ends == [260, 219, 183, 150, 120, 170, 69]
+  expect traced(fresh(), [point(250.0, 220.0)]) == fresh()
+}
+
+test "an end that's picked up slides along its own strand, even if the pointer strays" {
+  sketch = traced(fresh(), [point(69.0, 143.0), point(120.0, 230.0)])
+  expect sketch.ends == [260, 219, 183, 150, 120, 92, 157]
+}
+
+test "an end stops at the uncut length, and short of the scalp" {
+  expect traced(fresh(), [point(69.0, 143.0), point(69.0, 900.0)]).ends[6] == 197
+  expect traced(fresh(), [point(69.0, 143.0), point(69.0, -900.0)]).ends[6] == 10
+}
+
+test "a stroke that doubles back keeps its later crossing" {
+  sketch = traced(fresh(), [
+    point(50.0, 200.0), point(75.0, 200.0), point(75.0, 240.0), point(50.0, 240.0),
+  ])
+  expect sketch.ends[6] == 167
+}
+
+test "an interrupted stroke leaves no marks, and later moves do nothing" {
+  var sketch = fresh()
+  sketch.press(point(20.0, 200.0), 6.0)
+  sketch.drag(point(200.0, 200.0))
+  expect sketch.ends != fresh().ends and sketch.trace().size == 3
+  sketch.interrupt()
+  sketch.drag(point(20.0, 100.0))
+  expect sketch == fresh()
+}
