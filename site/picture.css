@@ -52,3 +52,15 @@
 .outline .hem { stroke-width: 1.8 }
 .outline .tip { stroke-width: 1.8 }
 .outline.preview { --ink: var(--pencil); opacity: 0.85 }
+.outline.target, .outline.sketch { --ink: var(--pencil) }
+.outline.sketch .tip { cursor: grab }
+.outline.sketch .tip.strand-3 { fill: var(--ink); cursor: not-allowed }
+
+.lane-backing { stroke: var(--backdrop); stroke-width: 12; opacity: 0.8 }
+.lane { stroke: var(--shade); stroke-width: 5.6; opacity: 0.35 }
+.pad .ruler { stroke: var(--foreground); opacity: 0.5 }
+.trace { stroke: var(--pencil); stroke-width: 1; stroke-linecap: round; opacity: 0.6 }
+
+.photo svg { display: block; background: var(--backdrop) }
+.photo polyline { fill: none }
+.photo .ruler { display: none }

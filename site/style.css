@@ -61,6 +61,27 @@ h2 { font-family: var(--font-heading); font-size: 1.75rem; line-height: 1.15 }
 .slider b { grid-column: 2; font-variant-numeric: tabular-nums }
 .slider input { grid-column: 1 / -1; width: 100% }
 
+.eyebrow { color: var(--pencil); font-size: 0.8rem; font-weight: 700; letter-spacing: 0.06em; text-transform: uppercase }
+#drill-heading { outline: none }
+
+.facts { display: flex; gap: 0.4rem; margin: 0 }
+.facts div { flex: auto; padding: 0.45rem 0.65rem; border: 1px solid var(--rule); border-radius: var(--radius) }
+.facts dt { color: var(--muted-foreground); font-size: 0.75rem }
+.facts dd { margin: 0; font-weight: 700 }
+
+.end-sliders { display: grid; grid-template-columns: 1fr 1fr; gap: 0.5rem 1.25rem; font-size: 0.85rem }
+
+.photo {
+  width: 11.5rem;
+  margin: 0.5rem auto 0;
+  padding: 0.55rem;
+  background: light-dark(#ece2d3, #3a332d);
+  box-shadow: 0 3px 12px #0003;
+  rotate: -2deg;
+}
+
+.photo figcaption { padding-top: 0.4rem; font: italic 1rem var(--font-heading); text-align: center }
+
 .spread { justify-content: space-between }
 
 .lengths { display: grid; gap: 0.2rem; margin: 0; padding: 1rem 0 0; border-top: 1px solid var(--rule); font-size: 0.85rem }

@@ -1,5 +1,7 @@
-// Reads drawings back from the page, for its tests to measure.
-import test_tabs { BrowserTab, css }
+// Helpers for page tests, which set up an exercise and read drawings back.
+import json
+import test_tabs { BrowserTab, css, open_tab }
+import ./rules/exercise { Exercise }
 import ./rules/plane { Point, point }
 
 pub fn points_of(tab: BrowserTab, selector: Str) -> List<Point> {
@@ -23,3 +25,22 @@ pub fn drawn_lengths(tab: BrowserTab) -> List<Int> {
 pub fn drawn_tip(tab: BrowserTab, strand: Int) -> Point {
   points_of(tab, ".stage .lock.strand-{strand} .body").last() else panic("the lock is empty")
 }
+
+// Opens the drill at an exercise of the test's choosing.
+pub fn open_at(exercise: Exercise) -> BrowserTab {
+  tab = open_tab("/")
+  tab.store(:local, "course", json.fill(`{"step": {"single": ?}}`, exercise))
+  tab.reload()
+  tab
+}
+
+// Sketches by the sliders. The guide's length is ignored, since it's given.
+pub fn place_ends(tab: BrowserTab, ends: [Int]) {
+  tab.click("Place the ends with sliders")
+  names = ["Crown", "Below crown", "Above guide", "Guide", "Below guide", "Above nape", "Nape"]
+  for strand, name in names {
+    if strand != 3 { tab.type(name, "{ends[strand]}") }
+  }
+}
+
+pub fn heading(tab: BrowserTab) -> Text { tab.texts(css("h2")).join(" | ") }

@@ -1,4 +1,3 @@
-import ./hair
 import ./record { band_of, judge }
 
 fn picks(record: Record) -> List<Exercise> {

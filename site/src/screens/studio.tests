@@ -3,7 +3,11 @@ import ../reading { drawn_lengths, drawn_tip, points_of }
 
 with test_tabs
 
-fn open_studio() -> BrowserTab { open_tab("/") }
+fn open_studio() -> BrowserTab {
+  tab = open_tab("/")
+  tab.click("Free cut")
+  tab
+}
 
 test "a level section is drawn out to an upright line, 15 cm behind the guide's root" {
   tab = open_studio()

@@ -1,0 +1,137 @@
+import test_tabs { BrowserTab, css, open_tab, wait }
+import ../reading { drawn_lengths, heading, open_at, place_ends, points_of }
+import ../rules/cut { Cut }
+
+with test_tabs
+
+const right_at_90 = [185, 165, 154, 150, 152, 159, 174]
+
+fn sketch_heights(tab: BrowserTab) -> List<Int> {
+  points_of(tab, ".sketch .hem").map(at => at.y.round().to_int_clamped())
+}
+
+fn is_level(heights: [Int], at: Int) -> Bool { heights.all(y => (y - at).abs() <= 1) }
+
+fn drag_through(tab: BrowserTab, points: [(F64, F64)]) {
+  tab.point_at(css(".stage"), points[0].0, points[0].1)
+  tab.pointer_down()
+  for (x, y) in points[1..] { tab.point_at(css(".stage"), x, y) }
+  tab.pointer_up()
+}
+
+test "the first exercise shows its cut, and can't be handed in untouched" {
+  tab = open_tab("/")
+  expect heading(tab) == "Where will it fall?"
+  expect tab.texts(css(".facts dd")) == ["90°", "Square", "Average", "15 cm"]
+  expect drawn_lengths(tab) == right_at_90
+  expect is_level(sketch_heights(tab), 142) and tab.is_disabled("Cut and drop")
+}
+
+test "a line that's drawn along the true ends passes" {
+  tab = open_tab("/")
+  drag_through(tab, [
+    (50.0, 250.0), (68.0, 247.0), (83.0, 209.0), (93.0, 175.0), (116.0, 113.0), (130.0, 88.0),
+    (150.0, 62.0),
+  ])
+  tab.click("Cut and drop")
+  expect heading(tab) == "That's where it falls"
+}
+
+test "dragging one dot moves only that end, and Clear puts it back" {
+  tab = open_tab("/")
+  before = sketch_heights(tab)
+  drag_through(tab, [(68.0, 142.0), (100.0, 230.0)])
+  expect sketch_heights(tab) == before[..6] + [230]
+  tab.click("Clear sketch")
+  expect sketch_heights(tab) == before and tab.is_disabled("Cut and drop")
+}
+
+test "a second finger is ignored, and an interrupted stroke is taken back" {
+  tab = open_tab("/")
+  tab.finger_down(css(".stage"), 30.0, 220.0)
+  tab.finger_down(css(".stage"), 180.0, 100.0, finger: 2)
+  tab.finger_move(css(".stage"), 40.0, 100.0, finger: 2)
+  tab.finger_move(css(".stage"), 75.0, 220.0)
+  expect sketch_heights(tab)[6] == 220 and is_level(sketch_heights(tab)[..5], 142)
+  tab.cancel_touch()
+  expect is_level(sketch_heights(tab), 142) and tab.is_disabled("Cut and drop")
+}
+
+test "a sketch that's just over 2 cm out on one strand misses" {
+  (crown, verdict) = each((205, "That's where it falls"), (206, "Not quite"))
+  tab = open_tab("/")
+  place_ends(tab, [crown] + right_at_90[1..])
+  tab.click("Cut and drop")
+  expect heading(tab) == verdict and tab.is_focused(css("h2"))
+}
+
+test "a half-made sketch outlasts a visit to the free cut, but not its exercise" {
+  tab = open_at(Exercise { task: :sketch, head: :average, cut: Cut { lift: 90 } })
+  place_ends(tab, [260, 219, 183, 150, 120, 92, 69 + 50])
+  tab.click("Free cut")
+  tab.click("Drill")
+  expect sketch_heights(tab)[6] == 192
+  tab.click("Cut and drop")
+  tab.click("Next exercise")
+  expect tab.texts(css(".eyebrow"))[0].starts_with("Exercise 2") and tab.is_disabled("Cut and drop")
+}
+
+test "the pictured shape is the target's, and its lift is kept secret" {
+  tab = open_at(Exercise { task: :choose_lift, head: :average, cut: Cut { lift: 90 } })
+  expect tab.texts(css(".facts dd"))[0] == "?" and tab.value("Lift") == "45"
+  expect points_of(tab, ".target .hem")[6].y == 73.0 + 174.0
+  expect points_of(tab, ".photo .strand-6 .body").last()?.y == 73.0 + 174.0
+  tab.type("Lift", "180")
+  expect points_of(tab, ".target .hem")[6].y == 73.0 + 174.0
+}
+
+test "any lift that lands close enough passes, and the hair is cut at the lift that was chosen" {
+  (lift, verdict) =
+    each((80, "That's where it falls"), (100, "That's where it falls"), (75, "Not quite"))
+  tab = open_at(Exercise { task: :choose_lift, head: :average, cut: Cut { lift: 90 } })
+  tab.type("Lift", "{lift}")
+  held = drawn_lengths(tab)
+  tab.click("Cut and drop")
+  expect heading(tab) == verdict
+  expect drawn_lengths(tab) == held and held != right_at_90
+}
+
+test "the slider reaches the lift of every target" {
+  cut = Cut { lift: each(0, 15, 165, 180), tilt: 30 }
+  tab = open_at(Exercise { task: :choose_lift, head: :round, cut })
+  tab.type("Lift", "{cut.lift}")
+  tab.click("Cut and drop")
+  expect heading(tab) == "That's where it falls"
+}
+
+test "a miss is still a miss after a reload, and in another tab" {
+  tab = open_tab("/")
+  other = open_tab("/")
+  place_ends(other, right_at_90)
+  place_ends(tab, [232, 201, 173, 150, 131, 117, 111])
+  tab.click("Cut and drop")
+  tab.reload()
+  expect heading(tab) == "Not quite" and heading(other) == "Not quite"
+  other.click("Next exercise")
+  expect heading(tab) == "Where will it fall?" and other.is_disabled("Cut and drop")
+}
+
+test "the drill goes on when nothing can be saved" {
+  tab = open_tab("/")
+  tab.set_storage_full(true)
+  place_ends(tab, right_at_90)
+  tab.click("Cut and drop")
+  tab.click("Next exercise")
+  expect heading(tab) == "Which lift leaves this shape?"
+}
+
+test "a damaged save starts the drill afresh" {
+  tab = open_tab("/")
+  tab.store(
+    :local,
+    "course",
+    `{"step": {"single": {"task": "sketch", "head": "flat", "cut": {"lift": 7}}}}`,
+  )
+  tab.reload()
+  expect tab.texts(css(".facts dd")) == ["90°", "Square", "Average", "15 cm"]
+}

@@ -1,0 +1,93 @@
+// An exercise that's waiting for its answer.
+import icons { Icon }
+import ../picture/hold { Dial, Hold, lift_toward }
+import ../picture/outline { Outline }
+import ../picture/pad { Pad }
+import ../picture/photo { Photo }
+import ../picture/stage { Stage }
+import ../rules/cut { Cut }
+import ../rules/exercise { Exercise }
+import ../rules/hair
+import ../rules/head { guide }
+import ../rules/plane { Point }
+import ../rules/sketch { shortest_end }
+import ./controls { LiftSlider, Slider }
+import ./draft
+import ./words
+
+pub view SketchPicture(exercise: Exercise) {
+  <Stage
+    label="A section held at {exercise.cut.lift}°, with your sketch of where it will fall"
+    head={exercise.head}
+    is_interactive={true}
+    on.press={
+      // A fingertip needs more room than a mouse to pick up an end.
+      grip = if Window.matches_media("(pointer: coarse)") { 20.0 } else { 8.0 }
+      draft.change(it => it.sketch.press(value, grip))
+    }
+    on.drag={draft.change(it => it.sketch.drag(value))}
+    on.release={draft.change(it => it.sketch.release())}
+    on.interrupt={draft.change(it => it.sketch.interrupt())}
+  >
+    <Hold hair={hair.uncut(exercise.head)} cut={exercise.cut}/>
+    <Dial head={exercise.head} lift={exercise.cut.lift}/>
+    <Pad sketch={draft.current.sketch}/>
+  </Stage>
+}
+
+pub view SketchControls(on.submit) {
+  live sketch = draft.current.sketch
+
+  <div class="row">
+    <CutButton on.submit={on.submit()}/>
+    <button class="ghost" disabled={draft.is_blank} on.click={draft.clear()}>"Clear sketch"</button>
+  </div>
+  <details>
+    <summary>"Place the ends with sliders"</summary>
+    <div class="end-sliders">
+      for strand, length in @sketch.ends key strand {
+        if strand == guide { continue }
+        <Slider
+          label={words.strand_name(strand)}
+          reading={words.centimeters(length)}
+          position={length}
+          low={shortest_end}
+          high={@sketch.longest[strand]}
+          on.slide={draft.change(it => it.sketch.set_end(strand, value))}
+        />
+      }
+    </div>
+  </details>
+}
+
+pub view LiftPicture(exercise: Exercise) {
+  live lift = draft.current.lift
+
+  fn aim(at: Point) { draft.change(it => it.lift = lift_toward(exercise.head, at)) }
+
+  <Stage
+    label="A section held at {@lift}°, with the outline of the shape to cut"
+    head={exercise.head}
+    is_interactive={true}
+    on.press={aim(value)}
+    on.drag={aim(value)}
+  >
+    <Hold hair={hair.uncut(exercise.head)} cut={Cut { ..exercise.cut, lift: @lift }}/>
+    <Outline kind="target" head={exercise.head} ends={exercise.target().ends}/>
+    <Dial head={exercise.head} lift={@lift}/>
+  </Stage>
+}
+
+pub view LiftControls(exercise: Exercise, on.submit) {
+  <LiftSlider lift={draft.current.lift} on.slide={draft.change(it => it.lift = value)}/>
+  <div class="row"><CutButton on.submit={on.submit()}/></div>
+  <Photo hair={exercise.target()} caption="“Like this, please.”"/>
+}
+
+// An answer that hasn't been touched can't be handed in, so a stray click costs nothing.
+view CutButton(on.submit) {
+  <button class="primary" disabled={draft.is_blank} on.click={on.submit()}>
+    <Icon name={icons.scissors}/>
+    "Cut and drop"
+  </button>
+}
