@@ -31,7 +31,7 @@
 .lock .fibers { stroke: color-mix(in srgb, var(--shade) 72%, white); stroke-width: 2.6 }
 .lock .core { stroke: var(--shade); stroke-width: 1.6 }
 .lock .root { fill: var(--shade) }
-.veil { stroke: var(--shade); stroke-width: 1.5; opacity: 0.42 }
+.veil { stroke: var(--shade); stroke-width: 1.5; opacity: 0.45 }
 .offcut { stroke: var(--shade); stroke-width: 5.6; opacity: 0.18 }
 
 /* A dash every 50 mm makes a ruler of a strand. */
@@ -53,12 +53,12 @@
 .outline .tip { stroke-width: 1.8 }
 .outline.preview { --ink: var(--pencil); opacity: 0.85 }
 .outline.target, .outline.sketch { --ink: var(--pencil) }
+.outline.sketch .tip { r: 4.6px }
 .outline.sketch .tip { cursor: grab }
 .outline.sketch .tip.strand-3 { fill: var(--ink); cursor: not-allowed }
 
-.lane-backing { stroke: var(--backdrop); stroke-width: 12; opacity: 0.8 }
-.lane { stroke: var(--shade); stroke-width: 5.6; opacity: 0.35 }
-.pad .ruler { stroke: var(--foreground); opacity: 0.5 }
+.lane { stroke: var(--pencil); stroke-width: 0.9; stroke-dasharray: 1 2.5 }
+.pad .ruler { stroke: var(--pencil); stroke-width: 5.5; opacity: 1 }
 .trace { stroke: var(--pencil); stroke-width: 1; stroke-linecap: round; opacity: 0.6 }
 
 .photo svg { display: block; background: var(--backdrop) }

@@ -31,7 +31,7 @@ html, body { background: var(--paper) }
   padding-block: 0.9rem;
 }
 
-h1 { font-size: 1.6rem; font-style: italic; font-weight: 600 }
+h1 { margin: 0; font-size: 1.6rem; font-style: italic; font-weight: 600 }
 h2 { font-family: var(--font-heading); font-size: 1.75rem; line-height: 1.15 }
 
 /* A bench has the picture on one side, and its brief and controls on the other. */
@@ -63,6 +63,7 @@ h2 { font-family: var(--font-heading); font-size: 1.75rem; line-height: 1.15 }
 
 .eyebrow { color: var(--pencil); font-size: 0.8rem; font-weight: 700; letter-spacing: 0.06em; text-transform: uppercase }
 #drill-heading { outline: none }
+.brief > *, [role=tablist], [role=tabpanel] { margin: 0 }
 
 .facts { display: flex; gap: 0.4rem; margin: 0 }
 .facts div { flex: auto; padding: 0.45rem 0.65rem; border: 1px solid var(--rule); border-radius: var(--radius) }

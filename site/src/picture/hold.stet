@@ -17,7 +17,7 @@ pub view Hold(hair: Hair, cut: Cut) {
   <CuttingLine head={hair.head} cut={cut}/>
 }
 
-// `closed` is how much of the line the scissors have cut, from 0 at the nape to 1 at the crown.
+// `closed` is how much of the line the scissors have cut, from 0 at the crown to 1 at the nape.
 pub view CuttingLine(head: Head, cut: Cut, closed: F64 = 0.0) {
   live span = line_span(head, cut)
   live blade_angle = 11.0 + 8.0 * (closed * 25.0).cos()
@@ -39,10 +39,10 @@ view Blade(angle: F64, side: Int) {
   </g>
 }
 
-// The part of the line that's drawn: from just before the nape's strand to just past the crown's.
+// The part of the line that's drawn: from just before the crown's strand to just past the nape's.
 fn line_span(head: Head, cut: Cut) -> (Point, Point) {
   along = direction(cut.line(head).facing + 90.0)
-  (crossing(head, cut, strand_count - 1) - along * 22.0, crossing(head, cut, 0) + along * 16.0)
+  (crossing(head, cut, 0) + along * 22.0, crossing(head, cut, strand_count - 1) - along * 14.0)
 }
 
 // Where a held strand would cross the line, if it were long enough.

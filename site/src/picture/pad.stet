@@ -12,8 +12,7 @@ pub view Pad(sketch: Sketch) {
   <g class="pad">
     for strand in 0..strand_count {
       lane = svg.points(path.lay(@head, strand, @longest[strand], gravity).points())
-      <polyline class="lane-backing" points={lane}/>
-      <polyline class="lane strand-{strand}" points={lane}/>
+      <polyline class="lane" points={lane}/>
       <polyline class="ruler" points={lane}/>
     }
   </g>

@@ -1,5 +1,5 @@
-// When each part of a cut happens, in seconds from its start. The scissors run from the nape to the
-// crown, the offcuts fall, and then the section is let go.
+// When each part of a cut happens, in seconds from its start. The scissors run from the crown to the
+// nape, the offcuts fall, and then the section is let go.
 import ../rules/cut { Lift }
 import ../rules/head { Strand, strand_count }
 import ../rules/path { Pull }
@@ -21,7 +21,7 @@ pub fn snipped(seconds: F64) -> F64 { min(seconds / snip_seconds, 1.0) }
 
 // How long a strand's offcut has been falling.
 pub fn falling_for(strand: Strand, seconds: F64) -> F64 {
-  max(0.0, seconds - snip_seconds * F64(strand_count - strand) / F64(strand_count + 1))
+  max(0.0, seconds - snip_seconds * F64(strand + 1) / F64(strand_count + 1))
 }
 
 pub fn pull(lift: Lift, seconds: F64) -> Pull {
