@@ -64,3 +64,9 @@
 .photo svg { display: block; background: var(--backdrop) }
 .photo polyline { fill: none }
 .photo .ruler { display: none }
+
+.outline.expected { --ink: var(--pencil) }
+.gap { stroke: var(--cut); stroke-width: 2.2 }
+.gap-halo { stroke: var(--backdrop); stroke-width: 3.8 }
+.settled { animation: appear 0.4s }
+@keyframes appear { from { opacity: 0 } }

@@ -63,6 +63,10 @@ h2 { font-family: var(--font-heading); font-size: 1.75rem; line-height: 1.15 }
 
 .eyebrow { color: var(--pencil); font-size: 0.8rem; font-weight: 700; letter-spacing: 0.06em; text-transform: uppercase }
 #drill-heading { outline: none }
+
+/* Room for the longest explanation, so that the main button stays put. */
+@media (min-width: 50.01rem) { #drill-heading + p { min-height: 4lh } }
+
 .brief > *, [role=tablist], [role=tabpanel] { margin: 0 }
 
 .facts { display: flex; gap: 0.4rem; margin: 0 }
@@ -89,6 +93,21 @@ h2 { font-family: var(--font-heading); font-size: 1.75rem; line-height: 1.15 }
 .lengths li { display: grid; grid-template-columns: 6rem 1fr 4rem; align-items: center; margin: 0 }
 .lengths b { text-align: end; font-variant-numeric: tabular-nums }
 .lengths .bar { height: 0.5rem; border-radius: 1rem; background: var(--shade); transition: width 0.5s }
+
+.offsets { padding-top: 0.8rem; border-top: 1px solid var(--rule) }
+.offsets h3 { display: flex; justify-content: space-between; margin: 0 0 0.4rem; font-size: 0.9rem }
+.offsets small { font-size: 0.85rem; font-weight: 400 }
+.offsets .lengths { padding: 0; border: 0 }
+.offsets li { grid-template-columns: 6rem 1fr 6.2rem; --tone: var(--good) }
+.offsets li.out { --tone: var(--cut) }
+.offsets svg { width: 100%; height: 0.9rem }
+.offsets .allowed { fill: var(--good); opacity: 0.16 }
+.offsets .offset { fill: var(--tone) }
+.offsets b { font-weight: 400 }
+.offsets .out b { color: var(--cut); font-weight: 700 }
+
+h2.passed { color: var(--good) }
+h2.missed { color: var(--cut) }
 
 @media (max-width: 50rem) {
   .salon { padding-inline: 0.75rem }

@@ -1,5 +1,5 @@
-// When each part of a cut happens, in seconds from its start. The scissors run from the crown to the
-// nape, the offcuts fall, and then the section is let go.
+// When each part of a cut happens, in seconds from its start. The scissors run from the crown to
+// the nape, the offcuts fall, and then the section is let go.
 import ../rules/cut { Lift }
 import ../rules/head { Strand, strand_count }
 import ../rules/path { Pull }

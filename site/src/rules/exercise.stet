@@ -40,6 +40,15 @@ pub fn Exercise.expected(self, answer: Answer) -> Ends {
   }
 }
 
+// How many millimeters longer than the target's each strand of the answer is.
+pub fn Exercise.offsets(self, answer: Answer) -> List<Int> {
+  claim result.size == strand_count
+
+  offered = if answer is :sketched(ends) { ends } else { @outcome(answer).ends }
+  target = @target().ends
+  List.filled_by(strand_count, strand => offered[strand] - target[strand])
+}
+
 // An answer is judged only by where the ends land, and never by the angle that was chosen.
 pub fn Exercise.is_passed_by(self, answer: Answer) -> Bool {
   claim if answer is :lifted(lift) {

@@ -1,12 +1,10 @@
 // The drill: one exercise, before and after its answer.
-import ../picture/fall { Fall }
-import ../picture/outline { Outline }
-import ../picture/stage { Stage }
 import ../rules/exercise { Exercise, Task }
-import ../rules/hair
 import ../saved
+import ./coaching
 import ./draft
 import ./question { LiftControls, LiftPicture, SketchControls, SketchPicture }
+import ./review { Review }
 import ./words
 
 // The button that was pressed goes away, so the focus moves to the heading that says what's new.
@@ -26,21 +24,14 @@ pub view Drill() {
   <div class="bench">
     <Brief exercise={@exercise}/>
     if saved.current.attempt is some(attempt) {
-      <figure class="easel">
-        <Stage label="The section, cut and dropped" head={@exercise.head}>
-          <Fall before={hair.uncut(@exercise.head)} cut={@exercise.cut_made(attempt.answer)}>
-            <Outline
-              kind="sketch"
-              head={@exercise.head}
-              ends={@exercise.expected(attempt.answer)}
-              shows_strands={false}
-            />
-          </Fall>
-        </Stage>
-      </figure>
-      <div class="desk">
-        <div class="row"><button class="primary" on.click={advance()}>"Next exercise"</button></div>
-      </div>
+      <Review
+        key={saved.current.number}
+        attempt={attempt}
+        next_label="Next exercise"
+        on.next={advance()}
+      >
+        <Facts exercise={@exercise} shows_lift={true}/>
+      </Review>
     } else {
       <Question key={saved.current.number} exercise={@exercise}/>
     }
@@ -55,7 +46,7 @@ view Question(exercise: Exercise) {
     }
   </figure>
   <div class="desk">
-    <Facts exercise={exercise}/>
+    <Facts exercise={exercise} shows_lift={exercise.task == :sketch}/>
     match exercise.task {
       :sketch => <SketchControls on.submit={submit()}/>
       :choose_lift => <LiftControls exercise={exercise} on.submit={submit()}/>
@@ -70,26 +61,28 @@ table Prompt | title: Str                      | instruction: Str {
 
 view Brief(exercise: Exercise) {
   live prompt = if exercise.task == :sketch { Prompt.sketch } else { Prompt.choose }
+  live verdict = saved.current.attempt?.verdict
 
   <div class="brief">
     <p class="eyebrow">"Exercise {saved.current.number}"</p>
-    <h2 id="drill-heading" tabindex="-1">
-      match saved.current.attempt?.verdict {
-        none => "{@prompt.title}"
-        some(:passed) => "That's where it falls"
-        some(_) => "Not quite"
-      }
+    <h2
+      id="drill-heading"
+      tabindex="-1"
+      class.passed={@verdict == :passed}
+      class.missed={(@verdict else :passed) != :passed}
+    >
+      {@verdict.map(coaching.headline) else @prompt.title}
     </h2>
-    if saved.current.attempt is none { <p class="muted">{@prompt.instruction}</p> }
+    <p>{saved.current.attempt.map(coaching.explanation) else @prompt.instruction}</p>
   </div>
 }
 
-view Facts(exercise: Exercise) {
+view Facts(exercise: Exercise, shows_lift: Bool) {
   <dl class="facts">
     <div>
       <dt>"Lift"</dt>
       <dd>
-        if exercise.task == :sketch { "{exercise.cut.lift}°" } else { "?" }
+        if shows_lift { "{exercise.cut.lift}°" } else { "?" }
       </dd>
     </div>
     <div><dt>"Line"</dt><dd>{words.line_name(exercise.cut.tilt)}</dd></div>

@@ -86,8 +86,11 @@ test "the pictured shape is the target's, and its lift is kept secret" {
 }
 
 test "any lift that lands close enough passes, and the hair is cut at the lift that was chosen" {
-  (lift, verdict) =
-    each((80, "That's where it falls"), (100, "That's where it falls"), (75, "Not quite"))
+  (lift, verdict) = each(
+    (80, "That's where it falls"),
+    (100, "That's where it falls"),
+    (75, "Look again at the lift"),
+  )
   tab = open_at(Exercise { task: :choose_lift, head: :average, cut: Cut { lift: 90 } })
   tab.type("Lift", "{lift}")
   held = drawn_lengths(tab)
@@ -111,7 +114,7 @@ test "a miss is still a miss after a reload, and in another tab" {
   place_ends(tab, [232, 201, 173, 150, 131, 117, 111])
   tab.click("Cut and drop")
   tab.reload()
-  expect heading(tab) == "Not quite" and heading(other) == "Not quite"
+  expect heading(tab) == "Look again at the lift" and heading(other) == "Look again at the lift"
   other.click("Next exercise")
   expect heading(tab) == "Where will it fall?" and other.is_disabled("Cut and drop")
 }

@@ -79,8 +79,10 @@ pub view LiftPicture(exercise: Exercise) {
 }
 
 pub view LiftControls(exercise: Exercise, on.submit) {
-  <LiftSlider lift={draft.current.lift} on.slide={draft.change(it => it.lift = value)}/>
+  // The button comes first, so that it's where "Next exercise" was, and a double click on that
+  // can't move the slider.
   <div class="row"><CutButton on.submit={on.submit()}/></div>
+  <LiftSlider lift={draft.current.lift} on.slide={draft.change(it => it.lift = value)}/>
   <Photo hair={exercise.target()} caption="“Like this, please.”"/>
 }
 

@@ -1,6 +1,7 @@
 // What the page calls things.
 import ../rules/cut { Tilt }
 import ../rules/head { Head, Strand }
+import ../rules/record { Band }
 
 pub table head_name(head: Head) -> Str {
   :flat    => "Flat"
@@ -24,3 +25,24 @@ pub table strand_name(strand: Strand) -> Str {
 }
 
 pub fn centimeters(millimeters: Size) -> Text { "{millimeters / 10}.{millimeters % 10} cm" }
+
+pub fn offset_text(millimeters: Int) -> Text {
+  if millimeters == 0 { return "exact" }
+  "{centimeters(millimeters.abs())} {if millimeters > 0 { "long" } else { "short" }}"
+}
+
+pub table band_name(band: Band) -> Str {
+  :down  => "One length"
+  :low   => "Graduation"
+  :level => "Square layers"
+  :high  => "Steep layers"
+  :up    => "Long layers"
+}
+
+pub table lesson(band: Band) -> Str {
+  :down  => "With little or no lift, the hair stays about where it was cut."
+  :low   => "A low lift stacks the ends close together, which builds weight."
+  :level => "Held straight out, the strands are cut to much the same length, so each ends above the one beneath."
+  :high  => "Above level, the crown is nearest the line, so it's cut short and the weight comes out."
+  :up    => "Held overhead, the crown is cut shortest, and the nape falls out of the section and keeps its length."
+}

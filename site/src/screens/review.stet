@@ -1,0 +1,108 @@
+// An exercise that has been answered: the cut plays out, and then it can be lifted again to see
+// why.
+import icons { Icon }
+import ../picture/fall { Fall }
+import ../picture/gaps { Gaps }
+import ../picture/hold { CuttingLine, Dial, lift_toward }
+import ../picture/locks { Locks }
+import ../picture/stage { Stage }
+import ../rules/cut { Lift }
+import ../rules/hair
+import ../rules/path { Pull, gravity }
+import ../rules/record { Attempt }
+import ./controls { LiftSlider }
+import ./words
+
+// `children` go at the top of the desk.
+pub view Review(attempt: Attempt, next_label: Str, on.next, children: view()) {
+  var lifted_to: Lift? = none
+  var replays = 0
+
+  <figure class="easel">
+    <Picture key={@replays} attempt={attempt} lifted_to={@lifted_to} on.lift={@lifted_to = value}/>
+  </figure>
+  <div class="desk">
+    children()
+    <div class="row">
+      <button class="primary" on.click={on.next()}>
+        {next_label}
+        <Icon name={icons.arrow_right}/>
+      </button>
+      <button
+        class="ghost"
+        on.click={
+          @lifted_to = none
+          @replays += 1
+        }
+      >
+        "Replay"
+      </button>
+    </div>
+    <Offsets attempt={attempt}/>
+    <LiftSlider
+      label="Lift the cut hair again"
+      lift={@lifted_to else 0}
+      on.slide={@lifted_to = value}
+    />
+  </div>
+}
+
+view Picture(attempt: Attempt, lifted_to: Lift?, on.lift: Lift) {
+  live exercise = attempt.exercise
+  live cut = @exercise.cut_made(attempt.answer)
+  live outcome = @exercise.outcome(attempt.answer)
+  live expected = @exercise.expected(attempt.answer)
+  live tolerance = @exercise.task.tolerance
+
+  <Stage
+    label="The hair as it was cut, with dots where you expected it to end"
+    head={@exercise.head}
+    is_interactive={true}
+    on.press={on.lift(lift_toward(@exercise.head, value))}
+    on.drag={on.lift(lift_toward(@exercise.head, value))}
+  >
+    if lifted_to is some(lift) {
+      pull = Pull { lift: F64(lift) }
+      <Locks hair={@outcome} pull={pull}/>
+      if lift == @cut.lift { <CuttingLine head={@exercise.head} cut={@cut}/> }
+      <Gaps hair={@outcome} expected={@expected} tolerance={@tolerance} pull={pull}/>
+      <Dial head={@exercise.head} lift={lift}/>
+    } else {
+      <Fall before={hair.uncut(@exercise.head)} cut={@cut}>
+        <Gaps hair={@outcome} expected={@expected} tolerance={@tolerance} pull={gravity}/>
+      </Fall>
+    }
+  </Stage>
+}
+
+// How many millimeters a bar can show, either way.
+const scale = 80
+
+// How far the apprentice's work is from the target, strand by strand.
+view Offsets(attempt: Attempt) {
+  live offsets = attempt.exercise.offsets(attempt.answer)
+  live tolerance = attempt.exercise.task.tolerance
+  live subject = if attempt.answer is :sketched(_) { "Your sketch" } else { "Your cut" }
+
+  <section class="offsets">
+    <h3>"{@subject}, by strand" <small>"Within {words.centimeters(@tolerance)} passes"</small></h3>
+    <ul class="lengths">
+      for strand, offset in @offsets key strand {
+        <li class.out={offset.abs() > @tolerance}>
+          <span>{words.strand_name(strand)}</span>
+          <svg viewBox="{-scale} 0 {2 * scale} 10" preserveAspectRatio="none" aria-hidden="true">
+            <rect class="allowed" x={-@tolerance} width={2 * @tolerance} height="10"/>
+            <rect
+              class="offset"
+              x={min(offset, 0)}
+              y="2.5"
+              width={max(offset.abs(), 1)}
+              height="5"
+            />
+          </svg>
+          <b>{words.offset_text(offset)}</b>
+        </li>
+      }
+    </ul>
+  </section>
+}

@@ -1,0 +1,90 @@
+import test_tabs { BrowserTab, css, open_tab, wait }
+import ../reading { drawn_lengths, drawn_tip, heading, open_at, place_ends, points_of }
+import ../rules/cut { Cut }
+import ../rules/exercise { Exercise }
+
+with test_tabs
+
+const right_at_90 = [185, 165, 154, 150, 152, 159, 174]
+const right_at_45 = [232, 201, 173, 150, 131, 117, 111]
+
+fn sketched(tab: BrowserTab, ends: [Int]) -> BrowserTab {
+  tab.set_frame_rate(4)
+  place_ends(tab, ends)
+  tab.click("Cut and drop")
+  tab
+}
+
+fn says(tab: BrowserTab, words: Str) -> Bool { tab.has_text(css(".brief"), words) }
+
+test "a sketch of 45° for a cut at 90° is named, measured and marked" {
+  tab = sketched(open_tab("/"), right_at_45)
+  expect says(tab, "close to what you'd get at 45°, but this was held at 90°. More lift")
+  expect tab.texts(css(".offsets b")) == [
+    "4.7 cm long", "3.6 cm long", "1.9 cm long", "exact", "2.1 cm short", "4.2 cm short",
+    "6.3 cm short",
+  ]
+  expect tab.texts(css(".offsets .out span:first-child"))
+    == ["Crown", "Below crown", "Below guide", "Above nape", "Nape"]
+  expect tab.attribute(css(".offsets li:last-child .offset"), "x") == "-63"
+
+  expect tab.count(css(".gap")) == 0
+  wait(3s)
+  expect tab.count(css(".gap")) == 5 and drawn_lengths(tab) == right_at_90
+  expect (drawn_tip(tab, 6).y, points_of(tab, ".expected .hem")[6].y)
+    == (73.0 + 174.0, 73.0 + 111.0)
+}
+
+test "a lift that's too low leaves the crown long, and is told to go higher" {
+  tab = open_at(Exercise { task: :choose_lift, head: :average, cut: Cut { lift: 90 } })
+  tab.type("Lift", "0")
+  tab.click("Cut and drop")
+  expect says(tab, "You lifted to 0°, and the picture was cut at 90°. More lift")
+  offsets = tab.texts(css(".offsets b"))
+  expect (offsets[0], offsets[6]) == ("7.5 cm long", "10.5 cm short")
+  expect tab.texts(css(".facts dd"))[0] == "90°"
+}
+
+test "a near lift is told that it passes, and by how much" {
+  tab = open_at(Exercise { task: :choose_lift, head: :average, cut: Cut { lift: 90 } })
+  tab.type("Lift", "95")
+  tab.click("Cut and drop")
+  expect says(tab, "Every end lands within 0.7 cm, so yours passes too.")
+}
+
+test "an overlooked tilt is put down to the line" {
+  exercise = Exercise { task: :sketch, head: :average, cut: Cut { lift: 90, tilt: -30 } }
+  tab = sketched(open_at(exercise), right_at_90)
+  expect heading(tab) == "Look again at the line"
+  expect says(tab, "with a square line. This line leans in toward the crown")
+}
+
+test "a crown that's dropped through the skull is put down to the head" {
+  exercise = Exercise { task: :sketch, head: :round, cut: Cut { lift: 90 } }
+  tab = sketched(open_at(exercise), [265, 205, 168, 150, 154, 168, 190])
+  expect heading(tab) == "Look again at the head" and says(tab, "getting around the skull")
+}
+
+test "cut hair keeps its lengths when it's lifted again, and meets the line at its own lift" {
+  tab = sketched(open_tab("/"), right_at_45)
+  for lift in [15, 90, 135, 180] {
+    tab.type("Lift the cut hair again", "{lift}")
+    expect drawn_lengths(tab) == right_at_90
+    expect tab.count(css(".cutting-line")) == (if lift == 90 { 1 } else { 0 })
+  }
+
+  tab.click("Replay")
+  expect tab.value("Lift the cut hair again") == "0" and tab.count(css(".gap")) == 0
+  wait(3s)
+  expect tab.count(css(".gap")) == 5
+}
+
+test "a double click neither skips the result nor the next exercise" {
+  tab = open_tab("/")
+  place_ends(tab, right_at_90)
+  tab.double_click("Cut and drop")
+  expect heading(tab) == "That's where it falls"
+  wait(1s)
+  tab.double_click("Next exercise")
+  expect tab.texts(css(".eyebrow")) == ["Exercise 2"] and tab.is_disabled("Cut and drop")
+}
