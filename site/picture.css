@@ -70,3 +70,24 @@
 .gap-halo { stroke: var(--backdrop); stroke-width: 3.8 }
 .settled { animation: appear 0.4s }
 @keyframes appear { from { opacity: 0 } }
+
+.outline.earlier { --ink: light-dark(#7b6fa8, #b3a6e6) }
+.outline.earlier .hem { stroke-dasharray: 3 2.5 }
+.outline.earlier .tip { r: 2px; fill: var(--ink) }
+
+.legend {
+  position: absolute;
+  inset: 0.9rem auto auto 1rem;
+  display: grid;
+  gap: 0.15rem;
+  margin: 0;
+  color: var(--muted-foreground);
+  font-size: 0.8rem;
+  pointer-events: none;
+}
+
+.legend span { display: flex; align-items: center; gap: 0.5rem }
+.legend span::before { content: ""; box-sizing: border-box; width: 0.8rem }
+.key-dots::before { height: 0.8rem; border: 2px solid var(--pencil); border-radius: 50% }
+.key-earlier::before { border-top: 2px dashed light-dark(#7b6fa8, #b3a6e6) }
+.key-ruler::before { height: 0.45rem; background: linear-gradient(90deg, #d68a43 42%, #4b3229 0 58%, #d68a43 0) }

@@ -48,6 +48,7 @@ h2 { font-family: var(--font-heading); font-size: 1.75rem; line-height: 1.15 }
 
 .easel {
   grid-area: easel;
+  position: relative;
   align-self: start;
   margin: 0;
   overflow: hidden;
@@ -73,6 +74,13 @@ h2 { font-family: var(--font-heading); font-size: 1.75rem; line-height: 1.15 }
 .facts div { flex: auto; padding: 0.45rem 0.65rem; border: 1px solid var(--rule); border-radius: var(--radius) }
 .facts dt { color: var(--muted-foreground); font-size: 0.75rem }
 .facts dd { margin: 0; font-weight: 700 }
+
+.facts .changed { border-color: var(--pencil); background: color-mix(in srgb, var(--pencil) 12%, transparent) }
+
+.pair-note { display: flex; align-items: center; gap: 0.75rem; padding: 0.7rem 0.9rem; border-radius: var(--radius); background: color-mix(in srgb, var(--pencil) 9%, transparent); font-size: 0.9rem }
+.pair-note p { margin: 0 }
+.pair-note .photo { flex: none; width: 5.6rem; margin: 0; padding: 0.25rem; rotate: none; box-shadow: none }
+.pair-note .photo figcaption { padding-top: 0.15rem; font-size: 0.85rem }
 
 .end-sliders { display: grid; grid-template-columns: 1fr 1fr; gap: 0.5rem 1.25rem; font-size: 0.85rem }
 

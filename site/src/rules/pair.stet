@@ -3,6 +3,8 @@ import json { Json }
 import ./cut { Cut, Lift, max_lift, max_tilt }
 import ./diagnosis { Factor }
 import ./exercise { Exercise }
+import ./head { Strand }
+import ./path { gravity, max_length }
 
 pub type Pair {
   pub readonly factor: Factor,
@@ -57,4 +59,10 @@ fn lifts_around(missed: Exercise) -> (Exercise, Exercise) {
     Exercise { ..missed, cut: Cut { ..missed.cut, lift: low + lift_gap } },
     Exercise { ..missed, cut: Cut { ..missed.cut, lift: low } },
   )
+}
+
+// How many millimeters higher a strand's end hangs in the second half than in the first.
+pub fn Pair.rise(self, strand: Strand) -> Int {
+  (before, after) = (@first.target().path(strand, gravity), @second.target().path(strand, gravity))
+  (before.tip().y - after.tip().y).round().to_int_clamped(-max_length, max_length)
 }

@@ -3,6 +3,8 @@ import ../rules/exercise { Exercise, Task }
 import ../saved
 import ./coaching
 import ./draft
+import ./legend { Legend }
+import ./pairing { PairNote }
 import ./question { LiftControls, LiftPicture, SketchControls, SketchPicture }
 import ./review { Review }
 import ./words
@@ -27,7 +29,7 @@ pub view Drill() {
       <Review
         key={saved.current.number}
         attempt={attempt}
-        next_label="Next exercise"
+        next_label={pairing.next_label(saved.current)}
         on.next={advance()}
       >
         <Facts exercise={@exercise} shows_lift={true}/>
@@ -44,6 +46,7 @@ view Question(exercise: Exercise) {
       :sketch => <SketchPicture exercise={exercise}/>
       :choose_lift => <LiftPicture exercise={exercise}/>
     }
+    <Legend dots={words.dots_name(exercise.task)} shows_earlier={pairing.earlier is not none}/>
   </figure>
   <div class="desk">
     <Facts exercise={exercise} shows_lift={exercise.task == :sketch}/>
@@ -51,42 +54,55 @@ view Question(exercise: Exercise) {
       :sketch => <SketchControls on.submit={submit()}/>
       :choose_lift => <LiftControls exercise={exercise} on.submit={submit()}/>
     }
+    <PairNote/>
   </div>
 }
 
-table Prompt | title: Str                      | instruction: Str {
-  sketch     | "Where will it fall?"           | "This section is about to be cut on the red line and let go. Drag the dots to where each strand will end, or draw a line across them. The filled dot is given."
-  choose     | "Which lift leaves this shape?" | "Drag the hair up or down until a cut on the red line would fall onto the dots."
+table question(task: Task) -> Str {
+  :sketch      => "Where will it fall?"
+  :choose_lift => "Which lift leaves this shape?"
+}
+
+fn instruction(task: Task) -> Text {
+  match task {
+    :sketch => "This section is about to be cut on the red line and let go. Drag each dot to where "
+      + "its strand will end, or draw one line across them all. The filled dot is the guide, and is given."
+    :choose_lift => "Drag the hair up or down, until a cut on the red line would leave its ends "
+      + "hanging on the dots. Any lift that lands close enough passes."
+  }
 }
 
 view Brief(exercise: Exercise) {
-  live prompt = if exercise.task == :sketch { Prompt.sketch } else { Prompt.choose }
   live verdict = saved.current.attempt?.verdict
 
   <div class="brief">
-    <p class="eyebrow">"Exercise {saved.current.number}"</p>
+    <p class="eyebrow">{pairing.title(saved.current)}</p>
     <h2
       id="drill-heading"
       tabindex="-1"
       class.passed={@verdict == :passed}
       class.missed={(@verdict else :passed) != :passed}
     >
-      {@verdict.map(coaching.headline) else @prompt.title}
+      {@verdict.map(coaching.headline) else question(exercise.task)}
     </h2>
-    <p>{saved.current.attempt.map(coaching.explanation) else @prompt.instruction}</p>
+    <p>{saved.current.attempt.map(coaching.explanation) else instruction(exercise.task)}</p>
   </div>
 }
 
 view Facts(exercise: Exercise, shows_lift: Bool) {
   <dl class="facts">
-    <div>
+    <div class.changed={pairing.factor == :lift}>
       <dt>"Lift"</dt>
       <dd>
         if shows_lift { "{exercise.cut.lift}°" } else { "?" }
       </dd>
     </div>
-    <div><dt>"Line"</dt><dd>{words.line_name(exercise.cut.tilt)}</dd></div>
-    <div><dt>"Head"</dt><dd>{words.head_name(exercise.head)}</dd></div>
+    <div class.changed={pairing.factor == :line}>
+      <dt>"Line"</dt><dd>{words.line_name(exercise.cut.tilt)}</dd>
+    </div>
+    <div class.changed={pairing.factor == :curvature}>
+      <dt>"Head"</dt><dd>{words.head_name(exercise.head)}</dd>
+    </div>
     <div><dt>"Guide"</dt><dd>"{exercise.cut.guide_cm} cm"</dd></div>
   </dl>
 }

@@ -72,7 +72,7 @@ test "a half-made sketch outlasts a visit to the free cut, but not its exercise"
   tab.click("Drill")
   expect sketch_heights(tab)[6] == 192
   tab.click("Cut and drop")
-  tab.click("Next exercise")
+  tab.click("Practice the lift")
   expect tab.texts(css(".eyebrow"))[0].starts_with("Exercise 2") and tab.is_disabled("Cut and drop")
 }
 
@@ -115,7 +115,7 @@ test "a miss is still a miss after a reload, and in another tab" {
   tab.click("Cut and drop")
   tab.reload()
   expect heading(tab) == "Look again at the lift" and heading(other) == "Look again at the lift"
-  other.click("Next exercise")
+  other.click("Practice the lift")
   expect heading(tab) == "Where will it fall?" and other.is_disabled("Cut and drop")
 }
 

@@ -13,6 +13,7 @@ import ../rules/plane { Point }
 import ../rules/sketch { shortest_end }
 import ./controls { LiftSlider, Slider }
 import ./draft
+import ./pairing { EarlierOutline }
 import ./words
 
 pub view SketchPicture(exercise: Exercise) {
@@ -31,6 +32,7 @@ pub view SketchPicture(exercise: Exercise) {
   >
     <Hold hair={hair.uncut(exercise.head)} cut={exercise.cut}/>
     <Dial head={exercise.head} lift={exercise.cut.lift}/>
+    <EarlierOutline/>
     <Pad sketch={draft.current.sketch}/>
   </Stage>
 }
@@ -73,6 +75,7 @@ pub view LiftPicture(exercise: Exercise) {
     on.drag={aim(value)}
   >
     <Hold hair={hair.uncut(exercise.head)} cut={Cut { ..exercise.cut, lift: @lift }}/>
+    <EarlierOutline/>
     <Outline kind="target" head={exercise.head} ends={exercise.target().ends}/>
     <Dial head={exercise.head} lift={@lift}/>
   </Stage>

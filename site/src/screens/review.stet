@@ -11,6 +11,8 @@ import ../rules/hair
 import ../rules/path { Pull, gravity }
 import ../rules/record { Attempt }
 import ./controls { LiftSlider }
+import ./legend { Legend }
+import ./pairing { PairNote }
 import ./words
 
 // `children` go at the top of the desk.
@@ -20,6 +22,7 @@ pub view Review(attempt: Attempt, next_label: Str, on.next, children: view()) {
 
   <figure class="easel">
     <Picture key={@replays} attempt={attempt} lifted_to={@lifted_to} on.lift={@lifted_to = value}/>
+    <Legend dots={words.dots_name(attempt.exercise.task)}/>
   </figure>
   <div class="desk">
     children()
@@ -44,6 +47,7 @@ pub view Review(attempt: Attempt, next_label: Str, on.next, children: view()) {
       lift={@lifted_to else 0}
       on.slide={@lifted_to = value}
     />
+    <PairNote/>
   </div>
 }
 

@@ -10,6 +10,7 @@ import ../rules/hair { Hair }
 import ../rules/head { Head }
 import ../rules/path
 import ./controls { GuideSlider, LiftSlider, TiltSlider }
+import ./legend { Legend }
 import ./words
 
 var section = hair.uncut(:average)
@@ -51,7 +52,10 @@ pub view Studio() {
         "Drag the hair to lift it, and the thin lines show where it would fall. Cut again to build on what's left."
       </p>
     </hgroup>
-    <figure class="easel"><Picture/></figure>
+    <figure class="easel">
+      <Picture/>
+      if @before_cut is none { <Legend dots="Where it would fall"/> }
+    </figure>
     <div class="desk">
       <LiftSlider lift={@plan.lift} on.slide={hold(Cut { ..@plan, lift: value })}/>
       <TiltSlider tilt={@plan.tilt} on.slide={hold(Cut { ..@plan, tilt: value })}/>

@@ -1,5 +1,7 @@
 // What the page calls things.
 import ../rules/cut { Tilt }
+import ../rules/diagnosis { Factor }
+import ../rules/exercise { Task }
 import ../rules/head { Head, Strand }
 import ../rules/record { Band }
 
@@ -7,6 +9,12 @@ pub table head_name(head: Head) -> Str {
   :flat    => "Flat"
   :average => "Average"
   :round   => "Round"
+}
+
+pub table factor_name(factor: Factor) -> Str {
+  :lift      => "the lift"
+  :line      => "the line"
+  :curvature => "the head"
 }
 
 pub fn line_name(tilt: Tilt) -> Text {
@@ -22,6 +30,11 @@ pub table strand_name(strand: Strand) -> Str {
   4 => "Below guide"
   5 => "Above nape"
   6 => "Nape"
+}
+
+pub table dots_name(task: Task) -> Str {
+  :sketch      => "Your sketch"
+  :choose_lift => "The shape to cut"
 }
 
 pub fn centimeters(millimeters: Size) -> Text { "{millimeters / 10}.{millimeters % 10} cm" }

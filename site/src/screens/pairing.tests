@@ -1,0 +1,78 @@
+import test_tabs { BrowserTab, css, open_tab }
+import ../reading { drawn_lengths, heading, open_at, place_ends, points_of }
+import ../rules/cut { Cut }
+
+with test_tabs
+
+fn hand_in(tab: BrowserTab, ends: [Int]) {
+  place_ends(tab, ends)
+  tab.click("Cut and drop")
+}
+
+// The held locks are drawn up to the line, so their lengths are the right answer.
+fn pass(tab: BrowserTab) { hand_in(tab, drawn_lengths(tab)) }
+
+fn facts(tab: BrowserTab) -> List<Text> { tab.texts(css(".facts dd")) }
+
+test "a mistake about the lift brings two exercises that change only the lift" {
+  tab = open_tab("/")
+  hand_in(tab, [232, 201, 173, 150, 131, 117, 111])
+  tab.click("Practice the lift")
+  expect tab.texts(css(".eyebrow")) == ["Exercise 2 · Pair on the lift, 1 of 2"]
+  expect facts(tab) == ["135°", "Square", "Average", "15 cm"]
+  expect tab.texts(css(".changed dt")) == ["Lift"] and tab.count(css(".earlier")) == 0
+  pass(tab)
+  tab.click("Second of the pair")
+  tab.reload()
+  expect facts(tab) == ["75°", "Square", "Average", "15 cm"]
+
+  // At 135° the nape fell out of the section, and kept its full length.
+  expect points_of(tab, ".earlier .hem")[6].y == 270.0
+  expect tab.texts(css(".pair-note figcaption")) == ["135°"]
+  pass(tab)
+  expect tab.texts(css(".pair-note figcaption")) == ["135°", "75°"]
+  tab.click("Next exercise")
+  expect tab.texts(css(".eyebrow")) == ["Exercise 4"] and tab.count(css(".changed")) == 0
+}
+
+test "a mistake about the line brings two that change only the line, and says what that did" {
+  tab = open_at(Exercise { task: :sketch, head: :average, cut: Cut { lift: 90, tilt: 30 } })
+  hand_in(tab, [185, 165, 154, 150, 152, 159, 174])
+  tab.click("Practice the line")
+  expect facts(tab) == ["90°", "30°, crown shorter", "Average", "15 cm"]
+  pass(tab)
+  tab.click("Second of the pair")
+  expect facts(tab) == ["90°", "30°, crown longer", "Average", "15 cm"]
+  pass(tab)
+
+  // The crown goes from 140 to 230 mm, a millimeter of it sideways, and the nape from 197 to 128.
+  expect tab.has_text(
+    css(".pair-note"),
+    "the crown's end 8.9 cm lower and the nape's 6.9 cm higher",
+  )
+}
+
+test "a mistake about the head's curve brings two that change only the head" {
+  tab = open_at(Exercise { task: :sketch, head: :round, cut: Cut { lift: 90 } })
+  hand_in(tab, [265, 205, 168, 150, 154, 168, 190])
+  tab.click("Practice the head")
+  expect facts(tab) == ["90°", "Square", "Flat", "15 cm"]
+  pass(tab)
+  tab.click("Second of the pair")
+  expect facts(tab) == ["90°", "Square", "Round", "15 cm"]
+  expect tab.texts(css(".changed dt")) == ["Head"]
+}
+
+test "a pair of lifts to choose doesn't give away the second's answer" {
+  tab = open_at(Exercise { task: :choose_lift, head: :average, cut: Cut { lift: 90 } })
+  tab.type("Lift", "0")
+  tab.click("Cut and drop")
+  tab.click("Practice the lift")
+  tab.type("Lift", "135")
+  tab.click("Cut and drop")
+  tab.click("Second of the pair")
+  expect heading(tab) == "Which lift leaves this shape?" and not tab.screen().contains("75°")
+  tab.type("Lift", "80")
+  tab.click("Cut and drop")
+  expect heading(tab) == "That's where it falls" and tab.screen().contains("75°")
+}
