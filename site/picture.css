@@ -91,3 +91,9 @@
 .key-dots::before { height: 0.8rem; border: 2px solid var(--pencil); border-radius: 50% }
 .key-earlier::before { border-top: 2px dashed light-dark(#7b6fa8, #b3a6e6) }
 .key-ruler::before { height: 0.45rem; background: linear-gradient(90deg, #d68a43 42%, #4b3229 0 58%, #d68a43 0) }
+
+.wedge path { fill: color-mix(in srgb, var(--tone) 18%, var(--backdrop)); stroke: var(--tone); stroke-width: 1.2; stroke-linejoin: round }
+.wedge.untried path { fill: none; stroke-dasharray: 3 3 }
+.wedge text { fill: var(--tone) }
+.wedge .angle { font: 700 24px var(--font-heading) }
+.wedge .score { font-size: 13px }

@@ -114,10 +114,29 @@ h2 { font-family: var(--font-heading); font-size: 1.75rem; line-height: 1.15 }
 .offsets b { font-weight: 400 }
 .offsets .out b { color: var(--cut); font-weight: 700 }
 
+/* Progress */
+
+.untried { --tone: var(--muted-foreground) }
+.misjudged { --tone: var(--cut) }
+.settling { --tone: var(--fair) }
+.steady { --tone: var(--good) }
+
+.angles { margin: 0 }
+.grade { color: var(--tone); font-size: 0.85rem; font-weight: 700 }
+
+.angle-strip { display: flex; gap: 0.3rem; margin: 0 0 0 auto; padding: 0; list-style: none; font-size: 0.8rem }
+.angle-strip li { margin: 0; padding: 0.1rem 0.55rem; border: 1px solid var(--tone); border-radius: 1rem; color: var(--tone) }
+.angle-strip .untried { border-style: dashed }
+.angle-strip li:not(.untried) { background: color-mix(in srgb, var(--tone) 14%, transparent); font-weight: 700 }
+
+.history { display: grid; gap: 0.75rem; margin-top: 2rem }
+.history h2 { margin: 0; font-size: 1.35rem }
+
 h2.passed { color: var(--good) }
 h2.missed { color: var(--cut) }
 
 @media (max-width: 50rem) {
+  .angle-strip { display: none }
   .salon { padding-inline: 0.75rem }
   .bench { grid-template: "brief" "easel" "desk" / minmax(0, 1fr); gap: 0.75rem }
   h1 { font-size: 1.25rem }

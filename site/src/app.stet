@@ -2,11 +2,13 @@
 // screens/.
 import widgets/tabs
 import ./screens/drill { Drill }
+import ./screens/progress { AngleStrip, Progress }
 import ./screens/studio { Studio }
 
 table Screen | title: Str {
   drill      | "Drill"
   studio     | "Free cut"
+  progress   | "Progress"
 }
 
 var screen = Screen.drill
@@ -15,6 +17,7 @@ view Page() {
   <div class="salon">
     <header>
       <h1>"Where the Hair Will Fall"</h1>
+      <AngleStrip/>
       <tabs.Tabs
         id="screens"
         aria-label="Screens"
@@ -30,6 +33,7 @@ view Page() {
         match @screen {
           :drill => <Drill/>
           :studio => <Studio/>
+          :progress => <Progress/>
         }
       </tabs.Panel>
     </main>

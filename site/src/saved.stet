@@ -17,3 +17,5 @@ pub fn advance() {
   (number, seed) = (@current.number, Random.below(1_000_000_000))
   @slot.change(it => if it.number == number { it.advance(seed) })
 }
+
+pub fn start_over() { @slot.set(Course()) }

@@ -19,12 +19,12 @@ fn drag_through(tab: BrowserTab, points: [(F64, F64)]) {
   tab.pointer_up()
 }
 
-test "the first exercise shows its cut, and can't be handed in untouched" {
+test "the first exercise shows its cut, and starts the sketch as a level line" {
   tab = open_tab("/")
   expect heading(tab) == "Where will it fall?"
   expect tab.texts(css(".facts dd")) == ["90°", "Square", "Average", "15 cm"]
   expect drawn_lengths(tab) == right_at_90
-  expect is_level(sketch_heights(tab), 142) and tab.is_disabled("Cut and drop")
+  expect is_level(sketch_heights(tab), 142) and tab.is_disabled("Clear sketch")
 }
 
 test "a line that's drawn along the true ends passes" {
@@ -37,13 +37,19 @@ test "a line that's drawn along the true ends passes" {
   expect heading(tab) == "That's where it falls"
 }
 
+test "a cut that does fall level passes with the sketch untouched" {
+  tab = open_at(Exercise { task: :sketch, head: :average, cut: Cut { lift: 15, tilt: 15 } })
+  tab.click("Cut and drop")
+  expect heading(tab) == "That's where it falls"
+}
+
 test "dragging one dot moves only that end, and Clear puts it back" {
   tab = open_tab("/")
   before = sketch_heights(tab)
   drag_through(tab, [(68.0, 142.0), (100.0, 230.0)])
   expect sketch_heights(tab) == before[..6] + [230]
   tab.click("Clear sketch")
-  expect sketch_heights(tab) == before and tab.is_disabled("Cut and drop")
+  expect sketch_heights(tab) == before and tab.is_disabled("Clear sketch")
 }
 
 test "a second finger is ignored, and an interrupted stroke is taken back" {
@@ -54,7 +60,7 @@ test "a second finger is ignored, and an interrupted stroke is taken back" {
   tab.finger_move(css(".stage"), 75.0, 220.0)
   expect sketch_heights(tab)[6] == 220 and is_level(sketch_heights(tab)[..5], 142)
   tab.cancel_touch()
-  expect is_level(sketch_heights(tab), 142) and tab.is_disabled("Cut and drop")
+  expect is_level(sketch_heights(tab), 142) and tab.is_disabled("Clear sketch")
 }
 
 test "a sketch that's just over 2 cm out on one strand misses" {
@@ -73,7 +79,7 @@ test "a half-made sketch outlasts a visit to the free cut, but not its exercise"
   expect sketch_heights(tab)[6] == 192
   tab.click("Cut and drop")
   tab.click("Practice the lift")
-  expect tab.texts(css(".eyebrow"))[0].starts_with("Exercise 2") and tab.is_disabled("Cut and drop")
+  expect tab.texts(css(".eyebrow"))[0].starts_with("Exercise 2") and tab.is_disabled("Clear sketch")
 }
 
 test "the pictured shape is the target's, and its lift is kept secret" {
@@ -116,7 +122,7 @@ test "a miss is still a miss after a reload, and in another tab" {
   tab.reload()
   expect heading(tab) == "Look again at the lift" and heading(other) == "Look again at the lift"
   other.click("Practice the lift")
-  expect heading(tab) == "Where will it fall?" and other.is_disabled("Cut and drop")
+  expect heading(tab) == "Where will it fall?" and other.is_disabled("Clear sketch")
 }
 
 test "the drill goes on when nothing can be saved" {

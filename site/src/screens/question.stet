@@ -89,9 +89,9 @@ pub view LiftControls(exercise: Exercise, on.submit) {
   <Photo hair={exercise.target()} caption="“Like this, please.”"/>
 }
 
-// An answer that hasn't been touched can't be handed in, so a stray click costs nothing.
+// This is never disabled, since the level line that a sketch starts as can be the right answer.
 view CutButton(on.submit) {
-  <button class="primary" disabled={draft.is_blank} on.click={on.submit()}>
+  <button class="primary" on.click={on.submit()}>
     <Icon name={icons.scissors}/>
     "Cut and drop"
   </button>

@@ -86,5 +86,5 @@ test "a double click neither skips the result nor the next exercise" {
   expect heading(tab) == "That's where it falls"
   wait(1s)
   tab.double_click("Next exercise")
-  expect tab.texts(css(".eyebrow")) == ["Exercise 2"] and tab.is_disabled("Cut and drop")
+  expect tab.texts(css(".eyebrow")) == ["Exercise 2"] and tab.value("Lift") == "90"
 }
