@@ -35,7 +35,13 @@
 .offcut { stroke: var(--shade); stroke-width: 5.6; opacity: 0.18 }
 
 /* A dash every 50 mm makes a ruler of a strand. */
-.ruler { stroke: #2a1208; stroke-width: 6.6; stroke-dasharray: 1.2 48.8; stroke-dashoffset: 1.2; opacity: 0.6 }
+.ruler {
+  stroke: #2a1208;
+  stroke-width: 6.6;
+  stroke-dasharray: 1.2 48.8;
+  stroke-dashoffset: 1.2;
+  opacity: 0.6;
+}
 
 .cutting-line { stroke: var(--cut); stroke-width: 1.8; stroke-dasharray: 6 3.5 }
 .cutting .blade { fill: #c3c9cf; stroke: #5c666f; stroke-width: 0.8; stroke-linejoin: round }
@@ -90,9 +96,19 @@
 .legend span::before { content: ""; box-sizing: border-box; width: 0.8rem }
 .key-dots::before { height: 0.8rem; border: 2px solid var(--pencil); border-radius: 50% }
 .key-earlier::before { border-top: 2px dashed light-dark(#7b6fa8, #b3a6e6) }
-.key-ruler::before { height: 0.45rem; background: linear-gradient(90deg, #d68a43 42%, #4b3229 0 58%, #d68a43 0) }
 
-.wedge path { fill: color-mix(in srgb, var(--tone) 18%, var(--backdrop)); stroke: var(--tone); stroke-width: 1.2; stroke-linejoin: round }
+.key-ruler::before {
+  height: 0.45rem;
+  background: linear-gradient(90deg, #d68a43 42%, #4b3229 0 58%, #d68a43 0);
+}
+
+.wedge path {
+  fill: color-mix(in srgb, var(--tone) 18%, var(--backdrop));
+  stroke: var(--tone);
+  stroke-width: 1.2;
+  stroke-linejoin: round;
+}
+
 .wedge.untried path { fill: none; stroke-dasharray: 3 3 }
 .wedge text { fill: var(--tone) }
 .wedge .angle { font: 700 24px var(--font-heading) }

@@ -20,7 +20,12 @@ html, body { background: var(--paper) }
 
 /* The frame */
 
-.salon { --easel-width: clamp(28rem, (100dvh - 5.5rem) * 0.9, 56rem); max-width: calc(var(--easel-width) + 32.25rem); margin-inline: auto; padding: 0 1.5rem 1.25rem }
+.salon {
+  --easel-width: clamp(28rem, (100dvh - 5.5rem) * 0.9, 56rem);
+  max-width: calc(var(--easel-width) + 32.25rem);
+  margin-inline: auto;
+  padding: 0 1.5rem 1.25rem;
+}
 
 .salon > header {
   display: flex;
@@ -28,7 +33,7 @@ html, body { background: var(--paper) }
   align-items: center;
   justify-content: space-between;
   gap: 0.25rem 2rem;
-  padding-block: 0.9rem;
+  padding-block: 0.8rem 1.1rem;
 }
 
 h1 { margin: 0; font-size: 1.6rem; font-style: italic; font-weight: 600 }
@@ -62,7 +67,14 @@ h2 { font-family: var(--font-heading); font-size: 1.75rem; line-height: 1.15 }
 .slider b { grid-column: 2; font-variant-numeric: tabular-nums }
 .slider input { grid-column: 1 / -1; width: 100% }
 
-.eyebrow { color: var(--pencil); font-size: 0.8rem; font-weight: 700; letter-spacing: 0.06em; text-transform: uppercase }
+.eyebrow {
+  color: var(--pencil);
+  font-size: 0.8rem;
+  font-weight: 700;
+  letter-spacing: 0.06em;
+  text-transform: uppercase;
+}
+
 #drill-heading { outline: none }
 
 /* Room for the longest explanation, so that the main button stays put. */
@@ -71,18 +83,56 @@ h2 { font-family: var(--font-heading); font-size: 1.75rem; line-height: 1.15 }
 .brief > *, [role=tablist], [role=tabpanel] { margin: 0 }
 
 .facts { display: flex; gap: 0.4rem; margin: 0 }
-.facts div { flex: auto; padding: 0.45rem 0.65rem; border: 1px solid var(--rule); border-radius: var(--radius) }
+
+.facts div {
+  flex: auto;
+  padding: 0.45rem 0.65rem;
+  border: 1px solid var(--rule);
+  border-radius: var(--radius);
+}
+
 .facts dt { color: var(--muted-foreground); font-size: 0.75rem }
 .facts dd { margin: 0; font-weight: 700 }
 
-.facts .changed { border-color: var(--pencil); background: color-mix(in srgb, var(--pencil) 12%, transparent) }
+.facts .changed {
+  border-color: var(--pencil);
+  background: color-mix(in srgb, var(--pencil) 12%, transparent);
+}
 
-.pair-note { display: flex; align-items: center; gap: 0.75rem; padding: 0.7rem 0.9rem; border-radius: var(--radius); background: color-mix(in srgb, var(--pencil) 9%, transparent); font-size: 0.9rem }
+.pair-note {
+  display: flex;
+  align-items: center;
+  gap: 0.75rem;
+  padding: 0.7rem 0.9rem;
+  border-radius: var(--radius);
+  background: color-mix(in srgb, var(--pencil) 9%, transparent);
+  font-size: 0.9rem;
+}
+
 .pair-note p { margin: 0 }
-.pair-note .photo { flex: none; width: 5.6rem; margin: 0; padding: 0.25rem; rotate: none; box-shadow: none }
+
+.pair-note .photo {
+  flex: none;
+  width: 5.6rem;
+  margin: 0;
+  padding: 0.25rem;
+  rotate: none;
+  box-shadow: none;
+}
+
 .pair-note .photo figcaption { padding-top: 0.15rem; font-size: 0.85rem }
 
-.end-sliders { display: grid; grid-template-columns: 1fr 1fr; gap: 0.5rem 1.25rem; font-size: 0.85rem }
+.desk details + details { margin-top: -1rem }
+.primer dl { display: grid; grid-template-columns: auto 1fr; gap: 0.45rem 1rem; font-size: 0.9rem }
+.primer dt { color: var(--foreground); font-weight: 700 }
+.primer dd { margin: 0; color: var(--muted-foreground) }
+
+.end-sliders {
+  display: grid;
+  grid-template-columns: 1fr 1fr;
+  gap: 0.5rem 1.25rem;
+  font-size: 0.85rem;
+}
 
 .photo {
   width: 11.5rem;
@@ -97,10 +147,24 @@ h2 { font-family: var(--font-heading); font-size: 1.75rem; line-height: 1.15 }
 
 .spread { justify-content: space-between }
 
-.lengths { display: grid; gap: 0.2rem; margin: 0; padding: 1rem 0 0; border-top: 1px solid var(--rule); font-size: 0.85rem }
+.lengths {
+  display: grid;
+  gap: 0.2rem;
+  margin: 0;
+  padding: 1rem 0 0;
+  border-top: 1px solid var(--rule);
+  font-size: 0.85rem;
+}
+
 .lengths li { display: grid; grid-template-columns: 6rem 1fr 4rem; align-items: center; margin: 0 }
 .lengths b { text-align: end; font-variant-numeric: tabular-nums }
-.lengths .bar { height: 0.5rem; border-radius: 1rem; background: var(--shade); transition: width 0.5s }
+
+.lengths .bar {
+  height: 0.5rem;
+  border-radius: 1rem;
+  background: var(--shade);
+  transition: width 0.5s;
+}
 
 .offsets { padding-top: 0.8rem; border-top: 1px solid var(--rule) }
 .offsets h3 { display: flex; justify-content: space-between; margin: 0 0 0.4rem; font-size: 0.9rem }
@@ -122,12 +186,39 @@ h2 { font-family: var(--font-heading); font-size: 1.75rem; line-height: 1.15 }
 .steady { --tone: var(--good) }
 
 .angles { margin: 0 }
+.angles small { white-space: normal }
 .grade { color: var(--tone); font-size: 0.85rem; font-weight: 700 }
 
-.angle-strip { display: flex; gap: 0.3rem; margin: 0 0 0 auto; padding: 0; list-style: none; font-size: 0.8rem }
-.angle-strip li { margin: 0; padding: 0.1rem 0.55rem; border: 1px solid var(--tone); border-radius: 1rem; color: var(--tone) }
+.angle-strip {
+  display: flex;
+  gap: 0.3rem;
+  align-items: center;
+  margin: 0;
+  padding: 0;
+  list-style: none;
+  font-size: 0.8rem;
+}
+
+.angle-strip::before {
+  content: "Your angles";
+  margin-inline-end: 0.3rem;
+  color: var(--muted-foreground);
+}
+
+.angle-strip li {
+  margin: 0;
+  padding: 0.1rem 0.55rem;
+  border: 1px solid var(--tone);
+  border-radius: 1rem;
+  color: var(--tone);
+}
+
 .angle-strip .untried { border-style: dashed }
-.angle-strip li:not(.untried) { background: color-mix(in srgb, var(--tone) 14%, transparent); font-weight: 700 }
+
+.angle-strip li:not(.untried) {
+  background: color-mix(in srgb, var(--tone) 14%, transparent);
+  font-weight: 700;
+}
 
 .history { display: grid; gap: 0.75rem; margin-top: 2rem }
 .history h2 { margin: 0; font-size: 1.35rem }
@@ -138,7 +229,18 @@ h2.missed { color: var(--cut) }
 @media (max-width: 50rem) {
   .angle-strip { display: none }
   .salon { padding-inline: 0.75rem }
-  .bench { grid-template: "brief" "easel" "desk" / minmax(0, 1fr); gap: 0.75rem }
+  .salon > header { padding-block: 0.6rem 0.8rem }
+  .bench { display: flex; flex-direction: column; gap: 0.75rem; max-width: 34rem; margin-inline: auto }
+  .easel { align-self: stretch }
+  .legend { inset: 0.5rem auto auto 0.7rem; gap: 0; font-size: 0.7rem }
+  .facts { font-size: 0.9rem }
+  .facts div { padding-inline: 0.5rem }
   h1 { font-size: 1.25rem }
   h2 { font-size: 1.35rem }
+}
+
+/* On a tall phone, the picture stays in view while its sliders are scrolled to. */
+@media (max-width: 30rem) and (min-height: 44rem) {
+  .easel:has(.interactive) { position: sticky; top: 0; z-index: 1 }
+  .desk :is(button, input, summary) { scroll-margin-top: 110vw }
 }

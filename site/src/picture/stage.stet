@@ -29,7 +29,7 @@ pub view Stage(
     role="img"
     aria-label={label}
     on.pointerdown={
-      if not is_interactive or event.button != 0 or @pointer is not none { return }
+      if not is_interactive or event.button != 0 or (@pointer else event.id) != event.id { return }
       @pointer = event.id
       on.press(place(event))
     }

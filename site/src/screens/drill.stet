@@ -5,6 +5,7 @@ import ./coaching
 import ./draft
 import ./legend { Legend }
 import ./pairing { PairNote }
+import ./primer { Primer }
 import ./question { LiftControls, LiftPicture, SketchControls, SketchPicture }
 import ./review { Review }
 import ./words
@@ -55,6 +56,7 @@ view Question(exercise: Exercise) {
       :choose_lift => <LiftControls exercise={exercise} on.submit={submit()}/>
     }
     <PairNote/>
+    <Primer is_open={saved.current.number == 1}/>
   </div>
 }
 

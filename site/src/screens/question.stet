@@ -17,6 +17,9 @@ import ./pairing { EarlierOutline }
 import ./words
 
 pub view SketchPicture(exercise: Exercise) {
+  // The picture may have gone away in the middle of a stroke, and never heard it end.
+  task end_old_stroke { draft.change(it => it.sketch.release()) }
+
   <Stage
     label="A section held at {exercise.cut.lift}°, with your sketch of where it will fall"
     head={exercise.head}

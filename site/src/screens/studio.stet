@@ -46,12 +46,12 @@ fn step_back() {
 
 pub view Studio() {
   <div class="bench">
-    <hgroup class="brief">
+    <div class="brief">
       <h2>"Try any cut"</h2>
       <p>
         "Drag the hair to lift it, and the thin lines show where it would fall. Cut again to build on what's left."
       </p>
-    </hgroup>
+    </div>
     <figure class="easel">
       <Picture/>
       if @before_cut is none { <Legend dots="Where it would fall"/> }

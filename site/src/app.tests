@@ -1,0 +1,57 @@
+import test_tabs { BrowserTab, css, open_blank_tab, open_tab, wait }
+import ./reading { heading, points_of }
+
+with test_tabs
+
+fn open_phone() -> BrowserTab {
+  tab = open_blank_tab()
+  tab.add_touch_screen()
+  tab.resize(360, 740)
+  tab.visit("/")
+  tab
+}
+
+test "every screen fits a phone" {
+  tab = open_phone()
+  for step in ["Place the ends with sliders", "Cut and drop", "Free cut", "Progress"] {
+    tab.click(step)
+    expect not tab.overflows_horizontally(css("html"))
+  }
+}
+
+test "a fingertip picks up an end that it only lands near" {
+  tab = open_phone()
+  tab.finger_down(css(".stage"), 56.0, 148.0)
+  tab.finger_move(css(".stage"), 56.0, 240.0)
+  tab.finger_up()
+  expect points_of(tab, ".sketch .hem")[6].y.is_near(240.0, 2.0)
+}
+
+test "a stroke that's left behind on another screen leaves no pencil line" {
+  tab = open_tab("/")
+  tab.point_at(css(".stage"), 200.0, 200.0)
+  tab.pointer_down()
+  tab.point_at(css(".stage"), 250.0, 200.0)
+  expect tab.attribute(css(".trace"), "points") != ""
+  tab.press_in("Drill", "right")
+  tab.pointer_up()
+  tab.click("Drill")
+  expect tab.attribute(css(".trace"), "points") == ""
+}
+
+test "the primer is open for the first exercise only" {
+  tab = open_tab("/")
+  expect tab.is_visible("The middle strand, which the cut's length is measured along.")
+  tab.click("Cut and drop")
+  wait(1s)
+  tab.click("Practice the lift")
+  expect heading(tab) == "Where will it fall?"
+  expect not tab.is_visible("The middle strand, which the cut's length is measured along.")
+}
+
+test "no run of clicks, typing and reloads breaks the page" {
+  set_time_limit(120s)
+  tab = open_tab("/")
+  tab.set_frame_rate(2)
+  tab.run_random_steps(150)
+}
