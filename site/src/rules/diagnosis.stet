@@ -1,6 +1,5 @@
 // Works out which misreading of a cut would account for a wrong answer. It's a best guess, since a
 // little more lift and a tilted line leave much the same shape.
-import arrays
 import json { Json }
 import ./cut { Cut, Lift, Tilt, degree_step, max_lift }
 import ./exercise { Answer, Exercise }
@@ -93,5 +92,5 @@ fn without_drape(real: hair.Hair) -> Ends {
 
 // Moves each end by its shift, less the guide's, since the apprentice is shown where that ends.
 fn shifted(ends: Ends, shift: fn(head.Strand) -> F64) -> Ends {
-  arrays.filled_by(strand => nearest_length(F64(ends[strand]) + shift(strand) - shift(guide)))
+  hair.ends_by(strand => nearest_length(F64(ends[strand]) + shift(strand) - shift(guide)))
 }

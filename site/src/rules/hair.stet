@@ -1,5 +1,4 @@
 // A section of hair on a head. Cutting is the only thing that can change one.
-import arrays
 import ./cut { Cut }
 import ./head { Head, Strand, strand_count }
 import ./path { Length, Path, Pull, gravity, max_length }
@@ -7,6 +6,12 @@ import ./plane { Line, point }
 
 // How far from its root each strand ends.
 pub type Ends = [Length; strand_count]
+
+pub fn ends_by(length_of: fn(Strand) -> Length) -> Ends {
+  var ends: Ends = [0; strand_count]
+  for strand in 0..strand_count { ends[strand] = length_of(strand) }
+  ends
+}
 
 // Uncut hair hangs level, down to this far below the middle of the skull.
 pub const uncut_hem = 270.0
@@ -17,7 +22,7 @@ pub fn uncut(head: Head) -> Hair {
   claim result.head == head
 
   hem = Line { through: point(0.0, uncut_hem), facing: 0.0 }
-  Hair { head, ends: arrays.filled_by(strand => reach(head, strand, gravity, hem)) }
+  Hair { head, ends: ends_by(strand => reach(head, strand, gravity, hem)) }
 }
 
 // What a cut leaves of uncut hair.
