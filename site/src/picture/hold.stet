@@ -1,5 +1,5 @@
 // A section that's lifted and ready to cut, with its protractor, cutting line and scissors.
-import ../rules/cut { Cut, Lift }
+import ../rules/cut { Cut, Lift, degree_step, max_lift }
 import ../rules/hair { Hair }
 import ../rules/head { Head, Strand, guide, strand_count }
 import ../rules/path { max_length }
@@ -55,19 +55,19 @@ fn crossing(head: Head, cut: Cut, strand: Strand) -> Point {
 
 const dial_radius = 236.0
 
+fn tick_length(degrees: Int) -> F64 {
+  if degrees % 45 == 0 { 12.0 } else if degrees % 15 == 0 { 7.0 } else { 3.0 }
+}
+
 // A protractor around the guide's root, which shows the lift.
 pub view Dial(head: Head, lift: Lift) {
-  live center = head.root(guide)
-
-  <g class="dial" transform={svg.placed(@center)}>
-    for degrees in 0..=180 by 5 {
+  <g class="dial" transform={svg.placed(head.root(guide))}>
+    // The lowest ticks are left out, since they'd be taken for marks on the hanging strands.
+    for degrees in 15..=max_lift by degree_step {
       <line
         class.major={degrees % 45 == 0}
         transform="rotate({-degrees})"
-        y1={
-          dial_radius
-            - (if degrees % 45 == 0 { 12.0 } else if degrees % 15 == 0 { 7.0 } else { 3.0 })
-        }
+        y1={dial_radius - tick_length(degrees)}
         y2={dial_radius}
       />
     }

@@ -34,8 +34,11 @@ test "the nape falls out of a section that's held straight up, and keeps its len
 test "every cut leaves the guide at its length, and no strand shaved off" (head: Head, cut: Cut) {
   ends = after_cut(head, cut).ends
   expect ends[guide] == cut.guide_cm * 10
-  expect ends.all(length => length >= 10)
+  expect ends.all(length => length >= 8)
 }
+
+// This is the closest that the scissors come to the scalp.
+expect after_cut(:round, Cut { lift: 180, tilt: -30, guide_cm: 12 }).ends[0] == 8
 
 test "a strand that was trimmed ends on the cutting line" (head: Head, cut: Cut) {
   hair = after_cut(head, cut)

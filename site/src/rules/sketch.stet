@@ -12,7 +12,8 @@ const pencil_reach = 7.0
 // A pencil that's this near is right on the strand, so it marks it again in the same stroke.
 const on_strand = 1.0
 
-pub const shortest_end = 10
+// No cut leaves a strand shorter than this.
+pub const shortest_end = 5
 
 // A press on a strand's end drags just that end. A press anywhere else draws, and marks each strand
 // where the pencil came nearest to it.

@@ -35,6 +35,21 @@ test "tracing the true outline passes, from either end" (head: Head, cut: Cut, i
   expect exercise.is_passed_by(:sketched(traced(Sketch(exercise), [run_up] + tips).ends))
 }
 
+// The shortest guide leaves the shortest strands.
+test "a sketch can be set exactly to any target, at every lift and tilt" {
+  set_time_limit(120s)
+  head = each(Head.flat, Head.average, Head.round)
+  for lift in 0..=180 by 5 {
+    for tilt in -30..=30 by 5 {
+      exercise = Exercise { task: :sketch, head, cut: Cut { lift, tilt, guide_cm: 12 } }
+      target = exercise.target().ends
+      var sketch = Sketch(exercise)
+      for strand, length in target { sketch.set_end(strand, length) }
+      expect sketch.ends == target
+    }
+  }
+}
+
 test "a tap marks only the nearest strand, and a tap away from the hair marks none" {
   expect traced(fresh(), [point(79.0, 220.0)]).ends == [260, 219, 183, 150, 120, 170, 69]
   expect traced(fresh(), [point(250.0, 220.0)]) == fresh()
@@ -47,7 +62,7 @@ test "an end that's picked up slides along its own strand, even if the pointer s
 
 test "an end stops at the uncut length, and short of the scalp" {
   expect traced(fresh(), [point(69.0, 143.0), point(69.0, 900.0)]).ends[6] == 197
-  expect traced(fresh(), [point(69.0, 143.0), point(69.0, -900.0)]).ends[6] == 10
+  expect traced(fresh(), [point(69.0, 143.0), point(69.0, -900.0)]).ends[6] == 5
 }
 
 test "a stroke that doubles back keeps its later crossing" {

@@ -19,7 +19,8 @@ pub fn explanation(attempt: Attempt) -> Text {
   cause = match attempt.verdict {
     :passed => return "{pass_summary(attempt)} {takeaway(exercise.cut)}"
     :misread(misreading) => misreading_text(attempt, misreading)
-    :unexplained => "No one slip accounts for this. Follow each strand from its root to the line, and then lay that length along its fall."
+    :unexplained => "No one slip accounts for this. Follow each strand from its root to the "
+      + "line, and then lay that length along its fall."
   }
 
   if attempt.answer is :lifted(lift) {
@@ -39,7 +40,8 @@ fn pass_summary(attempt: Attempt) -> Text {
   gap = widest_gap(exercise.outcome(attempt.answer).ends, exercise.expected(attempt.answer))
   match attempt.answer {
     :lifted(lift) if lift == exercise.cut.lift => "{lift}° is the very lift that made the picture."
-    :lifted(lift) => "{lifts_compared(lift, exercise.cut)} Every end lands within {centimeters(gap)}, so yours passes too."
+    :lifted(lift) => lifts_compared(lift, exercise.cut)
+      + " Every end lands within {centimeters(gap)}, so yours passes too."
     :sketched(_) if gap == 0 => "Every end of your sketch is exact."
     :sketched(_) => "Every end of your sketch is within {centimeters(gap)}."
   }
@@ -53,9 +55,9 @@ fn misreading_text(attempt: Attempt, misreading: Misreading) -> Text {
   cut = attempt.exercise.cut_made(attempt.answer)
   is_sketch = attempt.answer is :sketched(_)
   likeness = if is_sketch {
-    "Your sketch is close to what you'd get"
+    "Your sketch looks most like what you'd get"
   } else {
-    "Your lift would come close"
+    "Your lift would have done better"
   }
 
   match misreading {
@@ -66,7 +68,8 @@ fn misreading_text(attempt: Attempt, misreading: Misreading) -> Text {
     :other_line(_) => "{likeness} with the line tilted the other way. {tilt_effect(cut.tilt)}"
     :other_head(other) =>
       "{likeness} on the {other.name} head. {curve_effect(attempt.exercise.head, other)}"
-    :no_drape => "{likeness} if each strand dropped straight from its root. But the upper ones spend length on getting around the skull, so they end higher."
+    :no_drape => "{likeness} if each strand dropped straight from its root. But the upper ones "
+      + "spend length on getting around the skull, so they end higher."
   }
 }
 

@@ -44,7 +44,8 @@ pub view PairNote() {
     :first_of(pair) if not @is_answered => {
       <aside class="pair-note">
         <p>
-          "This is a cut that you missed, with only {factor_name(pair.factor)} changed. It changes once more in the next exercise."
+          "This is a cut that you missed, with only {factor_name(pair.factor)} changed. "
+          "It changes once more in the next exercise."
         </p>
       </aside>
     }

@@ -5,7 +5,8 @@ pub view Primer(is_open: Bool) {
     <dl>
       <dt>"Lift"</dt>
       <dd>
-        "The angle that the section is held at: 0° hangs down, 90° is straight out and 180° is straight up."
+        "The angle that the section is held at: "
+        "0° hangs down, 90° is straight out and 180° is straight up."
       </dd>
       <dt>"Line"</dt>
       <dd>

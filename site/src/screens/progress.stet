@@ -32,7 +32,8 @@ pub view Progress() {
       <p class="eyebrow">"{@learned.passed} of {@learned.answered} passed"</p>
       <h2>{summary(@learned)}</h2>
       <p>
-        "Each angle is judged by its last {tries_judged} tries, and those that you misjudge come up most often."
+        "Each angle is judged by its last {tries_judged} tries, "
+        "and those that you misjudge come up most often."
       </p>
     </div>
     <figure class="easel">

@@ -19,7 +19,7 @@ fn says(tab: BrowserTab, words: Str) -> Bool { tab.has_text(css(".brief"), words
 
 test "a sketch of 45° for a cut at 90° is named, measured and marked" {
   tab = sketched(open_tab("/"), right_at_45)
-  expect says(tab, "close to what you'd get at 45°, but this was held at 90°. More lift")
+  expect says(tab, "most like what you'd get at 45°, but this was held at 90°. More lift")
   expect tab.texts(css(".offsets b")) == [
     "4.7 cm long", "3.6 cm long", "1.9 cm long", "exact", "2.1 cm short", "4.2 cm short",
     "6.3 cm short",

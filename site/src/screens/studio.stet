@@ -49,7 +49,8 @@ pub view Studio() {
     <div class="brief">
       <h2>"Try any cut"</h2>
       <p>
-        "Drag the hair to lift it, and the thin lines show where it would fall. Cut again to build on what's left."
+        "Drag the hair to lift it, and the thin lines show where it would fall. "
+        "Cut again to build on what's left."
       </p>
     </div>
     <figure class="easel">

@@ -55,7 +55,7 @@ pub table band_name(band: Band) -> Str {
 pub table lesson(band: Band) -> Str {
   :down  => "With little or no lift, the hair stays about where it was cut."
   :low   => "A low lift stacks the ends close together, which builds weight."
-  :level => "Held near level, the strands are cut to similar lengths, so each ends well above the one beneath."
-  :high  => "Above level, the crown is nearest the line, so it's cut short and the weight comes out."
-  :up    => "Held overhead, the crown is cut shortest, and the nape doesn't reach the line, so it keeps its length."
+  :level => "Near level, the strands are cut to similar lengths, so each ends above the next."
+  :high  => "Above level, the upper strands are cut shortest, which takes the weight out."
+  :up    => "Overhead, the crown is cut shortest, and the nape doesn't reach the line at all."
 }
