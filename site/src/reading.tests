@@ -5,7 +5,10 @@ import ./rules/exercise { Exercise }
 import ./rules/plane { Point, point }
 
 pub fn points_of(tab: BrowserTab, selector: Str) -> List<Point> {
-  text = tab.attribute(css(selector), "points") else panic("that has no points")
+  parse_points(tab.attribute(css(selector), "points") else panic("that has no points"))
+}
+
+pub fn parse_points(text: Str) -> List<Point> {
   text.split(' ').list().map(pair => {
     (x, y) = pair.cut(',')
     point(x.to_float() else panic("no x"), y?.to_float() else panic("no y"))

@@ -1,6 +1,7 @@
 import test_tabs { BrowserTab, css, open_tab, wait }
-import ../reading { drawn_lengths, heading, open_at, place_ends, points_of }
+import ../reading { drawn_lengths, heading, open_at, parse_points, place_ends, points_of }
 import ../rules/cut { Cut }
+import ../rules/head { Head }
 
 with test_tabs
 
@@ -143,4 +144,22 @@ test "a damaged save starts the drill afresh" {
   )
   tab.reload()
   expect tab.texts(css(".facts dd")) == ["90°", "Square", "Average", "15 cm"]
+}
+
+test "the lanes run down to the uncut hem, and each offcut starts at the line" {
+  tab = open_tab("/")
+  for strand, length in right_at_90 {
+    lane = points_of(tab, ".pad :nth-child({strand + 1} of .lane)")
+    expect lane[lane.size - 1].y.is_near(270.0, 0.5)
+    expect tab.attribute(css(".offcut.strand-{strand}"), "stroke-dasharray") == "0 {length} 1000"
+  }
+}
+
+test "the skull that's drawn is the one that the strands grow from" {
+  (head, back) = each((Head.flat, 74.0), (Head.average, 92.0), (Head.round, 114.0))
+  tab = open_at(Exercise { task: :sketch, head, cut: Cut { lift: 90 } })
+  outline = tab.attribute(css(".stage .mannequin > .pinned"), "d") else panic("no skull")
+  skull = parse_points(outline.cut('L').1?.cut_text(" C").0 else panic("no curve"))
+  expect (skull.map(at => at.x).max() else 0.0).is_near(back, 0.5)
+  expect points_of(tab, ".stage .lock.strand-3 .body")[0].x.is_near(back, 0.5)
 }

@@ -60,3 +60,15 @@ test "starting over asks first, and then goes back to the first exercise" {
   expect tab.texts(css(".eyebrow")) == ["Exercise 1"] and tab.is_disabled("Clear sketch")
   expect tab.count(css(".angle-strip .untried")) == 5
 }
+
+test "the fan runs from straight down to straight up, with each label in its own wedge" {
+  tab = open_tab("/")
+  tab.click("Progress")
+  var below = F64.infinity()
+  for number in 1..=5 {
+    label = tab.bounding_box(css(".wedge:nth-child({number}) .angle"))
+    wedge = tab.bounding_box(css(".wedge:nth-child({number}) path"))
+    expect wedge.y < label.y < wedge.y + wedge.height and label.y < below
+    below = label.y
+  }
+}

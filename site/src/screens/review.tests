@@ -1,6 +1,7 @@
 import test_tabs { BrowserTab, css, open_tab, wait }
 import ../reading { drawn_lengths, drawn_tip, heading, open_at, place_ends, points_of }
 import ../rules/cut { Cut }
+import ../rules/diagnosis
 import ../rules/exercise { Exercise }
 
 with test_tabs
@@ -87,4 +88,25 @@ test "a double click neither skips the result nor the next exercise" {
   wait(1s)
   tab.double_click("Next exercise")
   expect tab.texts(css(".eyebrow")) == ["Exercise 2"] and tab.value("Lift") == "90"
+}
+
+test "a gap is marked from the nearer end to the further one" {
+  tab = sketched(open_tab("/"), right_at_90[..6] + [111])
+  wait(3s)
+  expect tab.attribute(css(".settled > g:first-child"), "stroke-dasharray") == "0 111 1000"
+  expect points_of(tab, ".gap").last()?.y == 73.0 + 174.0
+}
+
+test "a flat head's outline on the round head is told that this one curves more" {
+  cut = Cut { lift: 75 }
+  flat_outline = diagnosis.pictured(:round, cut, :other_head(:flat))
+  tab = sketched(open_at(Exercise { task: :sketch, head: :round, cut }), flat_outline)
+  expect says(tab, "on the flat head. This one curves more")
+}
+
+test "someone who asks for less motion gets the fallen hair at once" {
+  tab = open_tab("/")
+  tab.set_reduced_motion(true)
+  tab.click("Cut and drop")
+  expect tab.count(css(".gap")) == 6 and drawn_tip(tab, 6).y == 73.0 + 174.0
 }

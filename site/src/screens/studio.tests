@@ -90,3 +90,13 @@ test "another head starts with fresh hair, but the same head keeps its cut" {
   tab.click("Round")
   expect listed(tab)[0] == "41.3 cm" and drawn_lengths(tab)[0] == 206
 }
+
+test "the protractor's reading sits at the lift, and the bars are to scale" {
+  tab = open_studio()
+  tab.type("Lift", "30")
+  expect tab.attribute(css(".reading"), "transform") == "translate(118.00,204.38) rotate(0.0)"
+  tab.click("Cut and drop")
+
+  // The guide is 15 cm, of the 45 cm that a full bar stands for.
+  expect (tab.attribute(css(".lengths .strand-3 .bar"), "style") else "").contains("33%")
+}
