@@ -43,7 +43,9 @@ h2 { font-family: var(--font-heading); font-size: 1.75rem; line-height: 1.15 }
 
 .bench {
   display: grid;
-  grid-template: "easel brief" auto "easel desk" 1fr / minmax(0, var(--easel-width)) minmax(20rem, 27rem);
+  grid-template-areas: "easel brief" "easel desk";
+  grid-template-rows: auto 1fr;
+  grid-template-columns: minmax(0, var(--easel-width)) clamp(21rem, 36vw, 27rem);
   justify-content: center;
   gap: 1.1rem 2.25rem;
 }
