@@ -95,6 +95,7 @@ h2 { font-family: var(--font-heading); font-size: 1.75rem; line-height: 1.15 }
 
 .facts dt { color: var(--muted-foreground); font-size: 0.75rem }
 .facts dd { margin: 0; font-weight: 700 }
+.facts :last-child dd { white-space: nowrap }
 
 .facts .changed {
   border-color: var(--pencil);
