@@ -26,6 +26,13 @@ pub type Course {
   pub readonly owed: List<Pair> = [],
   pub readonly record: Record = Record(),
 }
+  // The result that's shown is this exercise's.
+  claim if @attempt is some(attempt) { attempt.exercise == @step.exercise() }
+  // At most one pair waits on each factor.
+  // allow(slow-guard): there are only three factors
+  claim every later in 0..@owed.size {
+    every earlier in 0..later { @owed[earlier].factor != @owed[later].factor }
+  }
 
 pub Course is Json
 
@@ -37,14 +44,23 @@ pub fn Course.submit(edit self, answer: Answer) {
   claim if old @attempt is none {
     @attempt == record.judge(@step.exercise(), answer)
       and @record.answered == old @record.answered + 1
+      and @record.passed == old @record.passed + (if @attempt?.verdict == :passed { 1 } else { 0 })
+      and @record.attempts.last() == @attempt
   }
 
-  claim @step == old @step
+  claim @step == old @step and @number == old @number
 
-  // A mistake that's put down to a factor earns a pair on that factor.
+  // A mistake that's put down to a factor earns a pair on that factor, and nothing else earns one.
   claim if old @attempt is none and @attempt?.blamed_factor() is some(factor) {
-    @owed.last() == pair.after_miss(@step.exercise(), factor)
+    @owed
+      == (old @owed).filter(waiting => waiting.factor != factor)
+        + [pair.after_miss(@step.exercise(), factor)]
+  } else {
+    @owed == old @owed
   }
+
+  // No answer costs the apprentice the practice that an earlier mistake earned.
+  claim every waiting in old @owed { @owed.has(waiting) or @owed.last()?.factor == waiting.factor }
 
   if @attempt is not none { return }
 
@@ -62,12 +78,25 @@ pub fn Course.submit(edit self, answer: Answer) {
 pub fn Course.advance(edit self, seed: Int) {
   claim if old @attempt is none { identical(self, old self) }
   claim @attempt is none and @record == old @record
+  claim if old @attempt is not none { @number == old @number + 1 }
   claim if old @attempt is not none {
     match old @step {
-      :single(_) => if (old @owed).last() is some(pair) { @step == :first_of(pair) }
+      :single(_) => if (old @owed).last() is some(pair) {
+        @step == :first_of(pair) and @owed + [pair] == old @owed
+      } else {
+        @step is :single(_) and @owed.is_empty()
+      }
       :first_of(pair) => @step == :second_of(pair) and @owed == old @owed
       :second_of(_) => @step is :single(_) and @owed == old @owed
     }
+  }
+
+  // A pair stops waiting only by being shown.
+  claim every waiting in old @owed { @owed.has(waiting) or @step == :first_of(waiting) }
+
+  // The button that moves on names the pair that comes.
+  claim if old @attempt is not none {
+    (old self).next_pair() == (if @step is :first_of(pair) { some(pair) } else { none })
   }
 
   if @attempt is none { return }

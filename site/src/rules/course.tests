@@ -1,4 +1,5 @@
 import ./cut { Cut }
+import ./diagnosis { Factor }
 import ./hair
 
 fn right(course: Course) -> Answer {
@@ -54,4 +55,62 @@ test "a course reads back as it was saved, at any point" (answers: [Answer; 3]) 
     course.submit(answer)
     expect json.try_decode<Course>(json.encode(course)) == course
   }
+}
+
+// A sketch that follows a misreading exactly, so that it's put down to that misreading's factor.
+fn misread_as(course: Course, misreading: diagnosis.Misreading) -> Answer {
+  exercise = course.step.exercise()
+  :sketched(diagnosis.pictured(exercise.head, exercise.cut, misreading))
+}
+
+fn waiting(course: Course) -> List<Factor> { course.owed.map(pair => pair.factor) }
+
+// Both halves of a pair are missed, one on the line and one on the head.
+fn owing_line_and_head() -> Course {
+  missed = Exercise { task: :sketch, head: :round, cut: Cut { lift: 90, tilt: 30 } }
+  var course = Course { step: :first_of(pair.after_miss(missed, :line)) }
+  play(edit course, misread_as(course, :other_line(0)))
+  play(edit course, misread_as(course, :no_drape))
+  course
+}
+
+test "pairs on all three factors wait together, and are each shown, latest first" {
+  var course = owing_line_and_head()
+  expect waiting(course) == [:line, :curvature]
+
+  course.step = :single(picker.opener)
+  course.submit(sketched_at(45))
+  expect waiting(course) == [:line, :curvature, :lift]
+
+  var shown = List<Text>()
+  for _ in 0..10 {
+    course.advance(1)
+    shown.push(match course.step {
+      :single(_) => "fresh"
+      :first_of(pair) => "{pair.factor.name} 1"
+      :second_of(pair) => "{pair.factor.name} 2"
+    })
+
+    course.submit(right(course))
+  }
+
+  expect shown.join(", ")
+    == "lift 1, lift 2, fresh, curvature 1, curvature 2, fresh, line 1, line 2, fresh, fresh"
+}
+
+test "a later miss replaces the waiting pair on its own factor, and no other" {
+  var course = owing_line_and_head()
+  on_the_head = course.owed[1]
+  later = Exercise { task: :sketch, head: :average, cut: Cut { lift: 45, tilt: 30 } }
+  course.step = :single(later)
+  course.submit(misread_as(course, :other_line(0)))
+  expect course.owed == [on_the_head, pair.after_miss(later, :line)]
+}
+
+test "a second answer to an exercise changes nothing" {
+  var course = Course()
+  course.submit(sketched_at(45))
+  missed = course
+  course.submit(right(course))
+  expect course == missed and course.record.answered == 1
 }
