@@ -6,16 +6,15 @@ import ./rules/exercise { Answer }
 live slot = storage.slot("course", Course())
 pub live current = @slot.value
 
-// Another tab may have moved on since this one was drawn, so these two check that they're still
-// about the exercise that was on the screen.
+// `@current` is what this tab shows, and `it` is what any tab saved last.
 pub fn submit(answer: Answer) {
-  (number, step) = (@current.number, @current.step)
-  @slot.change(it => if it.number == number and it.step == step { it.submit(answer) })
+  shown = @current.place()
+  @slot.change(it => it.submit_at(shown, answer))
 }
 
 pub fn advance() {
-  (number, seed) = (@current.number, Random.below(1_000_000_000))
-  @slot.change(it => if it.number == number { it.advance(seed) })
+  (shown, seed) = (@current.place(), Random.below(1_000_000_000))
+  @slot.change(it => it.advance_from(shown, seed))
 }
 
 pub fn start_over() { @slot.set(Course()) }

@@ -38,7 +38,41 @@ pub Course is Json
 
 pub fn Course.new() -> Course { Course {} }
 
-pub fn Course.submit(edit self, answer: Answer) {
+// Which exercise a course is at. The number alone doesn't say, since starting over repeats it.
+pub data Place { number: Int, step: Step }
+
+pub fn Course.place(self) -> Place {
+  claim result.number == @number and result.step == @step
+
+  Place { number: @number, step: @step }
+}
+
+// Another tab may have moved on since this one was drawn. So the page answers and moves on only by
+// these two, which are told the place that was on its screen.
+pub fn Course.submit_at(edit self, shown: Place, answer: Answer) {
+  spec is_current = shown.number == old @number and shown.step == old @step
+  claim if is_current and old @attempt is none {
+    @attempt == record.judge(shown.step.exercise(), answer)
+      and @record.answered == old @record.answered + 1
+  } else {
+    identical(self, old self)
+  }
+
+  if @place() == shown { @submit(answer) }
+}
+
+pub fn Course.advance_from(edit self, shown: Place, seed: Int) {
+  spec is_current = shown.number == old @number and shown.step == old @step
+  claim if is_current and old @attempt is not none {
+    @number == shown.number + 1 and @attempt is none
+  } else {
+    identical(self, old self)
+  }
+
+  if @place() == shown { @advance(seed) }
+}
+
+fn Course.submit(edit self, answer: Answer) {
   // An exercise is counted once, however often it's answered.
   claim if old @attempt is not none { identical(self, old self) }
   claim if old @attempt is none {
@@ -75,7 +109,7 @@ pub fn Course.submit(edit self, answer: Answer) {
 
 // Moves on from an answered exercise. A fresh one always follows a pair, so that someone who keeps
 // missing isn't held on one cut.
-pub fn Course.advance(edit self, seed: Int) {
+fn Course.advance(edit self, seed: Int) {
   claim if old @attempt is none { identical(self, old self) }
   claim @attempt is none and @record == old @record
   claim if old @attempt is not none { @number == old @number + 1 }
