@@ -15,7 +15,8 @@ pub table Band | middle: Lift | lowest: Lift | highest: Lift {
 }
 
 pub fn band_of(lift: Lift) -> Band {
-  claim result.lowest <= lift <= result.highest
+  claim every band: Band { (band == result) == (band.lowest <= lift <= band.highest) }
+  claim every band: Band { (lift - result.middle).abs() <= (lift - band.middle).abs() }
 
   Band.all[(lift + 22) / 45]
 }
@@ -29,6 +30,12 @@ pub Attempt is Json
 pub fn judge(exercise: Exercise, answer: Answer) -> Attempt {
   claim (result.verdict == :passed) == exercise.is_passed_by(answer)
   claim result.exercise == exercise and result.answer == answer
+  claim if result.verdict != :passed {
+    match diagnosis.diagnose(exercise, answer) {
+      some(misreading) => result.verdict == :misread(misreading)
+      none => result.verdict == :unexplained
+    }
+  }
 
   verdict: Verdict = if exercise.is_passed_by(answer) {
     :passed
@@ -42,6 +49,13 @@ pub fn judge(exercise: Exercise, answer: Answer) -> Attempt {
 }
 
 pub fn Attempt.blamed_factor(self) -> Factor? {
+  claim match @verdict {
+    :passed | :unexplained => result is none
+    :misread(:other_lift(_)) => result == :lift
+    :misread(:other_line(_)) => result == :line
+    :misread(:other_head(_)) | :misread(:no_drape) => result == :curvature
+  }
+
   if @verdict is :misread(misreading) { factor_of(misreading) } else { none }
 }
 
@@ -76,6 +90,9 @@ pub fn Record.add(edit self, attempt: Attempt) {
   claim @passed == old @passed + (if attempt.verdict == :passed { 1 } else { 0 })
   claim @attempts.last() == attempt
 
+  // Only the oldest attempt is ever forgotten, and only to keep to a hundred.
+  claim @attempts == (old @attempts)[(if old @attempts.size < 100 { 0 } else { 1 })..] + [attempt]
+
   if @attempts.size >= max_attempts_kept { _ = @attempts.remove(0) }
   @attempts.push(attempt)
   @answered += 1
@@ -90,7 +107,37 @@ pub fn Record.misses_on(self, factor: Factor) -> Int {
 // and is negative if the apprentice pictures less layering than they get.
 pub data Standing { tries: Size, misses: Size, drift: Int? }
 
+// A pass, a miss on the lift and a miss that nothing explains are all tries at the exercise's
+// angle.
+spec fn is_try_at(band: Band, attempt: Attempt) -> Bool {
+  band.lowest <= attempt.exercise.cut.lift <= band.highest
+    and attempt.verdict is :passed | :misread(:other_lift(_)) | :unexplained
+}
+
+spec fn last_four_tries(record: Record, band: Band) -> [Attempt] {
+  tries = record.attempts.filter(attempt => is_try_at(band, attempt))
+  tries[max(0, tries.size - 4)..]
+}
+
+// How far the lift that was pictured is above the one that the hair was cut at.
+spec fn lean(attempt: Attempt) -> Int? {
+  match (attempt.verdict, attempt.answer) {
+    (:misread(:other_lift(pictured)), :sketched(_)) => pictured - attempt.exercise.cut.lift
+    (:misread(:other_lift(pictured)), :lifted(chosen)) => pictured - chosen
+    else => none
+  }
+}
+
 pub fn Record.standing(self, band: Band) -> Standing {
+  claim result.tries == last_four_tries(self, band).size
+  claim result.misses == last_four_tries(self, band).count(attempt => attempt.verdict != :passed)
+  spec leans = last_four_tries(self, band).filter_map(attempt => lean(attempt))
+  claim if leans.is_empty() {
+    result.drift is none
+  } else {
+    result.drift == leans.sum() / leans.size
+  }
+
   all = @attempts.filter(it => band_of(it.exercise.cut.lift) == band and it.tests_lift())
   latest = all[max(0, all.size - tries_judged)..]
   drifts = latest.filter_map(attempt => attempt.drift())
@@ -104,7 +151,29 @@ pub fn Record.standing(self, band: Band) -> Standing {
 pub type Grade = untried | misjudged | settling | steady
 
 pub fn Standing.grade(self) -> Grade {
+  claim (result == :untried) == (@tries == 0)
+  claim (result == :misjudged) == (@tries > 0 and @misses >= @tries - @misses)
+  claim (result == :steady) == (@tries >= 2 and @misses == 0)
+
   if @tries == 0 { return :untried }
   if 2 * @misses >= @tries { return :misjudged }
   if @misses == 0 and @tries >= 2 { :steady } else { :settling }
+}
+
+// Nobody is told to work on an angle that they never got wrong, whatever else they missed.
+pub proof fn is_not_blamed_unfairly(record: Record, band: Band) {
+  claim if record.standing(band).grade() == :misjudged {
+    any attempt in record.attempts {
+      band.lowest <= attempt.exercise.cut.lift <= band.highest
+        and attempt.verdict is :misread(:other_lift(_)) | :unexplained
+    }
+  }
+}
+
+// Nobody is told that an angle is steady or untried just after they got it wrong.
+pub proof fn is_not_praised_after_a_miss(record: Record) {
+  claim if record.attempts.last() is some(latest)
+      and latest.verdict is :misread(:other_lift(_)) | :unexplained {
+    record.standing(band_of(latest.exercise.cut.lift)).grade() is :misjudged | :settling
+  }
 }

@@ -55,3 +55,48 @@ test "only the latest hundred attempts are kept, but all are counted" {
   expect (record.attempts.size, record.answered, record.passed) == (100, 101, 100)
   expect record.misses_on(:lift) == 0
 }
+
+// The record takes a verdict as it's given, so these tests choose theirs.
+fn judged(lift: Lift, verdict: Verdict) -> Attempt {
+  exercise = Exercise { task: :sketch, head: :average, cut: Cut { lift } }
+  Attempt { exercise, answer: :sketched([150; 7]), verdict }
+}
+
+fn standing_after(verdicts: [Verdict]) -> Standing {
+  record_of(verdicts.map(verdict => judged(90, verdict))).standing(:level)
+}
+
+test "a miss on the head neither counts against the angle nor pushes an older try out" {
+  miss = Verdict.misread(each(Misreading.no_drape, Misreading.other_head(:flat)))
+  expect standing_after([miss]).grade() == :untried
+  expect standing_after([:passed, :passed, miss, miss, miss, miss])
+    == Standing { tries: 2, misses: 0, drift: none }
+}
+
+test "a miss that nothing explains counts against the angle, but leans neither way" {
+  expect standing_after([:unexplained]) == Standing { tries: 1, misses: 1, drift: none }
+  expect standing_after([:unexplained, :misread(:other_lift(120))])
+    == Standing { tries: 2, misses: 2, drift: 30 }
+}
+
+test "the lean is that of the last four tries only" {
+  (low, high) = (Verdict.misread(:other_lift(0)), Verdict.misread(:other_lift(110)))
+  expect standing_after([low, high, :passed, :passed]).drift == -35
+  expect standing_after([low, high, :passed, :passed, :passed]).drift == 20
+}
+
+test "a chosen lift is a try at the picture's angle, and not at the one that was chosen" {
+  exercise = Exercise { task: :choose_lift, head: :average, cut: Cut { lift: 135 } }
+  record = record_of([judge(exercise, :lifted(45))])
+  expect Band.all.map(band => record.standing(band).tries) == [0, 0, 0, 1, 0]
+}
+
+test "each miss is counted under its own factor" {
+  verdicts: List<Verdict> = [
+    :passed, :unexplained, :misread(:other_lift(0)), :misread(:other_line(30)),
+    :misread(:other_line(-30)), :misread(:no_drape), :misread(:no_drape),
+    :misread(:other_head(:flat)),
+  ]
+  record = record_of(verdicts.map(verdict => judged(90, verdict)))
+  expect Factor.all.map(factor => record.misses_on(factor)) == [1, 2, 3]
+}
