@@ -28,6 +28,13 @@ data Suspect { misreading: Misreading, leftover: Int }
 pub fn diagnose(exercise: Exercise, answer: Answer) -> Misreading? {
   claim if exercise.is_passed_by(answer) { result is none }
 
+  // Nobody is told of a slip that doesn't fit their answer, or goes without one when some slip
+  // does.
+  claim if result is some(misreading) { fits(exercise, answer, misreading) }
+  claim if result is none and not exercise.is_passed_by(answer) {
+    every misreading: Misreading { not fits(exercise, answer, misreading) }
+  }
+
   if exercise.is_passed_by(answer) { return none }
 
   (head, cut) = (exercise.head, exercise.cut_made(answer))
@@ -38,23 +45,78 @@ pub fn diagnose(exercise: Exercise, answer: Answer) -> Misreading? {
     leftover: error(pictured(head, cut, misreading), expected),
   })
 
-  // Some lift comes near almost any sloping hem, so a misread line or head goes first if it
-  // accounts for nine tenths of the error.
+  likeliest(suspects, whole)?.misreading
+}
+
+// Whether the drill looks for this slip, and it would account for half of the answer's error.
+spec fn fits(exercise: Exercise, answer: Answer, misreading: Misreading) -> Bool {
+  (head, cut, expected) = (exercise.head, exercise.cut_made(answer), exercise.expected(answer))
+  whole = error(exercise.outcome(answer).ends, expected)
+  is_tried(head, cut, misreading)
+    and removes(50, whole, error(pictured(head, cut, misreading), expected))
+}
+
+// Some lift comes near almost any sloping hem, so a misread line or head goes first if it accounts
+// for nine tenths of the error.
+fn likeliest(suspects: [Suspect], whole: Int) -> Suspect? {
+  require whole >= 0
+  claim (result is none) == (every other in suspects { not removes(50, whole, other.leftover) })
+  claim if result is some(best) { suspects.has(best) and removes(50, whole, best.leftover) }
+  claim if result is some(best) {
+    every other in suspects {
+      if goes_first(other, whole) == goes_first(best, whole) {
+        best.leftover <= other.leftover
+      } else {
+        goes_first(best, whole)
+      }
+    }
+  }
+
   strong = suspects.filter(it => factor_of(it.misreading) != :lift and 10 * it.leftover <= whole)
   likely = if strong.is_empty() { suspects.filter(it => 2 * it.leftover <= whole) } else { strong }
-  likely.min_by(it => it.leftover)?.misreading
+  likely.min_by(it => it.leftover)
+}
+
+spec fn goes_first(suspect: Suspect, whole: Int) -> Bool {
+  suspect.misreading is not :other_lift(_) and removes(90, whole, suspect.leftover)
+}
+
+spec fn removes(percent: Int, whole: Int, leftover: Int) -> Bool {
+  100 * (whole - leftover) >= percent * whole
+}
+
+// The slips that the drill looks for. Each differs from what was really there.
+spec fn is_tried(head: Head, cut: Cut, misreading: Misreading) -> Bool {
+  match misreading {
+    :other_lift(lift) => lift != cut.lift
+    :other_line(tilt) => cut.tilt != 0 and (tilt == 0 or tilt == -cut.tilt)
+    :other_head(other) => other != head
+    :no_drape => true
+  }
 }
 
 // The sum of the squares of the gaps between two sets of ends.
 fn error(a: Ends, b: Ends) -> Int {
+  claim result == range_list(0, strand_count).sum(strand => (a[strand] - b[strand]).pow(2))
+  claim result >= 0
+
   var total = 0
   for strand in 0..strand_count { total += (a[strand] - b[strand]).pow(2) }
   total
 }
 
 fn misreadings(head: Head, cut: Cut) -> List<Misreading> {
+  claim every misreading: Misreading { result.has(misreading) == is_tried(head, cut, misreading) }
+
   var found: List<Misreading> = [:no_drape]
-  for other in Head.all {
+  for at, other in Head.all {
+    invariant every misreading: Misreading {
+      found.has(misreading) == match misreading {
+        :other_head(listed) => listed != head and Int(listed) < at
+        else => misreading == :no_drape
+      }
+    }
+
     if other != head { found.push(:other_head(other)) }
   }
 
@@ -62,6 +124,13 @@ fn misreadings(head: Head, cut: Cut) -> List<Misreading> {
   if cut.tilt != 0 { found.extend([:other_line(0), :other_line(-cut.tilt)]) }
 
   for lift in 0..=max_lift by degree_step {
+    invariant every misreading: Misreading {
+      found.has(misreading) == match misreading {
+        :other_lift(listed) => listed != cut.lift and listed < lift
+        else => is_tried(head, cut, misreading)
+      }
+    }
+
     if lift != cut.lift { found.push(:other_lift(lift)) }
   }
 

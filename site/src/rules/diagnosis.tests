@@ -64,3 +64,27 @@ test "a wrong lift always gets an explanation" (head: Head, cut: Cut, lift: Lift
   exercise = Exercise { task: :choose_lift, head, cut }
   expect (diagnose(exercise, :lifted(lift)) is none) == exercise.is_passed_by(:lifted(lift))
 }
+
+// Both are sketches of 45° with a zigzag on top, and the nearest shape to each is that of 55°. It
+// leaves 5,606 of the first one's error of 11,576, and 6,342 of the second one's 12,080.
+test "a slip that accounts for just over half of the error is named, and just under half isn't" {
+  exercise = sketch_of(:average, Cut { lift: 90 })
+  expect diagnose(exercise, :sketched([200, 233, 141, 150, 163, 85, 143])) == :other_lift(55)
+  expect diagnose(exercise, :sketched([198, 235, 139, 150, 165, 83, 145])) is none
+}
+
+test "the line goes before a lift that fits better only if it accounts for nine tenths" {
+  lift = Suspect { misreading: :other_lift(45), leftover: 0 }
+  for (leftover, wins) in [(100, true), (101, false)] {
+    line = Suspect { misreading: :other_line(0), leftover }
+    expect likeliest([lift, line], 1000) == (if wins { line } else { lift })
+  }
+}
+
+test "whatever is pictured, the guide ends where the apprentice was shown" (
+  head: Head,
+  cut: Cut,
+  misreading: Misreading,
+) {
+  expect pictured(head, cut, misreading)[guide] == cut.guide_cm * 10
+}
