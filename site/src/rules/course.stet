@@ -125,6 +125,11 @@ fn Course.advance(edit self, seed: Int) {
     }
   }
 
+  // Only a pair brings a tilted line or another head early.
+  claim if old @attempt is not none and @step is :single(fresh) {
+    (@record.passed >= 3 or fresh.cut.tilt == 0) and (@record.passed >= 6 or fresh.head == :average)
+  }
+
   // A pair stops waiting only by being shown.
   claim every waiting in old @owed { @owed.has(waiting) or @step == :first_of(waiting) }
 

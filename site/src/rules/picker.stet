@@ -18,7 +18,17 @@ table weight(grade: Grade) -> F64 {
   :steady    => 1.0
 }
 
+// A misjudged angle is the likeliest to come up, and no angle is ever dropped.
+claim every grade: Grade {
+  weight(grade) > 0.0 and (grade == :misjudged or weight(grade) < weight(:misjudged))
+}
+
 pub fn pick(record: Record, edit rng: Rng) -> Exercise {
+  // A beginner never gets a tilted line or another head from here.
+  claim if record.passed < 3 { result.cut.tilt == 0 }
+  claim if record.passed < 6 { result.head == :average }
+  claim if result.task == :sketch { result.cut.lift >= 30 }
+
   weights = Band.all.map(band => weight(record.standing(band).grade()))
   band = Band.all[rng.weighted(weights) else panic("every band has a weight")]
   lifts = [band.middle - 15, band.middle, band.middle + 15].filter(lift => 0 <= lift <= max_lift)

@@ -40,3 +40,33 @@ test "after a few passes, every head, tilt and lift comes up" {
 test "hair that's held down is never set as a sketch" {
   expect picks(Record()).all(exercise => (exercise.task == :sketch) == (exercise.cut.lift >= 30))
 }
+
+fn record_with(passes: Int, misses: Int) -> Record {
+  var record = Record()
+  (passed, missed) =
+    (judge(opener, :sketched(opener.target().ends)), judge(opener, :sketched([9; 7])))
+  for _ in 0..passes { record.add(passed) }
+  for _ in 0..misses { record.add(missed) }
+  record
+}
+
+test "tilted lines come in at the third pass and other heads at the sixth, and misses don't count" {
+  (passes, tilts, heads) = each((0, 1, 1), (2, 1, 1), (3, 3, 1), (5, 3, 1), (6, 3, 3))
+  picked = picks(record_with(passes, each(0, 7)))
+  expect Set.of(picked.map(exercise => exercise.cut.tilt)).size == tilts
+  expect Set.of(picked.map(exercise => exercise.head)).size == heads
+}
+
+test "an untried angle comes up more than one that's settling, and that more than a steady one" {
+  var record = Record()
+  for lift in [0, 0, 45, 135, 135, 180, 180] {
+    record.add(
+      judge(Exercise { task: :choose_lift, head: :average, cut: Cut { lift } }, :lifted(lift))
+    )
+  }
+
+  // The weights are 1, 3, 5, 1 and 1, so 600 picks should give about 55, 164, 273, 55 and 55.
+  picked = picks(record)
+  counts = Band.all.map(band => picked.count(exercise => band_of(exercise.cut.lift) == band))
+  expect 30 < counts[0] < 80 and 130 < counts[1] < 200 and 235 < counts[2] < 310
+}
