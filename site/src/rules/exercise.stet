@@ -19,7 +19,11 @@ pub Exercise is Json
 pub type Answer = sketched(Ends) | lifted(Lift)
 pub Answer is Json
 
-pub fn Exercise.target(self) -> Hair { hair.after_cut(@head, @cut) }
+pub fn Exercise.target(self) -> Hair {
+  claim result == hair.uncut(@head).trimmed(@cut) and result.head == @head
+
+  hair.after_cut(@head, @cut)
+}
 
 // The cut that's made once the answer is in. The lift is all that an apprentice chooses.
 pub fn Exercise.cut_made(self, answer: Answer) -> Cut {
@@ -44,6 +48,9 @@ pub fn Exercise.expected(self, answer: Answer) -> Ends {
 pub fn Exercise.offsets(self, answer: Answer) -> List<Int> {
   claim result.size == strand_count
 
+  // The figures that are shown never contradict the verdict.
+  claim @is_passed_by(answer) == result.all(offset => offset.abs() <= @task.tolerance)
+
   offered = if answer is :sketched(ends) { ends } else { @outcome(answer).ends }
   target = @target().ends
   List.filled_by(strand_count, strand => offered[strand] - target[strand])
@@ -62,9 +69,8 @@ pub fn Exercise.is_passed_by(self, answer: Answer) -> Bool {
 
 spec fn lands_on(ends: Ends, exercise: Exercise) -> Bool {
   target = hair.after_cut(exercise.head, exercise.cut).ends
-  every strand in 0..strand_count {
-    -exercise.task.tolerance <= ends[strand] - target[strand] <= exercise.task.tolerance
-  }
+  tolerance = if exercise.task == :sketch { 20 } else { 15 }
+  every strand in 0..strand_count { -tolerance <= ends[strand] - target[strand] <= tolerance }
 }
 
 // No exercise is impossible: there's a lift on the control that leaves the target exactly.

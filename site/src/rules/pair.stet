@@ -31,6 +31,19 @@ pub fn after_miss(missed: Exercise, factor: Factor) -> Pair {
   claim result.factor == factor
   claim agree_apart_from(factor, missed, result.first)
   claim agree_apart_from(factor, missed, result.second)
+  claim result.first.task == (if factor == :lift { missed.task } else { :sketch })
+
+  // The first half can't be answered by copying the result that was just shown.
+  claim result.first.head != missed.head or result.first.cut != missed.cut
+
+  spec one = result.first
+  spec other = result.second
+  claim match factor {
+    :lift => (one.cut.lift - other.cut.lift).abs() == 60
+      and min(one.cut.lift, other.cut.lift) <= missed.cut.lift <= max(one.cut.lift, other.cut.lift)
+    :line => one.cut.tilt.abs() == 30 and other.cut.tilt == -one.cut.tilt
+    :curvature => one.head != :average and other.head != :average
+  }
 
   // If only the line or the head changed, the lift to choose would be the same twice. So those
   // pairs are always sketched.

@@ -29,6 +29,11 @@ pub type Sketch {
   pub readonly ends: Ends,
   stroke: Stroke? = none,
 }
+  claim every strand in 0..strand_count { @ends[strand] <= @longest[strand] }
+  claim if @stroke is some(stroke) {
+    stroke.before[guide] == @ends[guide]
+      and every strand in 0..strand_count { stroke.before[strand] <= @longest[strand] }
+  }
 
 // A sketch starts as a level line through the end of the guide, which is given.
 pub fn Sketch.new(exercise: Exercise) -> Sketch {
@@ -42,6 +47,10 @@ pub fn Sketch.new(exercise: Exercise) -> Sketch {
 pub fn Sketch.set_end(edit self, strand: Strand, length: Int) {
   claim @ends[guide] == old @ends[guide]
   claim strand == guide or @ends[strand] <= @longest[strand]
+  claim if strand != guide and shortest_end <= length <= @longest[strand] {
+    @ends[strand] == length
+  }
+
   claim every other in 0..strand_count { other == strand or @ends[other] == old @ends[other] }
 
   if strand != guide {
@@ -51,6 +60,8 @@ pub fn Sketch.set_end(edit self, strand: Strand, length: Int) {
 
 // `grip` is how near a strand's end a press has to be to pick it up.
 pub fn Sketch.press(edit self, at: Point, grip: F64) {
+  claim @ends[guide] == old @ends[guide]
+
   gesture: Gesture = if @end_near(at, grip) is some(strand) {
     :dragging(strand)
   } else {
@@ -62,6 +73,8 @@ pub fn Sketch.press(edit self, at: Point, grip: F64) {
 }
 
 pub fn Sketch.drag(edit self, to: Point) {
+  claim @ends[guide] == old @ends[guide]
+
   var stroke = @stroke.take() else return
   match edit stroke.gesture {
     :dragging(strand) => @set_end(strand, spot_on(@lane(strand), strand, to).length)
@@ -76,6 +89,8 @@ pub fn Sketch.release(edit self) { @stroke = none }
 
 // Takes back a gesture that the apprentice didn't get to finish.
 pub fn Sketch.interrupt(edit self) {
+  claim @ends[guide] == old @ends[guide]
+
   if @stroke.take() is some(stroke) { @ends = stroke.before }
 }
 
