@@ -1,0 +1,81 @@
+// The geometry is in floating point, which the proofs don't follow. But the controls allow only
+// 12,987 cuts, so these tests try them all.
+import ./cut { Cut, Lift }
+import ./diagnosis { Factor }
+import ./exercise { Exercise, widest_gap }
+import ./hair
+import ./head { Head, guide, strand_count }
+import ./pair
+import ./sketch { Sketch }
+
+fn every_lift() -> List<Lift> { List.filled_by(37, step => step * 5) }
+
+// The 481 sketches on one head with one guide length.
+fn sketches_on(head: Head, guide_cm: cut.GuideLength) -> List<Exercise> {
+  var found = List<Exercise>()
+  for lift in every_lift() {
+    for tilt in -30..=30 by 5 {
+      found.push(Exercise { task: :sketch, head, cut: Cut { lift, tilt, guide_cm } })
+    }
+  }
+
+  found
+}
+
+test "every cut ends each strand on its line, or leaves it whole and short of the line" {
+  set_time_limit(120s)
+  head = each(Head.flat, Head.average, Head.round)
+  uncut = hair.uncut(head)
+  for exercise in sketches_on(head, each(12..=20)) {
+    (target, line) = (exercise.target(), exercise.cut.line(head))
+    expect target.ends[guide] == exercise.cut.guide_cm * 10
+    for strand in 0..strand_count {
+      overshoot = line.overshoot(target.path(strand, exercise.cut.pull()).tip())
+      expect overshoot < 0.51 and (overshoot > -0.51 or target.ends[strand] == uncut.ends[strand])
+    }
+  }
+}
+
+test "every target can be sketched exactly" {
+  set_time_limit(120s)
+  for exercise in sketches_on(each(Head.flat, Head.average, Head.round), each(12..=20)) {
+    target = exercise.target().ends
+    var sketch = Sketch(exercise)
+    for strand, length in target { sketch.set_end(strand, length) }
+    expect sketch.ends == target
+  }
+}
+
+// The lift control starts at least 45° off, so it can't pass untouched.
+test "no two lifts that are 45° or more apart leave shapes within 1.5 cm" {
+  set_time_limit(120s)
+  (head, guide_cm) = (each(Head.flat, Head.average, Head.round), each(12..=20))
+  for tilt in -30..=30 by 5 {
+    shapes = every_lift().map(lift => hair.after_cut(head, Cut { lift, tilt, guide_cm }).ends)
+    for high in 9..shapes.size {
+      for low in 0..=high - 9 { expect widest_gap(shapes[low], shapes[high]) > 15 }
+    }
+  }
+}
+
+test "in every pair on the lift or the line, the first half's ends don't pass the second" {
+  set_time_limit(120s)
+  for missed in sketches_on(each(Head.flat, Head.average, Head.round), each(12..=20)) {
+    for factor in [Factor.lift, Factor.line] {
+      // The tilt that was missed only decides the order of a pair on the line.
+      if factor == :line and missed.cut.tilt != 0 { continue }
+      halves = pair.after_miss(missed, factor)
+      expect widest_gap(halves.first.target().ends, halves.second.target().ends) > 20
+    }
+  }
+}
+
+test "in every pair on the head, some strand's length or outline differs by over 1.5 cm" {
+  set_time_limit(120s)
+  for missed in sketches_on(:average, each(12..=20)) {
+    halves = pair.after_miss(missed, :curvature)
+    (first, second) = (halves.first.target(), halves.second.target())
+    redrawn = diagnosis.pictured(second.head, missed.cut, :other_head(first.head))
+    expect widest_gap(first.ends, second.ends) > 15 or widest_gap(redrawn, second.ends) > 15
+  }
+}
