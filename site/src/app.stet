@@ -1,9 +1,14 @@
 // A haircutting drill. Its rules are in rules/, its drawings in picture/ and its screens in
 // screens/.
+import widgets/dialog
 import widgets/tabs
+import ./saved
 import ./screens/drill { Drill }
 import ./screens/progress { AngleStrip, Progress }
 import ./screens/studio { Studio }
+
+// No handler starts the course over unless the apprentice has just said yes.
+claim before saved.start_over() { dialog.confirm returned true }
 
 table Screen | title: Str {
   drill      | "Drill"

@@ -1,6 +1,7 @@
 import ./cut { Cut }
 import ./diagnosis { Factor }
 import ./hair
+import ./record { Band }
 
 fn right(course: Course) -> Answer {
   exercise = course.step.exercise()
@@ -113,4 +114,28 @@ test "a second answer to an exercise changes nothing" {
   missed = course
   course.submit(right(course))
   expect course == missed and course.record.answered == 1
+}
+
+// The whole drill, against an apprentice who pictures 45° too little lift around one angle.
+test "the drill finds the one angle that's misjudged, and the way that it leans" {
+  (weak, seed) = (each(Band.low, Band.level, Band.high), each(0..3))
+  var course = Course()
+  for _ in 0..80 {
+    exercise = course.step.exercise()
+    lift = exercise.cut.lift
+    course.submit(
+      if not (weak.lowest <= lift <= weak.highest) {
+        right(course)
+      } else if exercise.task == :sketch {
+        misread_as(course, :other_lift(max(lift - 45, 0)))
+      } else {
+        :lifted(min(lift + 45, 180))
+      }
+    )
+
+    course.advance(1000 * seed + course.number)
+  }
+
+  expect Band.all.filter(band => course.record.standing(band).grade() == :misjudged) == [weak]
+  expect course.record.standing(weak).drift is some(-55..=-25)
 }

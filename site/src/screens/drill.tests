@@ -1,5 +1,7 @@
 import test_tabs { BrowserTab, css, open_tab, wait }
-import ../reading { drawn_lengths, heading, open_at, parse_points, place_ends, points_of }
+import ../reading {
+  drawn_lengths, drawn_tip, heading, open_at, parse_points, place_ends, points_of,
+}
 import ../rules/cut { Cut }
 import ../rules/head { Head }
 
@@ -162,4 +164,44 @@ test "the skull that's drawn is the one that the strands grow from" {
   skull = parse_points(outline.cut('L').1?.cut_text(" C").0 else panic("no curve"))
   expect (skull.map(at => at.x).max() else 0.0).is_near(back, 0.5)
   expect points_of(tab, ".stage .lock.strand-3 .body")[0].x.is_near(back, 0.5)
+}
+
+fn range_of(tab: BrowserTab, label: Str) -> List<Text> {
+  ["min", "max", "step"].map(name => tab.attribute(label, name) else panic("no {name}"))
+}
+
+test "the lift slider stops at every lift that a target can have" {
+  tab = open_at(Exercise { task: :choose_lift, head: :average, cut: Cut { lift: 90 } })
+  expect range_of(tab, "Lift") == ["0", "180", "5"]
+}
+
+// This cut leaves the shortest crown of any, and a nape that the scissors never reach.
+test "the sliders reach both the shortest end and an uncut one" {
+  cut = Cut { lift: 180, tilt: -30, guide_cm: 12 }
+  tab = open_at(Exercise { task: :sketch, head: :round, cut })
+  ends = drawn_lengths(tab)
+  expect (ends[0], ends[6]) == (8, 197)
+  place_ends(tab, ends)
+  expect range_of(tab, "Nape") == ["5", "197", "1"]
+  tab.click("Cut and drop")
+  expect tab.texts(css(".offsets b")) == List.filled(7, "exact")
+}
+
+test "the pictured shape is the target's on any head and line, and stays put as the lift moves" {
+  exercise = Exercise {
+    task: :choose_lift,
+    head: each(Head.flat, Head.round),
+    cut: Cut { lift: 60, tilt: each(-30, 30), guide_cm: 13 },
+  }
+
+  tab = open_at(exercise)
+  pictured = points_of(tab, ".target .hem")
+  expect List.filled_by(7, i => points_of(tab, ".photo .strand-{i} .body").last())
+    == pictured.map(at => some(at))
+  tab.type("Lift", "60")
+  expect points_of(tab, ".target .hem") == pictured
+  tab.set_frame_rate(4)
+  tab.click("Cut and drop")
+  wait(3s)
+  expect List.filled_by(7, strand => drawn_tip(tab, strand)) == pictured
 }

@@ -1,5 +1,9 @@
+import json
 import test_tabs { BrowserTab, css, open_tab }
 import ../reading { drawn_lengths, place_ends }
+import ../rules/cut { Cut, Lift }
+import ../rules/exercise { Exercise }
+import ../rules/record { Attempt, Verdict }
 
 with test_tabs
 
@@ -71,4 +75,61 @@ test "the fan runs from straight down to straight up, with each label in its own
     expect wedge.y < label.y < wedge.y + wedge.height and label.y < below
     below = label.y
   }
+}
+
+// Opens Progress on a saved record of sketches at these lifts, with these verdicts.
+fn open_after(results: [(Lift, Verdict)]) -> BrowserTab {
+  var record = Record()
+  for (lift, verdict) in results {
+    exercise = Exercise { task: :sketch, head: :average, cut: Cut { lift } }
+    record.add(Attempt { exercise, answer: :sketched([150; 7]), verdict })
+  }
+
+  tab = open_tab("/")
+  tab.store(:local, "course", json.fill(`{"record": ?}`, record))
+  tab.click("Progress")
+  tab
+}
+
+fn twice_at(lifts: [Lift], verdict: Verdict) -> List<(Lift, Verdict)> {
+  lifts.flat_map(lift => [(lift, verdict), (lift, verdict)])
+}
+
+test "the headline names up to two weak angles, and calls them all steady only when they are" {
+  for (results, headline) in [
+    (twice_at([45, 180], :unexplained), "Work on 45° and 180°"),
+    (twice_at([0, 45, 180], :unexplained), "3 angles to work on"),
+    (twice_at([0, 45, 90, 135], :passed), "No weak angle so far"),
+    (twice_at([0, 45, 90, 135, 180], :passed), "Every angle is steady"),
+  ] {
+    tab = open_after(results)
+    expect tab.texts(css(".brief h2")) == [headline]
+    tab.close()
+  }
+}
+
+test "misses on the line and the head are counted, but no angle is blamed for them" {
+  tab = open_after(
+    twice_at([45], :misread(:no_drape)) + [(90, :misread(:other_line(30))), (135, :unexplained)]
+  )
+  expect tab.texts(css(".grade")) == ["Untried", "Misjudged", "Untried", "Untried", "Untried"]
+  expect tab.texts(css(".facts dd")) == ["0", "1", "2"]
+  expect tab.texts(css("tbody tr > :nth-child(6)"))
+    == ["Missed", "Misread the line", "Misread the head", "Misread the head"]
+}
+
+test "a lean is named from 10° either way" {
+  (pictured, lean) = each(
+    (80, "You picture the fall of a lift 10° lower."),
+    (95, "Your misses lean neither way."),
+    (100, "You picture the fall of a lift 10° higher."),
+  )
+  tab = open_after([(90, :misread(:other_lift(pictured)))])
+  expect tab.texts(css(".angles .misjudged small")) == ["0 of 1 passed. {lean}"]
+}
+
+test "the history keeps its numbers once the oldest attempts are forgotten" {
+  tab = open_after(twice_at(List.filled(51, 90), :passed))
+  expect tab.texts(css(".eyebrow")) == ["102 of 102 passed"]
+  expect tab.texts(css("tbody tr > :nth-child(1)"))[..2] == ["102", "101"]
 }

@@ -110,3 +110,52 @@ test "someone who asks for less motion gets the fallen hair at once" {
   tab.click("Cut and drop")
   expect tab.count(css(".gap")) == 6 and drawn_tip(tab, 6).y == 73.0 + 174.0
 }
+
+test "a sketch of too much lift is told what less lift does" {
+  exercise = Exercise { task: :sketch, head: :average, cut: Cut { lift: 45 } }
+  tab = sketched(open_at(exercise), right_at_90)
+  expect says(tab, "at 90°, but this was held at 45°. Less lift leaves the crown longer")
+}
+
+test "a lift that's too high is told to go lower" {
+  tab = open_at(Exercise { task: :choose_lift, head: :average, cut: Cut { lift: 45 } })
+  tab.type("Lift", "90")
+  tab.click("Cut and drop")
+  expect says(tab, "You lifted to 90°, and the picture was cut at 45°. Less lift")
+}
+
+test "a tilt that's read backward is told which way this one leans" {
+  exercise = Exercise { task: :sketch, head: :average, cut: Cut { lift: 90, tilt: 30 } }
+  tab = sketched(open_at(exercise), [140, 133, 137, 150, 168, 192, 197])
+  expect says(tab, "tilted the other way. This line leans away from the crown")
+}
+
+test "a round head's outline on the flat head is told that this one curves less" {
+  cut = Cut { lift: 75 }
+  round_outline = diagnosis.pictured(:flat, cut, :other_head(:round))
+  tab = sketched(open_at(Exercise { task: :sketch, head: :flat, cut }), round_outline)
+  expect says(tab, "on the round head. This one curves less")
+}
+
+test "a pass is given the lesson of its own angle, or of its line if that's tilted" {
+  (cut, lesson) = each(
+    (Cut { lift: 0 }, "With little or no lift"),
+    (Cut { lift: 45 }, "A low lift stacks"),
+    (Cut { lift: 90 }, "Near level"),
+    (Cut { lift: 135 }, "Above level"),
+    (Cut { lift: 180 }, "Overhead"),
+    (Cut { lift: 90, tilt: -30 }, "This line leans in"),
+  )
+  tab = open_at(Exercise { task: :choose_lift, head: :average, cut })
+  tab.type("Lift", "{cut.lift}")
+  tab.click("Cut and drop")
+  expect says(tab, "{cut.lift}° is the very lift that made the picture. {lesson}")
+}
+
+test "a strand that's exactly 2 cm out isn't marked, and one that's 2.1 cm out is" {
+  tab = sketched(open_tab("/"), [205, 144] + right_at_90[2..])
+  wait(3s)
+  expect tab.texts(css(".offsets .out span:first-child")) == ["Below crown"]
+  expect tab.count(css(".gap")) == 1
+    and tab.texts(css(".offsets small")) == ["Within 2.0 cm passes"]
+}
