@@ -47,3 +47,8 @@ pub fn place_ends(tab: BrowserTab, ends: [Int]) {
 }
 
 pub fn heading(tab: BrowserTab) -> Text { tab.texts(css("h2")).join(" | ") }
+
+// A slider's lowest value, highest value and step.
+pub fn range_of(tab: BrowserTab, label: Str) -> List<Text> {
+  ["min", "max", "step"].map(name => tab.attribute(label, name) else panic("no {name}"))
+}

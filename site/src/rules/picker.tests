@@ -70,3 +70,7 @@ test "an untried angle comes up more than one that's settling, and that more tha
   counts = Band.all.map(band => picked.count(exercise => band_of(exercise.cut.lift) == band))
   expect 30 < counts[0] < 80 and 130 < counts[1] < 200 and 235 < counts[2] < 310
 }
+
+test "guides of 13 to 16 cm come up" {
+  expect Set.of(picks(Record()).map(exercise => exercise.cut.guide_cm)) == Set.of([13, 14, 15, 16])
+}

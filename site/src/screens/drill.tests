@@ -1,6 +1,6 @@
 import test_tabs { BrowserTab, css, open_tab, wait }
 import ../reading {
-  drawn_lengths, drawn_tip, heading, open_at, parse_points, place_ends, points_of,
+  drawn_lengths, drawn_tip, heading, open_at, parse_points, place_ends, points_of, range_of,
 }
 import ../rules/cut { Cut }
 import ../rules/head { Head }
@@ -166,10 +166,6 @@ test "the skull that's drawn is the one that the strands grow from" {
   expect points_of(tab, ".stage .lock.strand-3 .body")[0].x.is_near(back, 0.5)
 }
 
-fn range_of(tab: BrowserTab, label: Str) -> List<Text> {
-  ["min", "max", "step"].map(name => tab.attribute(label, name) else panic("no {name}"))
-}
-
 test "the lift slider stops at every lift that a target can have" {
   tab = open_at(Exercise { task: :choose_lift, head: :average, cut: Cut { lift: 90 } })
   expect range_of(tab, "Lift") == ["0", "180", "5"]
@@ -204,4 +200,26 @@ test "the pictured shape is the target's on any head and line, and stays put as 
   tab.click("Cut and drop")
   wait(3s)
   expect List.filled_by(7, strand => drawn_tip(tab, strand)) == pictured
+}
+
+test "hair that's held for a choice of lift is drawn up to the exercise's own line" {
+  cut = Cut { lift: 45, tilt: -30, guide_cm: 12 }
+  tab = open_at(Exercise { task: :choose_lift, head: :average, cut })
+  tab.type("Lift", "90")
+  expect drawn_lengths(tab) == [110, 103, 107, 120, 138, 162, 189]
+}
+
+test "a half-made sketch is dropped when another tab brings another exercise or number" {
+  tab = open_tab("/")
+  place_ends(tab, right_at_90)
+  expect not tab.is_disabled("Clear sketch")
+  tab.store(
+    :local,
+    "course",
+    each(
+      `{"number": 2}`,
+      `{"step": {"single": {"task": "sketch", "head": "flat", "cut": {"lift": 90}}}}`,
+    ),
+  )
+  expect tab.is_disabled("Clear sketch")
 }

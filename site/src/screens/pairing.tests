@@ -1,6 +1,7 @@
-import test_tabs { BrowserTab, css, open_tab }
+import test_tabs { BrowserTab, css, open_tab, wait }
 import ../reading { drawn_lengths, heading, open_at, place_ends, points_of }
 import ../rules/cut { Cut }
+import ../rules/plane { Point }
 
 with test_tabs
 
@@ -45,6 +46,8 @@ test "a mistake about the line brings two that change only the line, and says wh
   expect facts(tab) == ["90°", "30°, crown longer", "Average", "15 cm"]
   pass(tab)
 
+  expect tab.texts(css(".pair-note figcaption")) == ["Leaning in", "Leaning out"]
+
   // The crown goes from 140 to 230 mm, a millimeter of it sideways, and the nape from 197 to 128.
   expect tab.has_text(
     css(".pair-note"),
@@ -75,4 +78,33 @@ test "a pair of lifts to choose doesn't give away the second's answer" {
   tab.type("Lift", "80")
   tab.click("Cut and drop")
   expect heading(tab) == "That's where it falls" and tab.screen().contains("75°")
+}
+
+// Where the ends hang in the picture that this selector finds, from the crown to the nape.
+fn tips_in(tab: BrowserTab, picture: Str) -> List<Point> {
+  List.filled_by(7, strand => {
+    points_of(tab, "{picture} .strand-{strand} .body").last() else panic("the lock is empty")
+  })
+}
+
+// Passes the exercise, and returns where its ends fell.
+fn pass_and_drop(tab: BrowserTab) -> List<Point> {
+  pass(tab)
+  wait(3s)
+  tips_in(tab, ".stage")
+}
+
+test "the second half shows how the first really fell, and its own fall only once it's answered" {
+  tab = open_at(Exercise { task: :sketch, head: :round, cut: Cut { lift: 90 } })
+  tab.set_frame_rate(4)
+  hand_in(tab, [265, 205, 168, 150, 154, 168, 190])
+  tab.click("Practice the head")
+  first = pass_and_drop(tab)
+  tab.click("Second of the pair")
+  expect tips_in(tab, ".pair-note .photo") == first and points_of(tab, ".earlier .hem") == first
+
+  second = pass_and_drop(tab)
+  expect tips_in(tab, ".pair-note .photo:nth-of-type(1)") == first
+  expect tips_in(tab, ".pair-note .photo:nth-of-type(2)") == second and second != first
+  expect tab.texts(css(".pair-note figcaption")) == ["Flat", "Round"]
 }

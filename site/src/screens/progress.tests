@@ -1,6 +1,6 @@
 import json
 import test_tabs { BrowserTab, css, open_tab }
-import ../reading { drawn_lengths, place_ends }
+import ../reading { drawn_lengths, open_at, place_ends }
 import ../rules/cut { Cut, Lift }
 import ../rules/exercise { Exercise }
 import ../rules/record { Attempt, Verdict }
@@ -132,4 +132,24 @@ test "the history keeps its numbers once the oldest attempts are forgotten" {
   tab = open_after(twice_at(List.filled(51, 90), :passed))
   expect tab.texts(css(".eyebrow")) == ["102 of 102 passed"]
   expect tab.texts(css("tbody tr > :nth-child(1)"))[..2] == ["102", "101"]
+}
+
+test "the history gives both the picture's lift and the one that was chosen" {
+  tab = open_at(Exercise { task: :choose_lift, head: :flat, cut: Cut { lift: 90, tilt: 30 } })
+  tab.type("Lift", "95")
+  tab.click("Cut and drop")
+  tab.click("Progress")
+  expect tab.texts(css("tbody tr > *"))
+    == ["1", "90", "30°, crown longer", "Flat", "Chose 95°", "Passed"]
+}
+
+test "starting over drops a sketch of the first exercise that another tab went on to answer" {
+  tab = open_tab("/")
+  place_ends(tab, [232, 201, 173, 150, 131, 117, 111])
+  open_tab("/").click("Cut and drop")
+  tab.click("Progress")
+  tab.click("Start over")
+  tab.click("Forget them")
+  tab.click("Drill")
+  expect tab.is_disabled("Clear sketch")
 }

@@ -1,5 +1,5 @@
 import test_tabs { BrowserTab, css, open_tab, wait }
-import ../reading { drawn_lengths, drawn_tip, points_of }
+import ../reading { drawn_lengths, drawn_tip, points_of, range_of }
 
 with test_tabs
 
@@ -99,4 +99,22 @@ test "the protractor's reading sits at the lift, and the bars are to scale" {
 
   // The guide is 15 cm, of the 45 cm that a full bar stands for.
   expect (tab.attribute(css(".lengths .strand-3 .bar"), "style") else "").contains("33%")
+}
+
+test "the sliders reach every cut" {
+  tab = open_studio()
+  ranges = ["Lift", "Cutting line", "Guide length"].map(label => range_of(tab, label))
+  expect ranges == [["0", "180", "5"], ["-30", "30", "5"], ["12", "20", "1"]]
+}
+
+test "a second cut never draws a strand longer than the first one left it" {
+  tab = open_studio()
+  tab.set_frame_rate(4)
+  tab.click("Cut and drop")
+  tab.type("Cutting line", "-30")
+  tab.click("Cut and drop")
+  for _ in 0..5 {
+    expect drawn_lengths(tab) == [140, 133, 137, 150, 152, 159, 174]
+    wait(500ms)
+  }
 }
