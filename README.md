@@ -23,15 +23,29 @@ pages are experimental, and has been tried only in Chromium.
 
 | Rule | Proved | Only tested |
 |-|-|-|
-| A cut never lengthens a strand. | Each strand is left at its old length or at its distance to the line, whichever is less. | Measuring that distance. |
-| Lifting or dropping never changes a strand's length. | A strand is a chain of links, and at any lift, or in mid-swing, they add up to its length. | That the line on the screen measures the same, and stays out of the skull. |
-| Every target shape comes from a cut that the controls allow. | Every exercise has an allowed lift that leaves its target exactly, and that passes. | That the slider and the sketch can reach it, and that the picture is of that target. |
-| Any cut that lands close enough passes. | An answer passes exactly when every strand is within the tolerance of the target, whatever lift was chosen. | The tolerances, which are 1.5 cm for a cut and 2 cm for a sketch. |
-| A mistake about the lift, the line or the head's curve brings a pair of exercises that change only that. | A miss that's put down to a factor queues a pair on it. The halves differ in that factor, and have the rest of the missed exercise's head and cut. The second follows the first. | Which factor a miss is put down to, and that the halves differ enough to see. |
-| An exercise counts once. | A second answer to it changes nothing. | That this holds across reloads and tabs. |
+| A cut never lengthens a strand. | Each strand is left at its old length or at its distance to the line, whichever is less. | Measuring that distance, on every cut. |
+| Lifting or dropping never changes a strand's length. | A strand is a chain of links, and at any lift, or in mid-swing, they add up to its length. | That the links join up, so that the line on the screen measures the same, and that it stays out of the skull. |
+| Every target shape comes from a cut that the controls allow. | A target is what its cut leaves of uncut hair. Every exercise has an allowed lift that leaves it exactly, and that passes. | That the sliders reach every cut, that a sketch can be set to every target, and that the picture is of the target. |
+| Any cut that lands close enough passes. | An answer passes exactly when every strand is within 1.5 cm of the target for a cut, or 2 cm for a sketch, whatever lift was chosen. The figures for each strand agree with that verdict. | That the answer that's judged is the one on the screen. |
+| A miss is put down to a slip that fits it. | A slip is named exactly when one of those listed below accounts for half of the error. The step that chooses among them keeps to the order given there. | The shape that each slip would leave. Nothing checks that it's what the apprentice really had in mind. |
+| A mistake about the lift, the line or the head's curve brings a pair of exercises that change only that. | A miss that's put down to a factor queues a pair on it, and nothing else does. The halves differ in that factor, and have the rest of the missed exercise's head and cut. The first is never the cut that was missed, and the second follows it. | That the halves differ enough to see, on every pair. |
+| A pair isn't lost. | It waits until it's shown, or until a later miss on the same factor replaces it. After each fresh exercise, the latest one that's waiting is shown. | That they all come up once the misses stop. |
+| It learns which angles are misjudged. | Which attempts count for an angle, its grade, and how far its misses lean, all as given below. An angle is never called misjudged without a miss that counts against it, nor steady just after one. | That misjudged angles come up most often, and that a whole course finds an apprentice's weak angle. |
+| One factor comes in at a time. | No fresh exercise has a tilted line before three passes, or another head before six. | That they do come in then. |
+| An exercise counts once. | A second answer to it changes nothing. Nor does answering, or moving on from, an exercise that the course has left. | That the page names the exercise that was on its screen, across reloads and tabs. |
+| Starting over asks first. | No handler starts over without a yes in its dialog. This rests on Stet's experimental model of a page. | That it then forgets everything. |
 
-How the angles are graded, and how often each comes up, is only tested. So are the gestures and all
-that the page draws or says.
+A sketch is proved never to be longer than the uncut hair, and no gesture moves its guide. The rest
+of the gestures is only tested, as is all that the page draws or says.
+
+**Where the proofs stop.** They don't follow the floating-point geometry, so it's tested, and "every
+cut" above means all 12,987 that the controls allow, made on uncut hair. They're about calls that
+return, and don't rule out a panic. A browser has no lock on its storage, so if two tabs save within
+a few milliseconds, one change may be lost.
+
+**Checked at run time.** A saved course is checked as it's read: its cuts are allowed ones, each
+pair differs in one factor, at most one waits on each, and its result is of its own exercise. If it
+fails, the drill starts afresh.
 
 ## What it decides for itself
 
@@ -41,11 +55,16 @@ that the page draws or says.
   than real hair does, so that each can be drawn on. The fine hair between them is only for looks.
 - **The cause of a miss** is a best guess, since a little more lift and a tilted line leave much the
   same shape. The drill tries other lifts, a square or mirrored line, the other heads, and a fall
-  that ignores the skull. If none accounts for half of the error, it says so and sets no pair.
+  that ignores the skull. The error is the sum of the squares of the strands' gaps. If no slip
+  accounts for half of it, the drill says so and sets no pair. Otherwise it names the closest, but
+  the line or the head goes before the lift if it accounts for nine tenths.
 - **A pair** on the line or the head is always sketched. One that's earned inside another pair waits
-  until after a fresh exercise, and a later miss on the same factor replaces it.
-- **An angle** is judged by its last four tries, leaving out misses on the line or the head. The
-  last hundred attempts are kept, and the counts of misreadings are from those.
+  until after a fresh exercise, and a later miss on the same factor replaces it. The latest goes
+  first, so an older pair waits for as long as each fresh exercise or pair earns a newer one.
+- **An angle** is judged by its last four tries, leaving out misses on the line or the head. A miss
+  that nothing explains counts against it. It's misjudged if half or more were missed, and steady if
+  there were at least two and none was. A try belongs to the angle nearest the exercise's own lift.
+  The last hundred attempts are kept, and the tries and the counts of misreadings are from those.
 - **Tilted lines** come in after three passes, and the flat and round heads after six, unless a pair
   brings them sooner.
 
