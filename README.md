@@ -28,15 +28,15 @@ pages are experimental, and has been tried only in Chromium.
 | Every target shape comes from a cut that the controls allow. | A target is what its cut leaves of uncut hair. Every exercise has an allowed lift that leaves it exactly, and that passes. | That the sliders reach every cut, that a sketch can be set to every target, and that the picture is of the target. |
 | Any cut that lands close enough passes. | An answer passes exactly when every strand is within 1.5 cm of the target for a cut, or 2 cm for a sketch, whatever lift was chosen. The figures for each strand agree with that verdict. | That the answer that's judged is the one on the screen. |
 | A miss is put down to a slip that fits it. | A slip is named exactly when one of those listed below accounts for half of the error. The step that chooses among them keeps to the order given there. | The shape that each slip would leave. Nothing checks that it's what the apprentice really had in mind. |
-| A mistake about the lift, the line or the head's curve brings a pair of exercises that change only that. | A miss that's put down to a factor queues a pair on it, and nothing else does. The halves differ in that factor, and have the rest of the missed exercise's head and cut. The first is never the cut that was missed, and the second follows it. | That the halves differ enough to see, on every pair. |
+| A mistake about the lift, the line or the head's curve brings a pair of exercises that change only that. | A miss that's put down to a factor queues a pair on it, and nothing else does. The halves differ in that factor, and have the rest of the missed exercise's head and cut. The first never repeats the missed cut on the same head, and the second follows it. | That the halves differ enough to see, on every pair. |
 | A pair isn't lost. | It waits until it's shown, or until a later miss on the same factor replaces it. After each fresh exercise, the latest one that's waiting is shown. | That they all come up once the misses stop. |
 | It learns which angles are misjudged. | Which attempts count for an angle, its grade, and how far its misses lean, all as given below. An angle is never called misjudged without a miss that counts against it, nor steady just after one. | That misjudged angles come up most often, and that a whole course finds an apprentice's weak angle. |
 | One factor comes in at a time. | No fresh exercise has a tilted line before three passes, or another head before six. | That they do come in then. |
 | An exercise counts once. | A second answer to it changes nothing. Nor does answering, or moving on from, an exercise that the course has left. | That the page names the exercise that was on its screen, across reloads and tabs. |
 | Starting over asks first. | No handler starts over without a yes in its dialog. This rests on Stet's experimental model of a page. | That it then forgets everything. |
 
-A sketch is proved never to be longer than the uncut hair, and no gesture moves its guide. The rest
-of the gestures is only tested, as is all that the page draws or says.
+A sketch is proved never to be longer than the uncut hair, and no gesture moves its guide. What
+else the gestures do is only tested, as is all that the page draws or says.
 
 **Where the proofs stop.** They don't follow the floating-point geometry, so it's tested, and "every
 cut" above means all 12,987 that the controls allow, made on uncut hair. They're about calls that

@@ -139,3 +139,14 @@ test "the drill finds the one angle that's misjudged, and the way that it leans"
   expect Band.all.filter(band => course.record.standing(band).grade() == :misjudged) == [weak]
   expect course.record.standing(weak).drift is some(-55..=-25)
 }
+
+test "a saved course isn't read back with two pairs on one factor, or another exercise's result" {
+  on_lift = pair.after_miss(picker.opener, :lift)
+  expect json.try_decode<Course>(json.fill(`{"owed": [?]}`, on_lift)) is not none
+  expect json.try_decode<Course>(json.fill(`{"owed": ?}`, [on_lift, on_lift])) is none
+
+  for exercise in [picker.opener, on_lift.first] {
+    saved = json.fill(`{"attempt": ?}`, record.judge(exercise, sketched_at(45)))
+    expect (json.try_decode<Course>(saved) is none) == (exercise != picker.opener)
+  }
+}

@@ -29,6 +29,7 @@ pub type Sketch {
   pub readonly ends: Ends,
   stroke: Stroke? = none,
 }
+  claim @longest == hair.uncut(@head).ends
   claim every strand in 0..strand_count { @ends[strand] <= @longest[strand] }
   claim if @stroke is some(stroke) {
     stroke.before[guide] == @ends[guide]
@@ -85,7 +86,11 @@ pub fn Sketch.drag(edit self, to: Point) {
   @stroke = stroke
 }
 
-pub fn Sketch.release(edit self) { @stroke = none }
+pub fn Sketch.release(edit self) {
+  claim @ends == old @ends
+
+  @stroke = none
+}
 
 // Takes back a gesture that the apprentice didn't get to finish.
 pub fn Sketch.interrupt(edit self) {
