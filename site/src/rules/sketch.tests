@@ -27,12 +27,23 @@ test "one quick stroke marks every strand that it crosses, apart from the guide"
   }
 }
 
-test "tracing the true outline passes, from either end" (head: Head, cut: Cut, is_upward: Bool) {
-  exercise = Exercise { task: :sketch, head, cut }
-  var tips = List.filled_by(strand_count, strand => exercise.target().path(strand, gravity).tip())
+// Draws one line through the target's own ends, starting just outside them.
+fn outline_of(exercise: Exercise, is_upward: Bool) -> Ends {
+  target = exercise.target()
+  var tips = List.filled_by(strand_count, strand => target.path(strand, gravity).tip())
   if is_upward { tips.reverse() }
   run_up = tips[0] + point(if is_upward { -15.0 } else { 15.0 }, 0.0)
-  expect exercise.is_passed_by(:sketched(traced(Sketch(exercise), [run_up] + tips).ends))
+  traced(Sketch(exercise), [run_up] + tips).ends
+}
+
+test "tracing the true outline passes, from either end" (head: Head, cut: Cut, is_upward: Bool) {
+  exercise = Exercise { task: :sketch, head, cut }
+  expect exercise.is_passed_by(:sketched(outline_of(exercise, is_upward)))
+}
+
+test "that holds from the nape up to a short crown, where the outline runs along the strands" {
+  exercise = Exercise { task: :sketch, head: :average, cut: Cut { lift: 180, tilt: -30 } }
+  expect exercise.is_passed_by(:sketched(outline_of(exercise, true)))
 }
 
 // The shortest guide leaves the shortest strands.
