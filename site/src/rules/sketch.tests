@@ -1,3 +1,4 @@
+import ./every_cut { drill_sketches }
 import ./plane { point }
 
 // On the average head, the nape strand hangs straight down at x = 68.4 from y = 73, and the one
@@ -44,6 +45,14 @@ test "tracing the true outline passes, from either end" (head: Head, cut: Cut, i
 test "that holds from the nape up to a short crown, where the outline runs along the strands" {
   exercise = Exercise { task: :sketch, head: :average, cut: Cut { lift: 180, tilt: -30 } }
   expect exercise.is_passed_by(:sketched(outline_of(exercise, true)))
+}
+
+test "on every sketch that the drill sets, the true outline lands within 1 cm from either end" {
+  set_time_limit(120s)
+  is_upward = each(false, true)
+  for set in drill_sketches(each(Head.flat, Head.average, Head.round)) {
+    expect exercise.widest_gap(outline_of(set, is_upward), set.target().ends) <= 10
+  }
 }
 
 // The shortest guide leaves the shortest strands.
