@@ -17,7 +17,11 @@ pub const shortest_end = 5
 
 // A press on a strand's end drags just that end. A press anywhere else draws, and marks each strand
 // where the pencil came nearest to it.
-type Gesture = dragging(Strand) | drawing(nearest: [F64; strand_count])
+type Gesture = dragging(Strand) | drawing(marks: [Mark; strand_count])
+
+// `distance` is how near the pencil was when it marked a strand. `is_following` says that it has
+// been right on the strand, and hasn't gone out of reach of it since.
+data Mark { distance: F64 = pencil_reach, is_following: Bool = false }
 
 // `before` has the ends as they were when the gesture began.
 data Stroke { gesture: Gesture, before: Ends, trace: List<Point> }
@@ -66,7 +70,7 @@ pub fn Sketch.press(edit self, at: Point, grip: F64) {
   gesture: Gesture = if @end_near(at, grip) is some(strand) {
     :dragging(strand)
   } else {
-    :drawing([pencil_reach; strand_count])
+    :drawing([Mark {}; strand_count])
   }
 
   @stroke = Stroke { gesture, before: @ends, trace: [at] }
@@ -79,7 +83,7 @@ pub fn Sketch.drag(edit self, to: Point) {
   var stroke = @stroke.take() else return
   match edit stroke.gesture {
     :dragging(strand) => @set_end(strand, spot_on(@lane(strand), strand, to).length)
-    :drawing(nearest) => @draw(stroke.trace.last() else to, to, edit nearest)
+    :drawing(marks) => @draw(stroke.trace.last() else to, to, edit marks)
   }
 
   stroke.trace.push(to)
@@ -114,15 +118,24 @@ fn Sketch.end_near(self, at: Point, grip: F64) -> Strand? {
 }
 
 // A fast pointer is only heard from now and then, so this visits every millimeter between reports.
-fn Sketch.draw(edit self, from: Point, to: Point, edit nearest: [F64; strand_count]) {
+fn Sketch.draw(edit self, from: Point, to: Point, edit marks: [Mark; strand_count]) {
   lanes = List.filled_by(strand_count, strand => @lane(strand))
   steps = (to - from).length().ceil().to_int_clamped(1, 1000)
   for step in 1..=steps {
     at = from.mix(to, F64(step) / F64(steps))
     spots = List.filled_by(strand_count, strand => spot_on(lanes[strand], strand, at))
-    spot = spots.min_by(it => it.distance) else continue
-    if spot.distance > max(nearest[spot.strand], on_strand) { continue }
-    nearest[spot.strand] = spot.distance
+    for strand, other in spots {
+      if other.distance > pencil_reach { marks[strand].is_following = false }
+    }
+
+    spot = spots.min_by(it => it.distance) else panic("a section has strands")
+    mark = marks[spot.strand]
+    if spot.distance > max(mark.distance, on_strand) { continue }
+
+    // The outline of a steep cut runs along a strand, and the hair ends where they part, which is
+    // the point that's furthest from the root.
+    if mark.is_following and spot.length < @ends[spot.strand] { continue }
+    marks[spot.strand] = Mark { distance: spot.distance, is_following: spot.distance <= on_strand }
     @set_end(spot.strand, spot.length)
   }
 }

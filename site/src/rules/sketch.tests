@@ -92,6 +92,13 @@ test "a stroke that doubles back keeps its later crossing" {
   expect sketch.ends[6] == 167
 }
 
+test "so does one that leaves a strand, and comes back to it nearer the root" {
+  sketch = traced(fresh(), [
+    point(75.0, 240.0), point(50.0, 240.0), point(50.0, 200.0), point(75.0, 200.0),
+  ])
+  expect sketch.ends[6] == 127
+}
+
 test "an interrupted stroke leaves no marks, and later moves do nothing" {
   var sketch = fresh()
   sketch.press(point(20.0, 200.0), 6.0)
