@@ -40,6 +40,12 @@ test "another head's outline is pictured at the same heights as it hangs there" 
   }
 }
 
+// These ends hang at the heights that the same cut leaves them on the average head.
+test "another head's outline is put down to the head when the crown is short, too" {
+  exercise = sketch_of(:round, Cut { lift: 180, tilt: -30, guide_cm: 14 })
+  expect diagnose(exercise, :sketched([51, 83, 107, 140, 178, 219, 197])) == :other_head(:average)
+}
+
 test "a zigzag is put down to nothing" {
   answer = Answer.sketched([145, 205, 114, 150, 112, 199, 134])
   expect diagnose(sketch_of(:average, Cut { lift: 90 }), answer) is none
