@@ -1,3 +1,5 @@
+import ./every_cut { drill_sketches }
+
 fn sketch_of(head: Head, cut: Cut) -> Exercise { Exercise { task: :sketch, head, cut } }
 
 fn drawn_as(head: Head, cut: Cut) -> Answer { :sketched(hair.after_cut(head, cut).ends) }
@@ -37,6 +39,32 @@ test "another head's outline is pictured at the same heights as it hangs there" 
   for strand, length in pictured(:round, cut, :other_head(:flat)) {
     here = path.lay(:round, strand, length, path.gravity).tip().y
     expect here.is_near(hair.after_cut(:flat, cut).path(strand, path.gravity).tip().y, 5.0)
+  }
+}
+
+// How far below the guide's end each end hangs.
+fn drops(head: Head, ends: Ends) -> List<F64> {
+  heights = List.filled_by(strand_count, i => path.lay(head, i, ends[i], path.gravity).tip().y)
+  heights.map(y => y - heights[guide])
+}
+
+test "on every sketch that the drill sets, a slip about the head has the outline that it names" {
+  set_time_limit(120s)
+  head = each(Head.flat, Head.average, Head.round)
+  for set in drill_sketches(head) {
+    real = set.target().ends
+    undraped = List.filled_by(strand_count, strand => head.root(strand).y + F64(real[strand]))
+    var slips = List<(Misreading, List<F64>)>()
+    slips.push((:no_drape, undraped.map(y => y - undraped[guide])))
+    for other in Head.all {
+      slips.push((:other_head(other), drops(other, hair.after_cut(other, set.cut).ends)))
+    }
+
+    for (slip, outline) in slips {
+      ends = pictured(head, set.cut, slip)
+      expect ends[guide] == real[guide]
+      for strand, drop in drops(head, ends) { expect drop.is_near(outline[strand], 1.0) }
+    }
   }
 }
 
