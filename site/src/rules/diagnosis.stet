@@ -3,9 +3,8 @@
 import json { Json }
 import ./cut { Cut, Lift, Tilt, degree_step, max_lift }
 import ./exercise { Answer, Exercise }
-import ./hair { Ends, uncut_hem }
-import ./head { Head, guide, strand_count }
-import ./path { nearest_length }
+import ./hair { Ends }
+import ./head { Head, Strand, guide, strand_count }
 
 pub type Factor = lift | line | curvature
 pub Factor is Json
@@ -142,24 +141,20 @@ pub fn pictured(head: Head, cut: Cut, misreading: Misreading) -> Ends {
   match misreading {
     :other_lift(lift) => hair.after_cut(head, Cut { ..cut, lift }).ends
     :other_line(tilt) => hair.after_cut(head, Cut { ..cut, tilt }).ends
-    :other_head(other) => same_shape_on(head, hair.after_cut(other, cut))
-    :no_drape => without_drape(hair.after_cut(head, cut))
+    :other_head(other) => {
+      model = hair.after_cut(other, cut)
+      hung_like(head, cut, strand => model.end_height(strand))
+    }
+    :no_drape => {
+      real = hair.after_cut(head, cut)
+      hung_like(head, cut, strand => head.root(strand).y + F64(real.ends[strand]))
+    }
   }
 }
 
-// Uncut hair hangs level on every head, so taking the same amount off gives the same outline.
-fn same_shape_on(head: Head, model: hair.Hair) -> Ends {
-  (here, there) = (hair.uncut(head).ends, hair.uncut(model.head).ends)
-  shifted(model.ends, strand => F64(here[strand] - there[strand]))
-}
-
-// Gives each strand back the length that it spends on going around the skull.
-fn without_drape(real: hair.Hair) -> Ends {
-  uncut = hair.uncut(real.head).ends
-  shifted(real.ends, strand => F64(uncut[strand]) - (uncut_hem - real.head.root(strand).y))
-}
-
-// Moves each end by its shift, less the guide's, since the apprentice is shown where that ends.
-fn shifted(ends: Ends, shift: fn(head.Strand) -> F64) -> Ends {
-  hair.ends_by(strand => nearest_length(F64(ends[strand]) + shift(strand) - shift(guide)))
+// The ends that hang in the outline that these heights make. It's moved to meet the end of the
+// guide, since the apprentice is shown where that is.
+fn hung_like(head: Head, cut: Cut, height_of: fn(Strand) -> F64) -> Ends {
+  shift = hair.after_cut(head, cut).end_height(guide) - height_of(guide)
+  hair.ends_by(strand => hair.length_down_to(head, strand, height_of(strand) + shift))
 }

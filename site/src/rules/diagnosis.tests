@@ -1,4 +1,5 @@
 import ./every_cut { drill_sketches }
+import ./path
 
 fn sketch_of(head: Head, cut: Cut) -> Exercise { Exercise { task: :sketch, head, cut } }
 

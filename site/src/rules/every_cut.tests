@@ -25,9 +25,9 @@ fn sketches_on(head: Head, guide_cm: cut.GuideLength) -> List<Exercise> {
 // The 156 sketches on one head that the drill can set, fresh or in a pair. They're for the tests
 // that take too long on every cut. Generated cuts won't do, since they seldom have a high lift.
 pub fn drill_sketches(head: Head) -> List<Exercise> {
-  [13, 14, 15, 16].flat_map(guide_cm => sketches_on(head, guide_cm)).filter(exercise => {
-    exercise.cut.lift % 15 == 0 and exercise.cut.tilt % 30 == 0
-  })
+  [13, 14, 15, 16]
+    .flat_map(guide_cm => sketches_on(head, guide_cm))
+    .filter(exercise => { exercise.cut.lift % 15 == 0 and exercise.cut.tilt % 30 == 0 })
 }
 
 test "every cut ends each strand on its line, or leaves it whole and short of the line" {

@@ -14,15 +14,19 @@ pub fn ends_by(length_of: fn(Strand) -> Length) -> Ends {
 }
 
 // Uncut hair hangs level, down to this far below the middle of the skull.
-pub const uncut_hem = 270.0
+const uncut_hem = 270.0
 
 pub type Hair { pub readonly head: Head, pub readonly ends: Ends }
 
 pub fn uncut(head: Head) -> Hair {
   claim result.head == head
 
-  hem = Line { through: point(0.0, uncut_hem), facing: 0.0 }
-  Hair { head, ends: ends_by(strand => reach(head, strand, gravity, hem)) }
+  Hair { head, ends: ends_by(strand => length_down_to(head, strand, uncut_hem)) }
+}
+
+// How long a dropped strand has to be to end at this height.
+pub fn length_down_to(head: Head, strand: Strand, y: F64) -> Length {
+  reach(head, strand, gravity, Line { through: point(0.0, y), facing: 0.0 })
 }
 
 // What a cut leaves of uncut hair.
@@ -54,6 +58,9 @@ pub fn Hair.path(self, strand: Strand, pull: Pull) -> Path {
 
   path.lay(@head, strand, @ends[strand], pull)
 }
+
+// How far below the middle of the skull a strand ends, once it's dropped.
+pub fn Hair.end_height(self, strand: Strand) -> F64 { @path(strand, gravity).tip().y }
 
 // How long a strand has to be to touch the line.
 fn reach(head: Head, strand: Strand, pull: Pull, line: Line) -> Length {

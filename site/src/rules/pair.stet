@@ -4,7 +4,7 @@ import ./cut { Cut, Lift, max_lift, max_tilt }
 import ./diagnosis { Factor }
 import ./exercise { Exercise }
 import ./head { Strand }
-import ./path { gravity, max_length }
+import ./path { max_length }
 
 pub type Pair {
   pub readonly factor: Factor,
@@ -76,6 +76,6 @@ fn lifts_around(missed: Exercise) -> (Exercise, Exercise) {
 
 // How many millimeters higher a strand's end hangs in the second half than in the first.
 pub fn Pair.rise(self, strand: Strand) -> Int {
-  (before, after) = (@first.target().path(strand, gravity), @second.target().path(strand, gravity))
-  (before.tip().y - after.tip().y).round().to_int_clamped(-max_length, max_length)
+  (before, after) = (@first.target().end_height(strand), @second.target().end_height(strand))
+  (before - after).round().to_int_clamped(-max_length, max_length)
 }
