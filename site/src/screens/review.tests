@@ -159,3 +159,19 @@ test "a strand that's exactly 2 cm out isn't marked, and one that's 2.1 cm out i
   expect tab.count(css(".gap")) == 1
     and tab.texts(css(".offsets small")) == ["Within 2.0 cm passes"]
 }
+
+// At 30° this line leaves the ends level, and at 0° it leaves the crown's well below the nape's.
+test "where less lift spreads the ends apart, nobody is told that it stacks them" {
+  tab = open_at(Exercise { task: :choose_lift, head: :flat, cut: Cut { lift: 0, tilt: 30 } })
+  tab.type("Lift", "35")
+  tab.click("Cut and drop")
+  expect says(tab, "Less lift leaves the crown longer and the nape shorter, so the layers spread")
+}
+
+test "a nape that's out of the scissors' reach at both lifts isn't said to get longer" {
+  tab = open_at(Exercise { task: :choose_lift, head: :average, cut: Cut { lift: 180 } })
+  tab.type("Lift", "135")
+  tab.click("Cut and drop")
+  expect tab.texts(css(".offsets b"))[6] == "exact"
+  expect says(tab, "More lift leaves the crown shorter and the nape the same")
+}
