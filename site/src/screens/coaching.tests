@@ -1,6 +1,9 @@
 // The coaching states rules of thumb. These check that the hair really follows them.
 import ../rules/cut { Lift }
-import ../rules/hair { after_cut, uncut }
+import ../rules/every_cut { drill_sketches }
+import ../rules/exercise { Exercise }
+import ../rules/record
+import ../rules/hair { Hair, after_cut, uncut }
 
 test "more lift never leaves the crown longer, or the nape shorter" (
   head: Head,
@@ -26,4 +29,75 @@ test "a line that leans away from the crown leaves it longer, and the nape no lo
 test "held overhead, the crown is shortest and the nape keeps its length" (head: Head) {
   ends = after_cut(head, Cut { lift: each(165, 180), guide_cm: each(13, 16) }).ends
   expect ends.min() == ends[0] and ends[6] == uncut(head).ends[6]
+}
+
+fn expect_true_of_lengths(said: Str, from: Hair, to: Hair) {
+  for (name, strand) in [("crown", 0), ("nape", 6)] {
+    expect said.contains("{name} longer") == (to.ends[strand] > from.ends[strand])
+    expect said.contains("{name} shorter") == (to.ends[strand] < from.ends[strand])
+  }
+}
+
+fn is_spread_further(from: Hair, to: Hair) -> Bool {
+  spreads = [from, to].map(hair => {
+    heights = List.filled_by(7, strand => hair.end_height(strand)).sorted()
+    heights[6] - heights[0]
+  })
+
+  spreads[1] > spreads[0]
+}
+
+test "whatever is said of more or less lift is true of the two cuts that it compares" {
+  set_time_limit(120s)
+  head = each(Head.flat, Head.average, Head.round)
+  for held in drill_sketches(head) {
+    for lift in 0..=180 by 15 {
+      if lift == held.cut.lift { continue }
+      (from, to) = (after_cut(head, Cut { ..held.cut, lift }), held.target())
+      sketched = Attempt {
+        exercise: held,
+        answer: :sketched(from.ends),
+        verdict: :misread(:other_lift(lift)),
+      }
+
+      chosen = Attempt {
+        exercise: Exercise { ..held, task: :choose_lift },
+        answer: :lifted(lift),
+        verdict: :misread(:other_lift(held.cut.lift)),
+      }
+
+      for said in [explanation(sketched), explanation(chosen)] {
+        expect said.contains(if held.cut.lift > lift { "More lift" } else { "Less lift" })
+        expect_true_of_lengths(said, from, to)
+        expect said.contains("further apart") == is_spread_further(from, to)
+        expect said.contains("closer together") != said.contains("further apart")
+      }
+    }
+  }
+}
+
+test "whatever is said of a tilted line is true of it, against a square one" {
+  head = each(Head.flat, Head.average, Head.round)
+  for exercise in drill_sketches(head).filter(it => it.cut.tilt != 0) {
+    (square, tilted) = (after_cut(head, Cut { ..exercise.cut, tilt: 0 }), exercise.target())
+    verdicts: List<Verdict> = [
+      :passed,
+      :misread(:other_line(0)),
+      :misread(:other_line(-exercise.cut.tilt)),
+    ]
+    for verdict in verdicts {
+      said = explanation(Attempt { exercise, answer: :sketched(tilted.ends), verdict })
+      expect_true_of_lengths(said, square, tilted)
+    }
+  }
+}
+
+// A slip about the line or the head can be named ahead of a lift that fits better.
+test "a sketch of one lift's very shape isn't said to look most like anything else" {
+  for exercise in drill_sketches(:round).filter(it => it.cut.lift >= 30 and it.cut.guide_cm == 15) {
+    lift = exercise.cut.lift - 30
+    drawn = after_cut(:round, Cut { ..exercise.cut, lift }).ends
+    said = explanation(record.judge(exercise, :sketched(drawn)))
+    expect not said.contains("most like") or said.contains("most like what you'd get at {lift}°")
+  }
 }
