@@ -1,8 +1,9 @@
 // What the page says about an attempt.
-import ../rules/cut { Cut, Tilt }
+import ../rules/cut { Cut, Lift }
 import ../rules/diagnosis { Misreading }
-import ../rules/exercise { Answer, widest_gap }
-import ../rules/head { Head }
+import ../rules/exercise { Answer, Exercise, widest_gap }
+import ../rules/hair { Hair, after_cut }
+import ../rules/head { Head, strand_count }
 import ../rules/record { Attempt, Verdict, band_of }
 import ./words { centimeters }
 
@@ -17,7 +18,7 @@ pub table headline(verdict: Verdict) -> Str {
 pub fn explanation(attempt: Attempt) -> Text {
   exercise = attempt.exercise
   cause = match attempt.verdict {
-    :passed => return "{pass_summary(attempt)} {takeaway(exercise.cut)}"
+    :passed => return "{pass_summary(attempt)} {takeaway(exercise)}"
     :misread(misreading) => misreading_text(attempt, misreading)
     :unexplained => "No one slip accounts for this. Follow each strand from its root to the "
       + "line, and then lay that length along its fall."
@@ -31,8 +32,9 @@ pub fn explanation(attempt: Attempt) -> Text {
 }
 
 // Each angle's lesson is about a square line.
-fn takeaway(cut: Cut) -> Str {
-  if cut.tilt == 0 { words.lesson(band_of(cut.lift)) } else { tilt_effect(cut.tilt) }
+fn takeaway(exercise: Exercise) -> Text {
+  cut = exercise.cut
+  if cut.tilt == 0 { words.lesson(band_of(cut.lift)) } else { tilt_effect(exercise.head, cut) }
 }
 
 fn pass_summary(attempt: Attempt) -> Text {
@@ -52,38 +54,62 @@ fn lifts_compared(lift: Int, target: Cut) -> Text {
 }
 
 fn misreading_text(attempt: Attempt, misreading: Misreading) -> Text {
-  cut = attempt.exercise.cut_made(attempt.answer)
+  (head, cut) = (attempt.exercise.head, attempt.exercise.cut_made(attempt.answer))
   is_sketch = attempt.answer is :sketched(_)
+
+  // The line or the head can be named ahead of a lift that fits better, so this isn't "most like".
   likeness = if is_sketch {
-    "Your sketch looks most like what you'd get"
+    "Your sketch looks like what you'd get"
   } else {
     "Your lift would have done better"
   }
 
   match misreading {
     :other_lift(lift) if is_sketch =>
-      "{likeness} at {lift}°, but this was held at {cut.lift}°. {lift_effect(cut.lift > lift)}"
-    :other_lift(lift) => lift_effect(lift > cut.lift)
-    :other_line(0) => "{likeness} with a square line. {tilt_effect(cut.tilt)}"
-    :other_line(_) => "{likeness} with the line tilted the other way. {tilt_effect(cut.tilt)}"
-    :other_head(other) =>
-      "{likeness} on the {other.name} head. {curve_effect(attempt.exercise.head, other)}"
+      "Your sketch looks most like what you'd get at {lift}°, but this was held at {cut.lift}°. "
+        + lift_effect(head, Cut { ..cut, lift }, cut.lift)
+    :other_lift(lift) => lift_effect(head, cut, lift)
+    :other_line(0) => "{likeness} with a square line. {tilt_effect(head, cut)}"
+    :other_line(_) => "{likeness} with the line tilted the other way. {tilt_effect(head, cut)}"
+    :other_head(other) => "{likeness} on the {other.name} head. {curve_effect(head, other)}"
     :no_drape => "{likeness} if each strand dropped straight from its root. But the upper ones "
       + "spend length on getting around the skull, so they end higher."
   }
 }
 
-table lift_effect(is_higher: Bool) -> Str {
-  true  => "More lift leaves the crown shorter and the nape longer, so the layers spread further apart."
-  false => "Less lift leaves the crown longer and the nape shorter, so the ends stack closer together."
+// What it does to a cut to hold it at this lift instead. It's read off the hair, since the rules of
+// thumb have exceptions: a nape may be out of the scissors' reach, and a tilt may outweigh a lift.
+fn lift_effect(head: Head, cut: Cut, lift: Lift) -> Text {
+  (from, to) = (after_cut(head, cut), after_cut(head, Cut { ..cut, lift }))
+  layers = if spread(to) > spread(from) {
+    "the layers spread further apart"
+  } else {
+    "the ends stack closer together"
+  }
+
+  "{if lift > cut.lift { "More" } else { "Less" }} lift leaves {change(from, to)}, so {layers}."
 }
 
-fn tilt_effect(tilt: Tilt) -> Str {
-  if tilt > 0 {
-    "This line leans away from the crown, which leaves the crown longer and the nape shorter."
-  } else {
-    "This line leans in toward the crown, which leaves the crown shorter and the nape longer."
-  }
+fn tilt_effect(head: Head, cut: Cut) -> Text {
+  (square, tilted) = (after_cut(head, Cut { ..cut, tilt: 0 }), after_cut(head, cut))
+  way = if cut.tilt > 0 { "away from" } else { "in toward" }
+  "This line leans {way} the crown, which leaves {change(square, tilted)}."
+}
+
+fn change(from: Hair, to: Hair) -> Text {
+  nape = strand_count - 1
+  "the crown {compared(from.ends[0], to.ends[0])} "
+    + "and the nape {compared(from.ends[nape], to.ends[nape])}"
+}
+
+fn compared(from: Int, to: Int) -> Str {
+  if to == from { "the same" } else if to > from { "longer" } else { "shorter" }
+}
+
+// How far the lowest end hangs below the highest.
+fn spread(hair: Hair) -> F64 {
+  heights = List.filled_by(strand_count, strand => hair.end_height(strand)).sorted()
+  heights[strand_count - 1] - heights[0]
 }
 
 fn curve_effect(head: Head, pictured: Head) -> Str {
