@@ -108,6 +108,28 @@ test "a later miss replaces the waiting pair on its own factor, and no other" {
   expect course.owed == [on_the_head, pair.after_miss(later, :line)]
 }
 
+// An answer that's at least 90° out.
+fn far_off(course: Course) -> Answer {
+  exercise = course.step.exercise()
+  lift = if exercise.cut.lift < 90 { 180 } else { 0 }
+  if exercise.task == :sketch { misread_as(course, :other_lift(lift)) } else { :lifted(lift) }
+}
+
+test "someone who keeps missing the lift still gets the pair for a mistake about the head" {
+  var course = Course()
+  play(edit course, far_off(course))
+  play(edit course, misread_as(course, :no_drape))
+  expect waiting(course) == [:curvature]
+
+  var shown = Set<Factor>()
+  for _ in 0..30 {
+    play(edit course, far_off(course))
+    if course.step is :first_of(pair) { shown.add(pair.factor) }
+  }
+
+  expect shown.has(:curvature)
+}
+
 test "a second answer to an exercise changes nothing" {
   var course = Course()
   course.submit(sketched_at(45))
