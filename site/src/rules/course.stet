@@ -96,6 +96,9 @@ fn Course.submit(edit self, answer: Answer) {
   // No answer costs the apprentice the practice that an earlier mistake earned.
   claim every waiting in old @owed { @owed.has(waiting) or @owed.last()?.factor == waiting.factor }
 
+  // Nor does it push that practice back: the factor whose turn was next still has it.
+  claim if (old self).next_pair() is some(next) { @next_pair()?.factor == next.factor }
+
   if @attempt is not none { return }
 
   attempt = record.judge(@step.exercise(), answer)

@@ -130,6 +130,36 @@ test "someone who keeps missing the lift still gets the pair for a mistake about
   expect shown.has(:curvature)
 }
 
+type Habit = careful | misreads_lift | misreads_line | misreads_head
+
+fn answer_with(habit: Habit, course: Course) -> Answer {
+  match habit {
+    :careful => right(course)
+    :misreads_lift => far_off(course)
+    :misreads_line => misread_as(course, :other_line(0))
+    :misreads_head => misread_as(course, :no_drape)
+  }
+}
+
+// The longest wait is for the rest of a pair, two more pairs, and a fresh exercise after each.
+test "whatever is missed afterward, a mistake brings a pair on its factor within nine exercises" (
+  habits: [Habit; 18],
+) {
+  missed = Exercise { task: :sketch, head: :round, cut: Cut { lift: 90, tilt: 30 } }
+  var course = Course { step: :first_of(pair.after_miss(missed, :line)) }
+  var missed_at = Map<Factor, Int>()
+  for habit in habits {
+    course.submit(answer_with(habit, course))
+    if course.attempt?.blamed_factor() is some(factor) and not missed_at.has(factor) {
+      missed_at[factor] = course.number
+    }
+
+    course.advance(course.number)
+    if course.step is :first_of(pair) { _ = missed_at.swap_remove(pair.factor) }
+    expect missed_at.all((_, number) => course.number - number < 9)
+  }
+}
+
 test "a second answer to an exercise changes nothing" {
   var course = Course()
   course.submit(sketched_at(45))
