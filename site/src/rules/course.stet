@@ -18,7 +18,7 @@ pub fn Step.exercise(self) -> Exercise {
 }
 
 // `attempt` is the answer to this step, once there is one. `owed` has the pairs that mistakes have
-// earned, with the latest last.
+// earned, in the order that they'll be shown.
 pub type Course {
   pub readonly number: Int = 1,
   pub readonly step: Step = :single(picker.opener),
@@ -86,15 +86,21 @@ fn Course.submit(edit self, answer: Answer) {
 
   // A mistake that's put down to a factor earns a pair on that factor, and nothing else earns one.
   claim if old @attempt is none and @attempt?.blamed_factor() is some(factor) {
-    @owed
-      == (old @owed).filter(waiting => waiting.factor != factor)
-        + [pair.after_miss(@step.exercise(), factor)]
+    earned = pair.after_miss(@step.exercise(), factor)
+    if (old @owed).any(waiting => waiting.factor == factor) {
+      @owed == (old @owed).map(waiting => if waiting.factor == factor { earned } else { waiting })
+    } else {
+      @owed == old @owed + [earned]
+    }
   } else {
     @owed == old @owed
   }
 
   // No answer costs the apprentice the practice that an earlier mistake earned.
-  claim every waiting in old @owed { @owed.has(waiting) or @owed.last()?.factor == waiting.factor }
+  claim every at, waiting in old @owed {
+    @owed[at] == waiting
+      or (@owed[at].factor == waiting.factor and @attempt?.blamed_factor() == waiting.factor)
+  }
 
   // Nor does it push that practice back: the factor whose turn was next still has it.
   claim if (old self).next_pair() is some(next) { @next_pair()?.factor == next.factor }
@@ -105,8 +111,11 @@ fn Course.submit(edit self, answer: Answer) {
   @record.add(attempt)
   @attempt = attempt
   if attempt.blamed_factor() is some(factor) {
-    @owed.retain(earlier => earlier.factor != factor)
-    @owed.push(pair.after_miss(attempt.exercise, factor))
+    earned = pair.after_miss(attempt.exercise, factor)
+    match @owed.find_where(waiting => waiting.factor == factor) {
+      some(at) => @owed[at] = earned
+      none => @owed.push(earned)
+    }
   }
 }
 
@@ -118,8 +127,8 @@ fn Course.advance(edit self, seed: Int) {
   claim if old @attempt is not none { @number == old @number + 1 }
   claim if old @attempt is not none {
     match old @step {
-      :single(_) => if (old @owed).last() is some(pair) {
-        @step == :first_of(pair) and @owed + [pair] == old @owed
+      :single(_) => if (old @owed).first() is some(pair) {
+        @step == :first_of(pair) and [pair] + @owed == old @owed
       } else {
         @step is :single(_) and @owed.is_empty()
       }
@@ -145,8 +154,8 @@ fn Course.advance(edit self, seed: Int) {
 
   if @step is :first_of(pair) {
     @step = :second_of(pair)
-  } else if @step is :single(_) and @owed.pop() is some(pair) {
-    @step = :first_of(pair)
+  } else if @step is :single(_) and not @owed.is_empty() {
+    @step = :first_of(@owed.remove(0))
   } else {
     var rng = random.new(seed)
     @step = :single(picker.pick(@record, edit rng))
@@ -158,5 +167,5 @@ fn Course.advance(edit self, seed: Int) {
 
 // The pair that `advance` would begin.
 pub fn Course.next_pair(self) -> Pair? {
-  if @step is :single(_) { @owed.last() } else { none }
+  if @step is :single(_) { @owed.first() } else { none }
 }

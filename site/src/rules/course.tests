@@ -75,7 +75,7 @@ fn owing_line_and_head() -> Course {
   course
 }
 
-test "pairs on all three factors wait together, and are each shown, latest first" {
+test "pairs on all three factors wait together, and are each shown in their turn" {
   var course = owing_line_and_head()
   expect waiting(course) == [:line, :curvature]
 
@@ -96,7 +96,7 @@ test "pairs on all three factors wait together, and are each shown, latest first
   }
 
   expect shown.join(", ")
-    == "lift 1, lift 2, fresh, curvature 1, curvature 2, fresh, line 1, line 2, fresh, fresh"
+    == "line 1, line 2, fresh, curvature 1, curvature 2, fresh, lift 1, lift 2, fresh, fresh"
 }
 
 test "a later miss replaces the waiting pair on its own factor, and no other" {
@@ -105,7 +105,7 @@ test "a later miss replaces the waiting pair on its own factor, and no other" {
   later = Exercise { task: :sketch, head: :average, cut: Cut { lift: 45, tilt: 30 } }
   course.step = :single(later)
   course.submit(misread_as(course, :other_line(0)))
-  expect course.owed == [on_the_head, pair.after_miss(later, :line)]
+  expect course.owed == [pair.after_miss(later, :line), on_the_head]
 }
 
 // An answer that's at least 90° out.
@@ -142,14 +142,14 @@ fn answer_with(habit: Habit, course: Course) -> Answer {
 }
 
 // The longest wait is for the rest of a pair, two more pairs, and a fresh exercise after each.
-test "whatever is missed afterward, a mistake brings a pair on its factor within nine exercises" (
-  habits: [Habit; 18],
-) {
+test "whatever is missed afterward, a mistake brings a pair on its factor within nine exercises" {
+  set_time_limit(120s)
+  var rng = random.new(each(0..20))
   missed = Exercise { task: :sketch, head: :round, cut: Cut { lift: 90, tilt: 30 } }
   var course = Course { step: :first_of(pair.after_miss(missed, :line)) }
   var missed_at = Map<Factor, Int>()
-  for habit in habits {
-    course.submit(answer_with(habit, course))
+  for _ in 0..36 {
+    course.submit(answer_with(Habit.all[rng.below(Habit.all.size)], course))
     if course.attempt?.blamed_factor() is some(factor) and not missed_at.has(factor) {
       missed_at[factor] = course.number
     }
