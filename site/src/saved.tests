@@ -79,3 +79,10 @@ test "nor of another exercise of the same number, after starting over" {
   tab.click("Second of the pair")
   expect stored(tab) == latest
 }
+
+test "nor another result of the first exercise, which is the same after starting over" {
+  latest = answered(Course(), sketched_at(45))
+  tab = stale_tab(answered(Course(), sketched_at(90)), latest)
+  tab.click("Next exercise")
+  expect stored(tab) == latest and heading(tab) == "Look again at the lift"
+}
