@@ -72,6 +72,17 @@ pub fn Course.advance_from(edit self, shown: Place, seed: Int) {
   if @place() == shown { @advance(seed) }
 }
 
+// Nobody is moved past a result that wasn't on their screen, whatever other tabs have done since.
+pub proof fn skips_no_result(drawn: Course, latest: Course, seed: Int) {
+  claim if latest.attempt != drawn.attempt { identical(moved_on(latest, drawn, seed), latest) }
+}
+
+spec fn moved_on(latest: Course, drawn: Course, seed: Int) -> Course {
+  var course = latest
+  course.advance_from(drawn.place(), seed)
+  course
+}
+
 fn Course.submit(edit self, answer: Answer) {
   // An exercise is counted once, however often it's answered.
   claim if old @attempt is not none { identical(self, old self) }
