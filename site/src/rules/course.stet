@@ -38,19 +38,19 @@ pub Course is Json
 
 pub fn Course.new() -> Course { Course {} }
 
-// Which exercise a course is at. The number alone doesn't say, since starting over repeats it.
-pub data Place { number: Int, step: Step }
+// Which exercise a course is at, and its result. Starting over can repeat both a number and a step.
+pub data Place { number: Int, step: Step, attempt: Attempt? }
 
 pub fn Course.place(self) -> Place {
-  claim result.number == @number and result.step == @step
+  claim result.number == @number and result.step == @step and result.attempt == @attempt
 
-  Place { number: @number, step: @step }
+  Place { number: @number, step: @step, attempt: @attempt }
 }
 
 // Another tab may have moved on since this one was drawn. So the page answers and moves on only by
 // these two, which are told the place that was on its screen.
 pub fn Course.submit_at(edit self, shown: Place, answer: Answer) {
-  spec is_current = shown.number == old @number and shown.step == old @step
+  spec is_current = shown == (old self).place()
   claim if is_current and old @attempt is none {
     @attempt == record.judge(shown.step.exercise(), answer)
       and @record.answered == old @record.answered + 1
@@ -62,7 +62,7 @@ pub fn Course.submit_at(edit self, shown: Place, answer: Answer) {
 }
 
 pub fn Course.advance_from(edit self, shown: Place, seed: Int) {
-  spec is_current = shown.number == old @number and shown.step == old @step
+  spec is_current = shown == (old self).place()
   claim if is_current and old @attempt is not none {
     @number == shown.number + 1 and @attempt is none
   } else {
