@@ -148,6 +148,12 @@ fn Course.advance(edit self, seed: Int) {
     }
   }
 
+  // The exercise that's set after a first half differs from it, and only in the pair's factor.
+  claim if old @attempt is some(answered) and old @step is :first_of(halves) {
+    @step.exercise() != answered.exercise
+      and pair.agree_apart_from(halves.factor, answered.exercise, @step.exercise())
+  }
+
   // Only a pair brings a tilted line or another head early.
   claim if old @attempt is not none and @step is :single(fresh) {
     (@record.passed >= 3 or fresh.cut.tilt == 0) and (@record.passed >= 6 or fresh.head == :average)
