@@ -19,29 +19,48 @@ pages are experimental, and has been tried only in Chromium.
     stet prove          # proves the claims
     stet release        # writes the site to site/dist
 
+## Open questions for the owner
+
+1. **When a wrong lift and a misread line look alike, which should be blamed?** Today the line or
+   the head is, if it accounts for nine tenths of the error. So on a tilted line, about a third of
+   the misses that are purely of lift get another factor's pair, and don't count against the angle.
+   On a square line it's about one in forty. Always naming the closest fit would end that, but then
+   a chosen lift could hardly ever be put down to the line or the head.
+2. **Can a square line be misread?** Today it can't, so a sketch that tilts one is mostly put down
+   to the lift. Trying tilts there too would put more mistakes of lift down to the line.
+3. **Should a pair on the head always change the outline?** It keeps the missed cut. On nearly half
+   of the drill's cuts the two heads hang so alike that tracing the first half passes the second,
+   though the lengths mostly differ. Choosing another cut would show more, but not the missed one.
+4. **Should a fresh miss bring its pair at once?** Today pairs take turns, so another factor's may
+   come first, and two misses on one factor share a pair. Going at once can hold an older pair back
+   for good.
+5. **Should more be kept?** Only the course is. A reload loses an answer that hasn't been handed in,
+   and the free cut. A browser that's killed can lose the last minute's answers, and a save that
+   can't be read starts the drill afresh without a word.
+
 ## The rules it keeps
 
 | Rule | Proved | Only tested |
 |-|-|-|
 | A cut never lengthens a strand. | Each strand is left at its old length or at its distance to the line, whichever is less. | Measuring that distance, on every cut. |
 | Lifting or dropping never changes a strand's length. | A strand is a chain of links, and at any lift, or in mid-swing, they add up to its length. | That the links join up, so that the line on the screen measures the same, and that it stays out of the skull. |
-| Every target shape comes from a cut that the controls allow. | A target is what its cut leaves of uncut hair. Every exercise has an allowed lift that leaves it exactly, and that passes. | That the sliders reach every cut, that a sketch can be set to every target, and that the picture is of the target. |
+| Every target shape comes from a cut that the controls allow. | A target is what its cut leaves of uncut hair. Every exercise has an allowed lift that leaves it exactly, and that passes. | That the sliders reach every cut, that a sketch can be set to every target, and that the picture is of the target. That a line drawn through the true ends passes, from either end, on every cut that the drill sets. |
 | Any cut that lands close enough passes. | An answer passes exactly when every strand is within 1.5 cm of the target for a cut, or 2 cm for a sketch, whatever lift was chosen. The figures for each strand agree with that verdict. | That the answer that's judged is the one on the screen. |
-| A miss is put down to a slip that fits it. | A slip is named exactly when one of those listed below accounts for half of the error. The step that chooses among them keeps to the order given there. | The shape that each slip would leave. Nothing checks that it's what the apprentice really had in mind. |
-| A mistake about the lift, the line or the head's curve brings a pair of exercises that change only that. | A miss that's put down to a factor queues a pair on it, and nothing else does. The halves differ in that factor, and have the rest of the missed exercise's head and cut. The first never repeats the missed cut on the same head, and the second follows it. | That the halves differ enough to see, on every pair. |
-| A pair isn't lost. | It waits until it's shown, or until a later miss on the same factor replaces it. After each fresh exercise, the latest one that's waiting is shown. | That they all come up once the misses stop. |
+| A miss is put down to a slip that fits it. | A slip is named exactly when one of those listed below accounts for half of the error. The step that chooses among them keeps to the order given there. | The shape that each slip would leave, and that what's said of a lift or a line is true of the hair. Nothing checks that it's what the apprentice really had in mind. |
+| A mistake about the lift, the line or the head's curve brings a pair of exercises that change only that. | A miss that's put down to a factor queues a pair on it, and nothing else does. The halves differ in that factor, and have the rest of the missed exercise's head and cut. The first never repeats the missed cut on the same head, and the second follows it. | On the lift or the line, that the first half's ends never pass the second. On the head, just that some strand's length or outline differs by over 1.5 cm. |
+| A pair isn't lost. | It waits until it's shown, or until a later miss on the same factor takes over its place in the queue. No answer moves it back, and after each fresh exercise the one at the front is shown. | That a mistake brings a pair on its factor within nine exercises, whatever else is missed. |
 | It learns which angles are misjudged. | Which attempts count for an angle, its grade, and how far its misses lean, all as given below. An angle is never called misjudged without a miss that counts against it, nor steady just after one. | That misjudged angles come up most often, and that a whole course finds an apprentice's weak angle. |
 | One factor comes in at a time. | No fresh exercise has a tilted line before three passes, or another head before six. | That they do come in then. |
-| An exercise counts once. | A second answer to it changes nothing. Nor does answering, or moving on from, an exercise that the course has left. | That the page names the exercise that was on its screen, across reloads and tabs. |
+| An exercise counts once. | A second answer to it changes nothing. Nor does answering or moving on in a tab that shows another exercise or result than the course has. | That the page names what was on its screen, across reloads and tabs. |
 | Starting over asks first. | No handler starts over without a yes in its dialog. This rests on Stet's experimental model of a page. | That it then forgets everything. |
 
 A sketch is proved never to be longer than the uncut hair, and no gesture moves its guide. What
 else the gestures do is only tested, as is all that the page draws or says.
 
 **Where the proofs stop.** They don't follow the floating-point geometry, so it's tested, and "every
-cut" above means all 12,987 that the controls allow, made on uncut hair. They're about calls that
-return, and don't rule out a panic. A browser has no lock on its storage, so if two tabs save within
-a few milliseconds, one change may be lost.
+cut" above means all 12,987 that the controls allow, made on uncut hair. The drill sets 468 of
+them. The proofs are about calls that return, and don't rule out a panic. A browser has no lock on
+its storage, so if two tabs save within a few milliseconds, one change may be lost.
 
 **Checked at run time.** A saved course is checked as it's read: its cuts are allowed ones, each
 pair differs in one factor, at most one waits on each, and its result is of its own exercise. If it
@@ -59,14 +78,16 @@ fails, the drill starts afresh.
   accounts for half of it, the drill says so and sets no pair. Otherwise it names the closest, but
   the line or the head goes before the lift if it accounts for nine tenths.
 - **A pair** on the line or the head is always sketched. One that's earned inside another pair waits
-  until after a fresh exercise, and a later miss on the same factor replaces it. The latest goes
-  first, so an older pair waits for as long as each fresh exercise or pair earns a newer one.
+  until after a fresh exercise, and a later miss on the same factor replaces it. The factor that
+  has waited longest goes first.
+- **A drawn line** marks each strand where it crosses. If it runs along a strand, the point furthest
+  from the root counts, and if it leaves and comes back, the later crossing does.
 - **An angle** is judged by its last four tries, leaving out misses on the line or the head. A miss
   that nothing explains counts against it. It's misjudged if half or more were missed, and steady if
   there were at least two and none was. A try belongs to the angle nearest the exercise's own lift.
   The last hundred attempts are kept, and the tries and the counts of misreadings are from those.
-- **Tilted lines** come in after three passes, and the flat and round heads after six, unless a pair
-  brings them sooner.
+- **Tilted lines** come in after three passes, and the flat and round heads after six. A pair on the
+  head can bring those sooner.
 
 ## The code
 
