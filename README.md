@@ -7,8 +7,8 @@ misjudge, and brings those back.
 - **Drill** has two kinds of exercise. Sketch where the ends will fall, by dragging the dots,
   drawing across them or using the sliders. Or choose the lift that leaves a pictured shape. The cut
   then plays out, and you can lift the cut hair again to see why it fell as it did.
-- **Free cut** gives you the lift, the cutting line, the length and the head, with nothing to get
-  right. Cuts build on each other, and can be undone.
+- **Free cut** gives you the hold, the lift, the cutting line, the length and the head, with nothing
+  to get right. Cuts build on each other, and can be undone.
 - **Progress** shows how each holding angle is going, and which way your misses lean.
 
 It runs in the browser, with no server, and keeps your progress there. It's written in Stet, whose
@@ -19,24 +19,20 @@ pages are experimental, and has been tried only in Chromium.
     stet prove          # proves the claims
     stet release        # writes the site to site/dist
 
-## Open questions for the owner
+## The two holds
 
-1. **When a wrong lift and a misread line look alike, which should be blamed?** Today the line or
-   the head is, if it accounts for nine tenths of the error. So on a tilted line, about a third of
-   the misses that are purely of lift get another factor's pair, and don't count against the angle.
-   On a square line it's about one in forty. Always naming the closest fit would end that, but then
-   a chosen lift could hardly ever be put down to the line or the head.
-2. **Can a square line be misread?** Today it can't, so a sketch that tilts one is mostly put down
-   to the lift. Trying tilts there too would put more mistakes of lift down to the line.
-3. **Should a pair on the head always change the outline?** It keeps the missed cut. On nearly half
-   of the drill's cuts the two heads hang so alike that tracing the first half passes the second,
-   though the lengths mostly differ. Choosing another cut would show more, but not the missed one.
-4. **Should a fresh miss bring its pair at once?** Today pairs take turns, so another factor's may
-   come first, and two misses on one factor share a pair. Going at once can hold an older pair back
-   for good.
-5. **Should more be kept?** Only the course is. A reload loses an answer that hasn't been handed in,
-   and the free cut. A browser that's killed can lose the last minute's answers, and a save that
-   can't be read starts the drill afresh without a word.
+- **Parallel.** The whole section is held one way and cut on one line, which can be tilted. Lift is
+  measured from the natural fall: 0° hangs down, 90° is straight out and 180° is straight up.
+- **Traveling.** The guide is cut to its length. Then, working out to the crown and then to the nape,
+  each strand is held straight and parallel with the neighbor just cut, and is cut square, level
+  with that neighbor's end, to the nearest millimeter. Lift is measured from the straight line
+  between their roots: 90° is square to it, and less leans toward the nape. It runs from 45° to
+  135°, and the line is always square. Lengths are worked out as if every strand reached, and one
+  that's too short is left alone. So 90° leaves every strand at the guide's length, unless it was
+  already shorter.
+
+In Free cut, switching the hold cuts nothing. Switching to Traveling brings the lift to the nearest
+allowed, and squares and locks the line. Switching back unlocks the line, and restores neither.
 
 ## The rules it keeps
 
@@ -68,26 +64,48 @@ fails, the drill starts afresh.
 
 ## What it decides for itself
 
-- **Lift** is measured from the natural fall: 0° hangs down, 90° is straight out and 180° is
-  straight up. Some schools measure from the scalp instead. The whole section is held parallel.
 - **The hair** is seven strands that don't stretch, curl or spring. They stand further off the skull
   than real hair does, so that each can be drawn on. The fine hair between them is only for looks.
 - **The cause of a miss** is a best guess, since a little more lift and a tilted line leave much the
-  same shape. The drill tries other lifts, a square or mirrored line, the other heads, and a fall
-  that ignores the skull. The error is the sum of the squares of the strands' gaps. If no slip
-  accounts for half of it, the drill says so and sets no pair. Otherwise it names the closest, but
-  the line or the head goes before the lift if it accounts for nine tenths.
-- **A pair** on the line or the head is always sketched. One that's earned inside another pair waits
-  until after a fresh exercise, and a later miss on the same factor replaces it. The factor that
-  has waited longest goes first.
+  same shape. The drill tries the hold's other lifts, the other heads, and a fall that ignores the
+  skull. On a tilted line it also tries a square or mirrored one, and on a Traveling cut, the same
+  lift held parallel. A square line is never counted as misread, and nor is a Parallel hold. The
+  error is the sum of the squares of the strands' gaps. If no slip accounts for half of it, the
+  drill says so and sets no pair. Otherwise it names the closest, but the line, the head or the hold
+  goes before the lift if it accounts for nine tenths.
+- **A pair** on the line, the head or the hold is always sketched. One on the hold is Parallel and
+  then Traveling. The others keep the missed hold, and one on the lift is 60° apart within that
+  hold's range. A pair that's earned inside another waits until after a fresh exercise. Pairs take
+  turns, and the factor that has waited longest goes first, so a mistake may wait twelve exercises
+  for its pair. A later miss on the same factor replaces the waiting pair, so two misses can share
+  one.
 - **A drawn line** marks each strand where it crosses. If it runs along a strand, the point furthest
   from the root counts, and if it leaves and comes back, the later crossing does.
-- **An angle** is judged by its last four tries, leaving out misses on the line or the head. A miss
-  that nothing explains counts against it. It's misjudged if half or more were missed, and steady if
-  there were at least two and none was. A try belongs to the angle nearest the exercise's own lift.
-  The last hundred attempts are kept, and the tries and the counts of misreadings are from those.
-- **Tilted lines** come in after three passes, and the flat and round heads after six. A pair on the
-  head can bring those sooner.
+- **An angle** belongs to one hold. Parallel has five, and Traveling has 45° (lifts to 65°), 90° (70°
+  to 110°) and 135° (from 115°). Each is judged by its last four tries, leaving out misses on the
+  line, the head or the hold. A miss that nothing explains counts against it. It's misjudged if half
+  or more were missed, and steady if there were at least two and none was. A try belongs to the
+  angle of its own hold that's nearest the exercise's own lift. The last hundred attempts are kept,
+  and the tries and the counts of misreadings are from those.
+- **Tilted lines** come in after three passes, the flat and round heads after six, and the Traveling
+  angles after nine. A pair on the head can bring the other heads sooner.
+- **The Lift box** shows both the lift that was chosen and the picture's, once they're known to
+  differ.
+- **The scissors** keep clear of the head.
+- **A course that was saved before there were holds** opens as it was, all of it Parallel.
+
+## Limits
+
+- **A wrong lift can be blamed on something else,** by the nine-tenths rule. On a tilted line, about
+  a third of the misses that are purely of lift get another factor's pair, and don't count against
+  the angle. On a square line that's held parallel, it's about one in forty.
+- **A sketch that tilts a square line** is mostly put down to the lift.
+- **A pair on the head keeps the missed cut,** even where the two heads hang alike. On nearly half of
+  the drill's Parallel cuts, tracing the first half passes the second, though the lengths mostly
+  differ.
+- **Only the course is kept.** A reload loses an answer that hasn't been handed in, and the free cut.
+  A browser that's killed can lose the last minute's answers, and a save that can't be read starts
+  the drill afresh without a word.
 
 ## The code
 
