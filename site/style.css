@@ -84,7 +84,7 @@ h2 { font-family: var(--font-heading); font-size: 1.75rem; line-height: 1.15 }
 
 .brief > *, [role=tablist], [role=tabpanel] { margin: 0 }
 
-.facts { display: flex; gap: 0.4rem; margin: 0 }
+.facts { display: flex; flex-wrap: wrap; gap: 0.4rem; margin: 0 }
 
 .facts div {
   flex: auto;
@@ -95,6 +95,7 @@ h2 { font-family: var(--font-heading); font-size: 1.75rem; line-height: 1.15 }
 
 .facts dt { color: var(--muted-foreground); font-size: 0.75rem }
 .facts dd { margin: 0; font-weight: 700 }
+.facts dd small { font-weight: 400 }
 .facts :last-child dd { white-space: nowrap }
 
 .facts .changed {

@@ -1,4 +1,5 @@
 // The drill: one exercise, before and after its answer.
+import ../rules/cut { Lift }
 import ../rules/exercise { Exercise, Task }
 import ../saved
 import ./coaching
@@ -33,7 +34,7 @@ pub view Drill() {
         next_label={pairing.next_label(saved.current)}
         on.next={advance()}
       >
-        <Facts exercise={@exercise} shows_lift={true}/>
+        <Facts exercise={@exercise} held_at={@exercise.cut_made(attempt.answer).lift}/>
       </Review>
     } else {
       <Question key={saved.current.number} exercise={@exercise}/>
@@ -50,7 +51,10 @@ view Question(exercise: Exercise) {
     <Legend dots={words.dots_name(exercise.task)} shows_earlier={pairing.earlier is not none}/>
   </figure>
   <div class="desk">
-    <Facts exercise={exercise} shows_lift={exercise.task == :sketch}/>
+    <Facts
+      exercise={exercise}
+      held_at={if exercise.task == :sketch { exercise.cut.lift } else { none }}
+    />
     match exercise.task {
       :sketch => <SketchControls on.submit={submit()}/>
       :choose_lift => <LiftControls exercise={exercise} on.submit={submit()}/>
@@ -91,12 +95,19 @@ view Brief(exercise: Exercise) {
   </div>
 }
 
-view Facts(exercise: Exercise, shows_lift: Bool) {
+// `held_at` is the lift that the hair is cut at. It's none while that's still to be chosen.
+view Facts(exercise: Exercise, held_at: Lift?) {
   <dl class="facts">
     <div class.changed={pairing.factor == :lift}>
       <dt>"Lift"</dt>
       <dd>
-        if shows_lift { "{exercise.cut.lift}°" } else { "?" }
+        match held_at {
+          none => "?"
+          some(lift) if lift == exercise.cut.lift => "{lift}°"
+          some(lift) => {
+            <small>"Yours "</small>"{lift}°"<small>", picture's "</small>"{exercise.cut.lift}°"
+          }
+        }
       </dd>
     </div>
     <div class.changed={pairing.factor == :line}>

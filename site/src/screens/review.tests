@@ -43,7 +43,16 @@ test "a lift that's too low leaves the crown long, and is told to go higher" {
   expect says(tab, "You lifted to 0°, and the picture was cut at 90°. More lift")
   offsets = tab.texts(css(".offsets b"))
   expect (offsets[0], offsets[6]) == ("7.5 cm long", "10.5 cm short")
-  expect tab.texts(css(".facts dd"))[0] == "90°"
+  expect tab.texts(css(".facts dd"))[0] == "Yours 0°, picture's 90°"
+}
+
+test "the Lift box gives both lifts when they differ, whether or not the answer passed" {
+  (chosen, shown) =
+    each((60, "Yours 60°, picture's 135°"), (130, "Yours 130°, picture's 135°"), (135, "135°"))
+  tab = open_at(Exercise { task: :choose_lift, head: :average, cut: Cut { lift: 135 } })
+  tab.type("Lift", "{chosen}")
+  tab.click("Cut and drop")
+  expect tab.texts(css(".facts dd"))[0] == shown
 }
 
 test "a near lift is told that it passes, and by how much" {
