@@ -1,10 +1,9 @@
 // Plays a cut once: the scissors close, the offcuts drop, and the section swings down.
 import ../rules/cut { Cut }
 import ../rules/hair { Hair }
-import ../rules/head { strand_count }
 import ../rules/path { gravity }
-import ./hold { CuttingLine }
 import ./locks { Locks, Offcut }
+import ./scissors { CuttingLine }
 import ./timeline { total_seconds }
 
 // `children` are drawn once the hair has come to rest.
@@ -16,6 +15,7 @@ pub view Fall(before: Hair, cut: Cut, children: view()) {
   }
 
   live after = before.trimmed(cut)
+  live visits = scissors.visits(before.head, cut)
 
   task play {
     started = await Window.next_frame()
@@ -31,8 +31,8 @@ pub view Fall(before: Hair, cut: Cut, children: view()) {
     return
   }
 
-  for strand in 0..strand_count {
-    falling = timeline.falling_for(strand, @seconds)
+  for turn, strand in @visits key strand {
+    falling = timeline.falling_for(turn, @seconds)
     <g transform="translate(0 {450.0 * falling * falling})" opacity={max(0.0, 1.0 - falling)}>
       <Offcut before={before} after={@after} strand={strand} pull={cut.pull()}/>
     </g>

@@ -1,5 +1,6 @@
 // A salon's practice head on its stand, with the rest of its hair pinned up out of the way.
-import ../rules/head { Head }
+import ../rules/head { Head, half_height }
+import ../rules/plane { Point, direction, point }
 import ./svg
 
 // The back of the skull is drawn from the rules' own curve, from the nape up to the top.
@@ -14,6 +15,15 @@ const face = "C-52-102-84-78-90-32 C-92-20-92-12-89-3 C-89 8-100 24-106 35 C-110
 
 const hairline = "C-54-105-82-84-88-52 C-72-58-60-48-52-32 C-46-20-32-14-24 16"
   + " C-18 0-8-10 6-6 C22 0 18 30 20 46 C22 66 28 84 38 98"
+
+// Whether a point is on the skull or the neck, in front of them, or in an oval that just holds the
+// bun and its pin.
+pub fn covers(head: Head, at: Point) -> Bool {
+  from_bun = at - point(-16.0, -117.0)
+  (at.y.abs() < half_height and at.x < head.scalp_at(at.y).x)
+    or (at.y > 0.0 and at.x < 53.0)
+    or point(from_bun.dot(direction(113.0)) / 53.0, from_bun.dot(direction(23.0)) / 28.0).length() < 1.0
+}
 
 pub view Mannequin(head: Head) {
   live back = skull(head)

@@ -1,7 +1,7 @@
-// When each part of a cut happens, in seconds from its start. The scissors run from the crown to
-// the nape, the offcuts fall, and then the section is let go.
+// When each part of a cut happens, in seconds from its start. The scissors visit each strand,
+// the offcuts fall, and then the section is let go.
 import ../rules/cut { Lift }
-import ../rules/head { Strand, strand_count }
+import ../rules/head { strand_count }
 import ../rules/path { Pull }
 
 const snip_seconds = 0.7
@@ -19,9 +19,9 @@ pub fn is_held(seconds: F64) -> Bool { seconds < release_at }
 // How much of the line has been cut, from 0 to 1.
 pub fn snipped(seconds: F64) -> F64 { min(seconds / snip_seconds, 1.0) }
 
-// How long a strand's offcut has been falling.
-pub fn falling_for(strand: Strand, seconds: F64) -> F64 {
-  max(0.0, seconds - snip_seconds * F64(strand + 1) / F64(strand_count + 1))
+// How long an offcut has been falling. `turn` is how many strands are cut before it.
+pub fn falling_for(turn: Int, seconds: F64) -> F64 {
+  max(0.0, seconds - snip_seconds * F64(turn + 1) / F64(strand_count + 1))
 }
 
 pub fn pull(lift: Lift, seconds: F64) -> Pull {

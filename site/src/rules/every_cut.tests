@@ -11,7 +11,7 @@ import ./sketch { Sketch }
 fn every_lift() -> List<Lift> { List.filled_by(37, step => step * 5) }
 
 // The 481 sketches on one head with one guide length.
-fn sketches_on(head: Head, guide_cm: cut.GuideLength) -> List<Exercise> {
+pub fn sketches_on(head: Head, guide_cm: cut.GuideLength) -> List<Exercise> {
   var found = List<Exercise>()
   for lift in every_lift() {
     for tilt in -30..=30 by 5 {

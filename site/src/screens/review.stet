@@ -3,8 +3,9 @@
 import icons { Icon }
 import ../picture/fall { Fall }
 import ../picture/gaps { Gaps }
-import ../picture/hold { CuttingLine, Dial, lift_toward }
+import ../picture/hold { Dial, lift_toward }
 import ../picture/locks { Locks }
+import ../picture/scissors { CuttingLine }
 import ../picture/stage { Stage }
 import ../rules/cut { Lift }
 import ../rules/hair

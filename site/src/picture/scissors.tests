@@ -1,0 +1,70 @@
+import test_tabs { BrowserTab, css, open_tab, wait }
+import ../reading { drawn_tip }
+import ../rules/every_cut { sketches_on }
+
+fn turned(at: Point, degrees: F64) -> Point {
+  at.rotate(point(degrees.to_radians().cos(), degrees.to_radians().sin()))
+}
+
+// Points on the blades and around the rings, shut and wide open, by the numbers in `Blade`.
+fn metal() -> List<Point> {
+  ring = List.filled_by(12, i => point(-20.0, -4.0) + turned(point(6.8, 0.0), F64(30 * i)))
+  half = [point(27.0, 0.0), point(11.0, 3.5), point(-2.0, 3.0)] + ring
+  one_side = [3.0, 19.0].flat_map(angle => half.map(at => turned(at, angle) - point(14.0, 0.0)))
+  one_side + one_side.map(at => point(at.x, -at.y))
+}
+
+// The skull, the bun, its pin and the neck, by the numbers that they're drawn with.
+fn is_on_head(head: Head, at: Point) -> Bool {
+  in_bun = turned(at - point(-16.0, -117.0), 8.0)
+  (at.x / head.depth).abs().pow(head.squareness) + (at.y / 102.0).abs().pow(head.squareness) < 1.0
+    or in_bun.over(point(30.0, 23.0)).length() < 1.0
+    or (-48.0 < in_bun.x < 44.0 and (in_bun.y + 4.5 + in_bun.x * 24.0 / 88.0).abs() < 3.0)
+    or (at.y > 88.0 and at.x < 52.0)
+}
+
+test "on every cut, the scissors stay clear of the head, and still reach both ends of the section" {
+  set_time_limit(120s)
+  (head, parts) = (each(Head.flat, Head.average, Head.round), metal())
+  for exercise in sketches_on(head, each(12..=20)) {
+    track = track_along(head, line_span(head, exercise.cut))
+    (ahead, aside) = (direction(track.heading()), direction(track.heading() + 90.0))
+    for step in 0..=8 {
+      at = track.at(F64(step) / 8.0)
+      expect not parts.any(part => is_on_head(head, at + ahead * part.x + aside * part.y))
+    }
+
+    // The points are 11.5 mm ahead of where the scissors are placed, at the least.
+    order = visits(head, exercise.cut)
+    expect (crossing(head, exercise.cut, order[0]) - track.from).dot(ahead) > 11.5
+    expect (crossing(head, exercise.cut, order[6]) - track.to).dot(ahead) < 11.5
+  }
+}
+
+// From 130°, the shortest cuts bring the handles up against the pin in the bun.
+test "the scissors start at the crown, unless a high lift leaves them no room there" {
+  head = each(Head.flat, Head.average, Head.round)
+  for exercise in sketches_on(head, 12).filter(it => it.cut.lift <= 125) {
+    expect visits(head, exercise.cut) == [0, 1, 2, 3, 4, 5, 6]
+  }
+
+  expect visits(head, Cut { lift: 180, tilt: -30 }) == [6, 5, 4, 3, 2, 1, 0]
+}
+
+fn scissors_at(tab: BrowserTab) -> Point {
+  transform = tab.attribute(css(".scissors"), "transform") else panic("the scissors aren't placed")
+  reading.parse_points(transform.cut(')').0.replace("translate(", ""))[0]
+}
+
+test "at 180°, crown shorter, the page cuts from the nape's side, and ends at the crown"
+    with test_tabs {
+  tab = open_tab("/")
+  tab.click("Free cut")
+  tab.type("Lift", "180")
+  tab.type("Cutting line", "-30")
+  expect scissors_at(tab).x > drawn_tip(tab, 6).x
+  tab.set_frame_rate(20)
+  tab.click("Cut and drop")
+  wait(850ms)
+  expect (scissors_at(tab) - drawn_tip(tab, 0)).length() < 23.0
+}
