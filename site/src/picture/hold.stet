@@ -45,5 +45,5 @@ pub view Dial(head: Head, lift: Lift) {
 // The lift that points from the guide's root toward a place on the stage.
 pub fn lift_toward(head: Head, at: Point) -> Lift {
   offset = at - head.root(guide)
-  cut.nearest_lift(heading_of(point(max(offset.x, 0.0), offset.y)))
+  cut.Hold.parallel.nearest_lift(heading_of(point(max(offset.x, 0.0), offset.y)))
 }

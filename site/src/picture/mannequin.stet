@@ -22,7 +22,8 @@ pub fn covers(head: Head, at: Point) -> Bool {
   from_bun = at - point(-16.0, -117.0)
   (at.y.abs() < half_height and at.x < head.scalp_at(at.y).x)
     or (at.y > 0.0 and at.x < 53.0)
-    or point(from_bun.dot(direction(113.0)) / 53.0, from_bun.dot(direction(23.0)) / 28.0).length() < 1.0
+    or point(from_bun.dot(direction(113.0)) / 53.0, from_bun.dot(direction(23.0)) / 28.0).length()
+      < 1.0
 }
 
 pub view Mannequin(head: Head) {

@@ -1,6 +1,6 @@
 import test_tabs { BrowserTab, css, open_tab, wait }
 import ../reading { drawn_tip }
-import ../rules/every_cut { sketches_on }
+import ../rules/every_cut { parallel_sketches }
 
 fn turned(at: Point, degrees: F64) -> Point {
   at.rotate(point(degrees.to_radians().cos(), degrees.to_radians().sin()))
@@ -26,7 +26,7 @@ fn is_on_head(head: Head, at: Point) -> Bool {
 test "on every cut, the scissors stay clear of the head, and still reach both ends of the section" {
   set_time_limit(120s)
   (head, parts) = (each(Head.flat, Head.average, Head.round), metal())
-  for exercise in sketches_on(head, each(12..=20)) {
+  for exercise in parallel_sketches(head, each(12..=20)) {
     track = track_along(head, line_span(head, exercise.cut))
     (ahead, aside) = (direction(track.heading()), direction(track.heading() + 90.0))
     for step in 0..=8 {
@@ -44,7 +44,7 @@ test "on every cut, the scissors stay clear of the head, and still reach both en
 // From 130°, the shortest cuts bring the handles up against the pin in the bun.
 test "the scissors start at the crown, unless a high lift leaves them no room there" {
   head = each(Head.flat, Head.average, Head.round)
-  for exercise in sketches_on(head, 12).filter(it => it.cut.lift <= 125) {
+  for exercise in parallel_sketches(head, 12).filter(it => it.cut.lift <= 125) {
     expect visits(head, exercise.cut) == [0, 1, 2, 3, 4, 5, 6]
   }
 

@@ -1,7 +1,7 @@
 // Works out which misreading of a cut would account for a wrong answer. It's a best guess, since a
 // little more lift and a tilted line leave much the same shape.
 import json { Json }
-import ./cut { Cut, Lift, Tilt, degree_step, max_lift }
+import ./cut { Cut, Lift, Tilt, degree_step }
 import ./exercise { Answer, Exercise }
 import ./hair { Ends }
 import ./head { Head, Strand, guide, strand_count }
@@ -87,7 +87,7 @@ spec fn removes(percent: Int, whole: Int, leftover: Int) -> Bool {
 // The slips that the drill looks for. Each differs from what was really there.
 spec fn is_tried(head: Head, cut: Cut, misreading: Misreading) -> Bool {
   match misreading {
-    :other_lift(lift) => lift != cut.lift
+    :other_lift(lift) => lift != cut.lift and (cut.hold == :parallel or 45 <= lift <= 135)
     :other_line(tilt) => cut.tilt != 0 and (tilt == 0 or tilt == -cut.tilt)
     :other_head(other) => other != head
     :no_drape => true
@@ -122,10 +122,10 @@ fn misreadings(head: Head, cut: Cut) -> List<Misreading> {
   // A tilt gets overlooked or read backward. A square line gives nothing to misread.
   if cut.tilt != 0 { found.extend([:other_line(0), :other_line(-cut.tilt)]) }
 
-  for lift in 0..=max_lift by degree_step {
+  for lift in cut.hold.lowest..=cut.hold.highest by degree_step {
     invariant every misreading: Misreading {
       found.has(misreading) == match misreading {
-        :other_lift(listed) => listed != cut.lift and listed < lift
+        :other_lift(listed) => listed != cut.lift and cut.hold.lowest <= listed < lift
         else => is_tried(head, cut, misreading)
       }
     }

@@ -95,7 +95,8 @@ test "choosing the lift that would suit a square line is put down to the line" {
   expect diagnose(exercise, :lifted(50)) == :other_line(0)
 }
 
-test "a wrong lift always gets an explanation" (head: Head, cut: Cut, lift: Lift) {
+test "a wrong lift always gets an explanation" (head: Head, cut: Cut, aimed: Lift) {
+  lift = cut.hold.nearest_lift(F64(aimed))
   exercise = Exercise { task: :choose_lift, head, cut }
   expect (diagnose(exercise, :lifted(lift)) is none) == exercise.is_passed_by(:lifted(lift))
 }
@@ -121,5 +122,7 @@ test "whatever is pictured, the guide ends where the apprentice was shown" (
   cut: Cut,
   misreading: Misreading,
 ) {
+  // A traveling guide has no tilted line, and no lift outside its range, to picture.
+  if cut.hold == :traveling and not misreadings(head, cut).has(misreading) { return }
   expect pictured(head, cut, misreading)[guide] == cut.guide_cm * 10
 }

@@ -1,5 +1,5 @@
 // The geometry is in floating point, which the proofs don't follow. But the controls allow only
-// 12,987 cuts, so these tests try them all.
+// 12,987 parallel cuts and 513 traveling ones, so these tests try them all.
 import ./cut { Cut, Lift }
 import ./diagnosis { Factor }
 import ./exercise { Exercise, widest_gap }
@@ -10,8 +10,8 @@ import ./sketch { Sketch }
 
 fn every_lift() -> List<Lift> { List.filled_by(37, step => step * 5) }
 
-// The 481 sketches on one head with one guide length.
-pub fn sketches_on(head: Head, guide_cm: cut.GuideLength) -> List<Exercise> {
+// The 481 parallel sketches on one head with one guide length.
+pub fn parallel_sketches(head: Head, guide_cm: cut.GuideLength) -> List<Exercise> {
   var found = List<Exercise>()
   for lift in every_lift() {
     for tilt in -30..=30 by 5 {
@@ -22,7 +22,18 @@ pub fn sketches_on(head: Head, guide_cm: cut.GuideLength) -> List<Exercise> {
   found
 }
 
-// The 156 sketches on one head that the drill can set, fresh or in a pair. They're for the tests
+// The 19 traveling ones.
+pub fn traveling_sketches(head: Head, guide_cm: cut.GuideLength) -> List<Exercise> {
+  List.filled_by(19, step => {
+    Exercise { task: :sketch, head, cut: Cut { lift: 45 + step * 5, guide_cm, hold: :traveling } }
+  })
+}
+
+pub fn sketches_on(head: Head, guide_cm: cut.GuideLength) -> List<Exercise> {
+  parallel_sketches(head, guide_cm) + traveling_sketches(head, guide_cm)
+}
+
+// The 184 sketches on one head that the drill can set, fresh or in a pair. They're for the tests
 // that take too long on every cut. Generated cuts won't do, since they seldom have a high lift.
 pub fn drill_sketches(head: Head) -> List<Exercise> {
   [13, 14, 15, 16]
@@ -30,11 +41,11 @@ pub fn drill_sketches(head: Head) -> List<Exercise> {
     .filter(exercise => { exercise.cut.lift % 15 == 0 and exercise.cut.tilt % 30 == 0 })
 }
 
-test "every cut ends each strand on its line, or leaves it whole and short of the line" {
+test "every parallel cut ends each strand on its line, or leaves it whole and short of the line" {
   set_time_limit(120s)
   head = each(Head.flat, Head.average, Head.round)
   uncut = hair.uncut(head)
-  for exercise in sketches_on(head, each(12..=20)) {
+  for exercise in parallel_sketches(head, each(12..=20)) {
     (target, line) = (exercise.target(), exercise.cut.line(head))
     expect target.ends[guide] == exercise.cut.guide_cm * 10
     for strand in 0..strand_count {
@@ -58,8 +69,13 @@ test "every target can be sketched exactly" {
 test "no two lifts that are 45° or more apart leave shapes within 1.5 cm" {
   set_time_limit(120s)
   (head, guide_cm) = (each(Head.flat, Head.average, Head.round), each(12..=20))
+  var rows: List<List<Cut>> = [traveling_sketches(head, guide_cm).map(exercise => exercise.cut)]
   for tilt in -30..=30 by 5 {
-    shapes = every_lift().map(lift => hair.after_cut(head, Cut { lift, tilt, guide_cm }).ends)
+    rows.push(every_lift().map(lift => Cut { lift, tilt, guide_cm }))
+  }
+
+  for cuts in rows {
+    shapes = cuts.map(cut => hair.after_cut(head, cut).ends)
     for high in 9..shapes.size {
       for low in 0..=high - 9 { expect widest_gap(shapes[low], shapes[high]) > 15 }
     }
@@ -71,7 +87,7 @@ test "in every pair on the lift or the line, the first half's ends don't pass th
   for missed in sketches_on(each(Head.flat, Head.average, Head.round), each(12..=20)) {
     for factor in [Factor.lift, Factor.line] {
       // The tilt that was missed only decides the order of a pair on the line.
-      if factor == :line and missed.cut.tilt != 0 { continue }
+      if factor == :line and (missed.cut.tilt != 0 or missed.cut.hold == :traveling) { continue }
       halves = pair.after_miss(missed, factor)
       expect widest_gap(halves.first.target().ends, halves.second.target().ends) > 20
     }

@@ -14,7 +14,20 @@ test "a lift other than the target's own passes if it lands close enough" {
   expect passing == [80, 85, 90, 95, 100]
 }
 
-test "a lift that's 45° off never passes" (head: Head, cut: Cut, lift: Lift) {
+test "with a traveling guide, 80° and 100° pass for 90°, with the crown exactly 1.5 cm out" {
+  exercise = Exercise {
+    task: :choose_lift,
+    head: :average,
+    cut: Cut { lift: 90, hold: :traveling },
+  }
+
+  lifts = List.filled_by(19, step => 45 + step * 5)
+  expect lifts.filter(lift => exercise.is_passed_by(:lifted(lift))) == [80, 85, 90, 95, 100]
+  expect [80, 100].map(lift => exercise.offsets(:lifted(lift))[0]) == [15, -15]
+}
+
+test "a lift that's 45° off never passes" (head: Head, cut: Cut, aimed: Lift) {
+  lift = cut.hold.nearest_lift(F64(aimed))
   exercise = Exercise { task: :choose_lift, head, cut }
   expect (lift - cut.lift).abs() < 45 or not exercise.is_passed_by(:lifted(lift))
 }

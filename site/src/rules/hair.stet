@@ -3,6 +3,7 @@ import ./cut { Cut }
 import ./head { Head, Strand, strand_count }
 import ./path { Length, Path, Pull, gravity, max_length }
 import ./plane { Line, point }
+import ./traveling
 
 // How far from its root each strand ends.
 pub type Ends = [Length; strand_count]
@@ -36,19 +37,24 @@ pub fn after_cut(head: Head, cut: Cut) -> Hair { uncut(head).trimmed(cut) }
 pub fn Hair.trimmed(self, cut: Cut) -> Hair {
   claim result.head == @head
   claim every strand in 0..strand_count {
-    result.ends[strand] == min(@ends[strand], reach(@head, strand, cut.pull(), cut.line(@head)))
+    result.ends[strand] == min(@ends[strand], match cut.hold {
+      :parallel => reach(@head, strand, cut.pull(), cut.line(@head))
+      :traveling => traveling.length(@head, cut, strand)
+    })
   }
 
   // A cut never lengthens a strand.
   claim every strand in 0..strand_count { result.ends[strand] <= @ends[strand] }
 
-  line = cut.line(@head)
-  var ends = @ends
-  for strand in 0..strand_count {
-    ends[strand] = min(ends[strand], reach(@head, strand, cut.pull(), line))
+  lengths = match cut.hold {
+    :parallel => {
+      line = cut.line(@head)
+      ends_by(strand => reach(@head, strand, cut.pull(), line))
+    }
+    :traveling => ends_by(strand => traveling.length(@head, cut, strand))
   }
 
-  Hair { head: @head, ends }
+  Hair { head: @head, ends: ends_by(strand => min(@ends[strand], lengths[strand])) }
 }
 
 // How a strand lies while it's lifted, falling or dropped.

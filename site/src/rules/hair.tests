@@ -40,7 +40,8 @@ test "every cut leaves the guide at its length, and no strand shaved off" (head:
 // This is the closest that the scissors come to the scalp.
 expect after_cut(:round, Cut { lift: 180, tilt: -30, guide_cm: 12 }).ends[0] == 8
 
-test "a strand that was trimmed ends on the cutting line" (head: Head, cut: Cut) {
+test "a strand that was trimmed ends on a parallel cut's line" (head: Head, any_cut: Cut) {
+  cut = Cut { ..any_cut, hold: :parallel }
   hair = after_cut(head, cut)
   for strand in 0..strand_count {
     overshoot = cut.line(head).overshoot(hair.path(strand, cut.pull()).tip())

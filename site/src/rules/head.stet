@@ -1,6 +1,6 @@
 // The three practice heads, and where the section's strands grow on them.
 import json { Json }
-import ./plane { Point, point }
+import ./plane { Point, heading_of, point }
 
 // The back of a skull is half a superellipse. `depth` is how far back it reaches, and the higher
 // its `squareness`, the flatter it is.
@@ -25,6 +25,17 @@ pub const guide: Strand = 3
 const root_heights = [-84.0, -62.0, -35.0, -6.0, 23.0, 50.0, 73.0]
 
 pub fn Head.root(self, strand: Strand) -> Point { @scalp_at(root_heights[strand]) }
+
+// The step from a strand's root to that of the next one down.
+pub fn Head.step_below(self, upper: Strand) -> Point { @root(upper + 1) - @root(upper) }
+
+// The heading that a traveling guide's lift is measured from. It runs toward the nape, along the
+// straight line between a strand's root and its neighbor's on the guide's side. The guide is cut
+// alone, so for that it's the scalp's own slope.
+pub fn Head.baseline(self, strand: Strand) -> F64 {
+  if strand == guide { return @slope_near(@root(guide)) }
+  heading_of(@step_below(if strand < guide { strand } else { strand - 1 }))
+}
 
 // The point on the back of the skull at this height.
 pub fn Head.scalp_at(self, y: F64) -> Point {

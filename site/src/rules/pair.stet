@@ -1,6 +1,6 @@
 // Two exercises that follow a mistake, and that differ only in the factor that was misread.
 import json { Json }
-import ./cut { Cut, Lift, max_lift, max_tilt }
+import ./cut { Cut, Lift, max_tilt }
 import ./diagnosis { Factor }
 import ./exercise { Exercise }
 import ./head { Strand }
@@ -21,6 +21,7 @@ pub fn agree_apart_from(factor: Factor, a: Exercise, b: Exercise) -> Bool {
   (factor == :lift or a.cut.lift == b.cut.lift)
     and (factor == :line or a.cut.tilt == b.cut.tilt)
     and (factor == :curvature or a.head == b.head)
+    and a.cut.hold == b.cut.hold
     and a.cut.guide_cm == b.cut.guide_cm
 }
 
@@ -28,6 +29,7 @@ pub fn agree_apart_from(factor: Factor, a: Exercise, b: Exercise) -> Bool {
 const lift_gap = 60
 
 pub fn after_miss(missed: Exercise, factor: Factor) -> Pair {
+  require factor != :line or missed.cut.hold == :parallel
   claim result.factor == factor
   claim agree_apart_from(factor, missed, result.first)
   claim agree_apart_from(factor, missed, result.second)
@@ -65,9 +67,10 @@ pub fn after_miss(missed: Exercise, factor: Factor) -> Pair {
   Pair { factor, first, second }
 }
 
-// A lift on each side of the one that was missed, as far as the controls go.
+// A lift on each side of the one that was missed, as far as its hold allows.
 fn lifts_around(missed: Exercise) -> (Exercise, Exercise) {
-  low: Lift = (missed.cut.lift - 15).clamp(0, max_lift - lift_gap)
+  hold = missed.cut.hold
+  low: Lift = (missed.cut.lift - 15).clamp(hold.lowest, hold.highest - lift_gap)
   (
     Exercise { ..missed, cut: Cut { ..missed.cut, lift: low + lift_gap } },
     Exercise { ..missed, cut: Cut { ..missed.cut, lift: low } },

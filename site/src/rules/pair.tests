@@ -10,6 +10,13 @@ expect lifts(after_miss(missed_at(90), :lift)) == (135, 75)
 expect lifts(after_miss(missed_at(0), :lift)) == (60, 0)
 expect lifts(after_miss(missed_at(180), :lift)) == (120, 180)
 
+test "a traveling pair on the lift stays traveling, and within 45° to 135°" {
+  (lift, halves) = each((45, (105, 45)), (75, (120, 60)), (120, (135, 75)), (135, (75, 135)))
+  missed = Exercise { task: :choose_lift, head: :average, cut: Cut { lift, hold: :traveling } }
+  pair = after_miss(missed, :lift)
+  expect lifts(pair) == halves and pair.first.cut.hold == :traveling
+}
+
 test "a pair on the line tilts it one way and then the other, with the missed way last" {
   tilt = each(-30, 30)
   pair = after_miss(missed_at(90, tilt: tilt), :line)
@@ -23,7 +30,9 @@ test "a pair on curvature sets the flat head against the round one" {
 }
 
 test "on one head, copying the first half's ends never passes the second" (missed: Exercise) {
-  pair = after_miss(missed, each(Factor.lift, Factor.line))
+  factor = each(Factor.lift, Factor.line)
+  if factor == :line and missed.cut.hold == :traveling { return }
+  pair = after_miss(missed, factor)
   gap = exercise.widest_gap(pair.first.target().ends, pair.second.target().ends)
   expect gap > pair.second.task.tolerance
 }

@@ -19,8 +19,9 @@ pub data Link { from: Point, heading: F64, length: Length }
 pub fn Link.to(self) -> Point { @from + direction(@heading) * F64(@length) }
 
 // Which way the hair is pulled. `lift` is in degrees at the root, and while the hair swings, each
-// millimeter further along is `trail` degrees higher.
-pub data Pull { lift: F64, trail: F64 = 0.0 }
+// millimeter further along is `trail` degrees higher. With a `fan` of 0 every strand is pulled the
+// same way, and with 1, each one's lift is measured from the scalp at its own root.
+pub data Pull { lift: F64, trail: F64 = 0.0, fan: F64 = 0.0 }
 
 pub const gravity = Pull { lift: 0.0 }
 
@@ -31,9 +32,10 @@ pub type Path { pub readonly root: Point, pub readonly links: List<Link> }
 pub fn lay(head: Head, strand: Strand, length: Length, pull: Pull) -> Path {
   claim result.links.sum(link => link.length) == length
 
+  at_root = pull.lift + pull.fan * head.baseline(strand)
   var links = List<Link>(), at = head.root(strand), laid = 0
   while laid < length {
-    heading = around_skull(head, at, pull.lift + pull.trail * F64(laid))
+    heading = around_skull(head, at, at_root + pull.trail * F64(laid))
     link = Link { from: at, heading, length: min(link_length, length - laid) }
     links.push(link)
     at = link.to()

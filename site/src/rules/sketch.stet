@@ -45,7 +45,11 @@ pub fn Sketch.new(exercise: Exercise) -> Sketch {
   Sketch {
     head: exercise.head,
     longest: hair.uncut(exercise.head).ends,
-    ends: hair.after_cut(exercise.head, Cut { lift: 0, guide_cm: exercise.cut.guide_cm }).ends,
+    ends: hair.after_cut(exercise.head, Cut {
+      lift: 0,
+      guide_cm: exercise.cut.guide_cm,
+      hold: :parallel,
+    }).ends,
   }
 }
 

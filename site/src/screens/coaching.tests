@@ -1,5 +1,5 @@
 // The coaching states rules of thumb. These check that the hair really follows them.
-import ../rules/cut { Lift }
+import ../rules/cut { GuideLength, Lift }
 import ../rules/every_cut { drill_sketches }
 import ../rules/exercise { Exercise }
 import ../rules/record
@@ -8,8 +8,9 @@ import ../rules/hair { Hair, after_cut, uncut }
 test "more lift never leaves the crown longer, or the nape shorter" (
   head: Head,
   cut: Cut,
-  lift: Lift,
+  aimed: Lift,
 ) {
+  lift = cut.hold.nearest_lift(F64(aimed))
   (low, high) = (min(lift, cut.lift), max(lift, cut.lift))
   lower = after_cut(head, Cut { ..cut, lift: low }).ends
   higher = after_cut(head, Cut { ..cut, lift: high }).ends
@@ -18,8 +19,10 @@ test "more lift never leaves the crown longer, or the nape shorter" (
 
 test "a line that leans away from the crown leaves it longer, and the nape no longer" (
   head: Head,
-  cut: Cut,
+  lift: Lift,
+  guide_cm: GuideLength,
 ) {
+  cut = Cut { lift, guide_cm }
   square = after_cut(head, Cut { ..cut, tilt: 0 }).ends
   away = after_cut(head, Cut { ..cut, tilt: 30 }).ends
   toward = after_cut(head, Cut { ..cut, tilt: -30 }).ends
@@ -51,7 +54,7 @@ test "whatever is said of more or less lift is true of the two cuts that it comp
   set_time_limit(120s)
   head = each(Head.flat, Head.average, Head.round)
   for held in drill_sketches(head) {
-    for lift in 0..=180 by 15 {
+    for lift in held.cut.hold.lowest..=held.cut.hold.highest by 15 {
       if lift == held.cut.lift { continue }
       (from, to) = (after_cut(head, Cut { ..held.cut, lift }), held.target())
       sketched = Attempt {
@@ -94,7 +97,8 @@ test "whatever is said of a tilted line is true of it, against a square one" {
 
 // A slip about the line or the head can be named ahead of a lift that fits better.
 test "a sketch of one lift's very shape isn't said to look most like anything else" {
-  for exercise in drill_sketches(:round).filter(it => it.cut.lift >= 30 and it.cut.guide_cm == 15) {
+  for exercise in drill_sketches(:round)
+      .filter(it => it.cut.hold.allows(it.cut.lift - 30) and it.cut.guide_cm == 15) {
     lift = exercise.cut.lift - 30
     drawn = after_cut(:round, Cut { ..exercise.cut, lift }).ends
     said = explanation(record.judge(exercise, :sketched(drawn)))
