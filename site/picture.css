@@ -44,12 +44,15 @@
 }
 
 .cutting-line { stroke: var(--cut); stroke-width: 1.8; stroke-dasharray: 6 3.5 }
+.traveling .cutting-line { stroke-width: 2.2; stroke-dasharray: none }
 .cutting .blade { fill: #c3c9cf; stroke: #5c666f; stroke-width: 0.8; stroke-linejoin: round }
 .cutting .finger-ring { fill: none; stroke: var(--cut); stroke-width: 2.6 }
 .cutting .screw { fill: #39424a }
 
 .dial line { stroke: var(--muted-foreground); stroke-width: 0.7; opacity: 0.5 }
 .dial .major { stroke-width: 1.4 }
+.scalp-angle { stroke: var(--foreground); stroke-width: 1.4 }
+.scalp-angle path { fill: var(--backdrop); fill-opacity: 0.7 }
 .dial .reading circle { fill: var(--foreground) }
 .dial .reading text { fill: var(--backdrop); font-size: 13px; font-weight: 700 }
 

@@ -2,7 +2,7 @@
 import json
 import test_tabs { BrowserTab, css, open_tab }
 import ./rules/exercise { Exercise }
-import ./rules/plane { Point, point }
+import ./rules/plane { Point, heading_of, point }
 
 pub fn points_of(tab: BrowserTab, selector: Str) -> List<Point> {
   parse_points(tab.attribute(css(selector), "points") else panic("that has no points"))
@@ -27,6 +27,20 @@ pub fn drawn_lengths(tab: BrowserTab) -> List<Int> {
 
 pub fn drawn_tip(tab: BrowserTab, strand: Int) -> Point {
   points_of(tab, ".stage .lock.strand-{strand} .body").last() else panic("the lock is empty")
+}
+
+// The heading from each lock's root to its tip, to the nearest degree.
+pub fn drawn_headings(tab: BrowserTab) -> List<Int> {
+  List.filled_by(7, strand => {
+    root = points_of(tab, ".stage .lock.strand-{strand} .body")[0]
+    heading_of(drawn_tip(tab, strand) - root).round().to_int_clamped()
+  })
+}
+
+// Where a drawing has been moved to.
+pub fn placed_at(tab: BrowserTab, selector: Str) -> Point {
+  transform = tab.attribute(css(selector), "transform") else panic("that isn't placed")
+  parse_points(transform.cut(')').0.replace("translate(", ""))[0]
 }
 
 // Opens the drill at an exercise of the test's choosing.

@@ -9,7 +9,7 @@ import ./timeline { total_seconds }
 // `children` are drawn once the hair has come to rest.
 pub view Fall(before: Hair, cut: Cut, children: view()) {
   var seconds = if Window.matches_media("(prefers-reduced-motion: reduce)") {
-    total_seconds
+    total_seconds(cut.hold)
   } else {
     0.0
   }
@@ -19,26 +19,26 @@ pub view Fall(before: Hair, cut: Cut, children: view()) {
 
   task play {
     started = await Window.next_frame()
-    while @seconds < total_seconds {
+    while @seconds < total_seconds(cut.hold) {
       now = await Window.next_frame()
       @seconds = (now - started) / 1000.0
     }
   }
 
-  if @seconds >= total_seconds {
+  if @seconds >= total_seconds(cut.hold) {
     <Locks hair={@after} pull={gravity}/>
     <g class="settled">children()</g>
     return
   }
 
   for turn, strand in @visits key strand {
-    falling = timeline.falling_for(turn, @seconds)
+    falling = timeline.falling_for(cut.hold, turn, @seconds)
     <g transform="translate(0 {450.0 * falling * falling})" opacity={max(0.0, 1.0 - falling)}>
       <Offcut before={before} after={@after} strand={strand} pull={cut.pull()}/>
     </g>
   }
-  <Locks hair={@after} pull={timeline.pull(cut.lift, @seconds)}/>
-  if timeline.is_held(@seconds) {
-    <CuttingLine head={before.head} cut={cut} closed={timeline.snipped(@seconds)}/>
+  <Locks hair={@after} pull={timeline.pull(cut, @seconds)}/>
+  if timeline.is_held(cut.hold, @seconds) {
+    <CuttingLine head={before.head} cut={cut} closed={timeline.snipped(cut.hold, @seconds)}/>
   }
 }

@@ -1,20 +1,24 @@
-// The scissors, the line that they follow, and how they keep clear of the head.
+// The scissors, the lines that they follow, and how they keep clear of the head.
 import ../rules/cut { Cut }
-import ../rules/head { Head, Strand, strand_count }
+import ../rules/head { Head, Strand, guide, strand_count }
 import ../rules/path { max_length }
 import ../rules/plane { Point, direction, heading_of, point }
+import ../rules/traveling
 import ./mannequin
 import ./svg
 
 // `closed` is how much of the cut has been made, from 0 to 1.
 pub view CuttingLine(head: Head, cut: Cut, closed: F64 = 0.0) {
-  live line = line_span(head, cut)
-  live track = track_along(head, @line)
+  live lines = lines_of(head, cut)
+  live tracks = @lines.map(line => track_along(head, line))
+  live pose = pose_at(@tracks, closed)
   live blade_angle = 11.0 + 8.0 * (closed * 25.0).cos()
 
-  <g class="cutting">
-    <polyline class="cutting-line" points={svg.points([@line.from, @line.to])}/>
-    <g class="scissors" transform={svg.placed(@track.at(closed), @track.heading())}>
+  <g class="cutting {cut.hold.name}">
+    for turn, line in @lines key turn {
+      <polyline class="cutting-line" points={svg.points([line.from, line.to])}/>
+    }
+    <g class="scissors" transform={svg.placed(@pose.0, @pose.1)}>
       <Blade angle={@blade_angle} side={1}/>
       <Blade angle={@blade_angle} side={-1}/>
       <circle class="screw" cx="-14" r="1.6"/>
@@ -31,6 +35,7 @@ view Blade(angle: F64, side: Int) {
 
 // The strands, in the order that the scissors come to them.
 pub fn visits(head: Head, cut: Cut) -> List<Strand> {
+  if cut.hold == :traveling { return traveling.cutting_order }
   downward: List<Strand> = List.filled_by(strand_count, strand => strand)
   if has_room(head, line_span(head, cut)) { downward } else { downward.reversed() }
 }
@@ -41,7 +46,32 @@ fn Span.at(self, share: F64) -> Point { @from.mix(@to, share) }
 
 fn Span.heading(self) -> F64 { heading_of(@to - @from) }
 
-// The part of the line that's drawn: from just before the crown's strand to just past the nape's.
+// A parallel section is cut on one line. A traveling guide has one for each strand, in its turn.
+fn lines_of(head: Head, cut: Cut) -> List<Span> {
+  match cut.hold {
+    :parallel => [line_span(head, cut)]
+    :traveling => traveling.cutting_order.map(strand => snip_span(head, cut, strand))
+  }
+}
+
+// Where the scissors are, and their heading. Each track takes the same share of the time.
+fn pose_at(tracks: [Span], closed: F64) -> (Point, F64) {
+  done = closed * F64(tracks.size)
+  turn = done.floor().to_int_clamped(0, tracks.size - 1)
+  (tracks[turn].at(done - F64(turn)), tracks[turn].heading())
+}
+
+// A short line that's square across one held strand, at the length that it's cut to. It runs away
+// from the guide, as the work does.
+fn snip_span(head: Head, cut: Cut, strand: Strand) -> Span {
+  heading = head.baseline(strand) + F64(cut.lift)
+  end = head.root(strand) + direction(heading) * F64(traveling.length(head, cut, strand))
+  across = direction(heading + 90.0) * (if strand < guide { -15.0 } else { 15.0 })
+  Span { from: end + across, to: end - across }
+}
+
+// The part of a parallel cut's line that's drawn: from just before the crown's strand to just past
+// the nape's.
 fn line_span(head: Head, cut: Cut) -> Span {
   along = direction(cut.line(head).facing + 90.0)
   Span {

@@ -1,6 +1,6 @@
-import test_tabs { BrowserTab, css, open_tab, wait }
-import ../reading { drawn_tip }
-import ../rules/every_cut { parallel_sketches }
+import test_tabs { open_tab, wait }
+import ../reading { drawn_tip, placed_at }
+import ../rules/every_cut { parallel_sketches, traveling_sketches }
 
 fn turned(at: Point, degrees: F64) -> Point {
   at.rotate(point(degrees.to_radians().cos(), degrees.to_radians().sin()))
@@ -23,7 +23,7 @@ fn is_on_head(head: Head, at: Point) -> Bool {
     or (at.y > 88.0 and at.x < 52.0)
 }
 
-test "on every cut, the scissors stay clear of the head, and still reach both ends of the section" {
+test "on every parallel cut, the scissors stay clear of the head, and still reach both ends of the section" {
   set_time_limit(120s)
   (head, parts) = (each(Head.flat, Head.average, Head.round), metal())
   for exercise in parallel_sketches(head, each(12..=20)) {
@@ -41,6 +41,25 @@ test "on every cut, the scissors stay clear of the head, and still reach both en
   }
 }
 
+test "on every traveling cut, they cross each strand's end, clear of the head and in the frame" {
+  (head, parts) = (each(Head.flat, Head.average, Head.round), metal())
+  for exercise in traveling_sketches(head, each(12..=20)) {
+    cut = exercise.cut
+    tracks = lines_of(head, cut).map(line => track_along(head, line))
+    for turn, strand in visits(head, cut) {
+      end = path.lay(head, strand, traveling.length(head, cut, strand), cut.pull()).tip()
+      expect tracks.size == 7 and (pose_at(tracks, (F64(turn) + 0.5) / 7.0).0 - end).length() < 8.0
+    }
+
+    for step in 0..=28 {
+      (at, heading) = pose_at(tracks, F64(step) / 28.0)
+      placed =
+        parts.map(part => at + direction(heading) * part.x + direction(heading + 90.0) * part.y)
+      expect placed.all(it => not is_on_head(head, it) and it.x < 380.0 and -268.0 < it.y < 288.0)
+    }
+  }
+}
+
 // From 130°, the shortest cuts bring the handles up against the pin in the bun.
 test "the scissors start at the crown, unless a high lift leaves them no room there" {
   head = each(Head.flat, Head.average, Head.round)
@@ -51,20 +70,15 @@ test "the scissors start at the crown, unless a high lift leaves them no room th
   expect visits(head, Cut { lift: 180, tilt: -30 }) == [6, 5, 4, 3, 2, 1, 0]
 }
 
-fn scissors_at(tab: BrowserTab) -> Point {
-  transform = tab.attribute(css(".scissors"), "transform") else panic("the scissors aren't placed")
-  reading.parse_points(transform.cut(')').0.replace("translate(", ""))[0]
-}
-
 test "at 180°, crown shorter, the page cuts from the nape's side, and ends at the crown"
     with test_tabs {
   tab = open_tab("/")
   tab.click("Free cut")
   tab.type("Lift", "180")
   tab.type("Cutting line", "-30")
-  expect scissors_at(tab).x > drawn_tip(tab, 6).x
+  expect placed_at(tab, ".scissors").x > drawn_tip(tab, 6).x
   tab.set_frame_rate(20)
   tab.click("Cut and drop")
   wait(850ms)
-  expect (scissors_at(tab) - drawn_tip(tab, 0)).length() < 23.0
+  expect (placed_at(tab, ".scissors") - drawn_tip(tab, 0)).length() < 23.0
 }

@@ -46,6 +46,18 @@ pub data Cut { lift: Lift, tilt: Tilt = 0, guide_cm: GuideLength = 15, hold: Hol
 
 pub Cut is Json
 
+// The nearest cut that another hold allows.
+pub fn Cut.with_hold(self, hold: Hold) -> Cut {
+  claim result.hold == hold and result.guide_cm == @guide_cm
+  claim hold == :traveling or (result.lift == @lift and result.tilt == @tilt)
+  claim every lift: Lift {
+    if hold.allows(lift) { (result.lift - @lift).abs() <= (lift - @lift).abs() }
+  }
+
+  tilt = if hold == :traveling { 0 } else { @tilt }
+  Cut { ..self, hold, tilt, lift: @lift.clamp(hold.lowest, hold.highest) }
+}
+
 pub fn Cut.pull(self) -> Pull { @hold.pull(@lift) }
 
 // Where the scissors go through a parallel section. The line crosses the held guide strand at the

@@ -3,6 +3,9 @@ import ./cut { Cut, Lift }
 import ./head { Head, Strand, guide }
 import ./path { Length }
 
+// The guide comes first, and then the strands out to the crown, and then those out to the nape.
+pub const cutting_order: List<Strand> = [3, 2, 1, 0, 4, 5, 6]
+
 // How long a strand is cut, if it's long enough to reach.
 pub fn length(head: Head, cut: Cut, strand: Strand) -> Length {
   require cut.hold == :traveling

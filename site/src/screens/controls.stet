@@ -1,28 +1,29 @@
 // Sliders for the parts of a cut. Their ranges are the rules' own, so that they reach every cut.
 import ../rules/cut {
-  GuideLength, Lift, Tilt, degree_step, longest_guide, max_lift, max_tilt, shortest_guide,
+  GuideLength, Hold, Lift, Tilt, degree_step, longest_guide, max_tilt, shortest_guide,
 }
 import ./words
 
-pub view LiftSlider(label: Str = "Lift", lift: Lift, on.slide: Lift) {
+pub view LiftSlider(label: Str = "Lift", hold: Hold, lift: Lift, on.slide: Lift) {
   <Slider
     label={label}
     reading="{lift}°"
     position={lift}
-    low={0}
-    high={max_lift}
+    low={hold.lowest}
+    high={hold.highest}
     step={degree_step}
     on.slide={on.slide(Lift.of(value) else return)}
   />
 }
 
-pub view TiltSlider(tilt: Tilt, on.slide: Tilt) {
+pub view TiltSlider(tilt: Tilt, is_locked: Bool, on.slide: Tilt) {
   <Slider
     label="Cutting line"
-    reading={words.line_name(tilt)}
+    reading={words.line_name(tilt) + (if is_locked { ", locked" } else { "" })}
     position={tilt}
     low={-max_tilt}
     high={max_tilt}
+    is_locked={is_locked}
     step={degree_step}
     on.slide={on.slide(Tilt.of(value) else return)}
   />
@@ -46,6 +47,7 @@ pub view Slider(
   low: Int,
   high: Int,
   step: Int = 1,
+  is_locked: Bool = false,
   on.slide: Int,
 ) {
   <label class="slider">
@@ -59,6 +61,7 @@ pub view Slider(
       max={high}
       step={step}
       value={position}
+      disabled={is_locked}
       on.input={on.slide(value)}
     />
   </label>

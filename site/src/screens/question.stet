@@ -1,6 +1,6 @@
 // An exercise that's waiting for its answer.
 import icons { Icon }
-import ../picture/hold { Dial, Hold, lift_toward }
+import ../picture/hold { Dial, HeldSection, lift_toward }
 import ../picture/outline { Outline }
 import ../picture/pad { Pad }
 import ../picture/photo { Photo }
@@ -21,7 +21,7 @@ pub view SketchPicture(exercise: Exercise) {
   task end_old_stroke { draft.change(it => it.sketch.release()) }
 
   <Stage
-    label="A section held at {exercise.cut.lift}°, with your sketch of where it will fall"
+    label="A section {words.holding(exercise.cut.hold, exercise.cut.lift)}, with your sketch of where it will fall"
     head={exercise.head}
     is_interactive={true}
     on.press={
@@ -33,8 +33,8 @@ pub view SketchPicture(exercise: Exercise) {
     on.release={draft.change(it => it.sketch.release())}
     on.interrupt={draft.change(it => it.sketch.interrupt())}
   >
-    <Hold hair={hair.uncut(exercise.head)} cut={exercise.cut}/>
-    <Dial head={exercise.head} lift={exercise.cut.lift}/>
+    <HeldSection hair={hair.uncut(exercise.head)} cut={exercise.cut}/>
+    <Dial head={exercise.head} hold={exercise.cut.hold} lift={exercise.cut.lift}/>
     <EarlierOutline/>
     <Pad sketch={draft.current.sketch}/>
   </Stage>
@@ -68,19 +68,21 @@ pub view SketchControls(on.submit) {
 pub view LiftPicture(exercise: Exercise) {
   live lift = draft.current.lift
 
-  fn aim(at: Point) { draft.change(it => it.lift = lift_toward(exercise.head, at)) }
+  fn aim(at: Point) {
+    draft.change(it => it.lift = lift_toward(exercise.head, exercise.cut.hold, at))
+  }
 
   <Stage
-    label="A section held at {@lift}°, with the outline of the shape to cut"
+    label="A section {words.holding(exercise.cut.hold, @lift)}, with the outline of the shape to cut"
     head={exercise.head}
     is_interactive={true}
     on.press={aim(value)}
     on.drag={aim(value)}
   >
-    <Hold hair={hair.uncut(exercise.head)} cut={Cut { ..exercise.cut, lift: @lift }}/>
+    <HeldSection hair={hair.uncut(exercise.head)} cut={Cut { ..exercise.cut, lift: @lift }}/>
     <EarlierOutline/>
     <Outline kind="target" head={exercise.head} ends={exercise.target().ends}/>
-    <Dial head={exercise.head} lift={@lift}/>
+    <Dial head={exercise.head} hold={exercise.cut.hold} lift={@lift}/>
   </Stage>
 }
 
@@ -88,7 +90,11 @@ pub view LiftControls(exercise: Exercise, on.submit) {
   // The button comes first, so that it's where "Next exercise" was, and a double click on that
   // can't move the slider.
   <div class="row"><CutButton on.submit={on.submit()}/></div>
-  <LiftSlider lift={draft.current.lift} on.slide={draft.change(it => it.lift = value)}/>
+  <LiftSlider
+    hold={exercise.cut.hold}
+    lift={draft.current.lift}
+    on.slide={draft.change(it => it.lift = value)}
+  />
   <Photo hair={exercise.target()} caption="“Like this, please.”"/>
 }
 

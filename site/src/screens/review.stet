@@ -45,6 +45,7 @@ pub view Review(attempt: Attempt, next_label: Str, on.next, children: view()) {
     <Offsets attempt={attempt}/>
     <LiftSlider
       label="Lift the cut hair again"
+      hold={attempt.exercise.cut.hold}
       lift={@lifted_to else 0}
       on.slide={@lifted_to = value}
     />
@@ -63,15 +64,15 @@ view Picture(attempt: Attempt, lifted_to: Lift?, on.lift: Lift) {
     label="The hair as it was cut, with dots where you expected it to end"
     head={@exercise.head}
     is_interactive={true}
-    on.press={on.lift(lift_toward(@exercise.head, value))}
-    on.drag={on.lift(lift_toward(@exercise.head, value))}
+    on.press={on.lift(lift_toward(@exercise.head, @cut.hold, value))}
+    on.drag={on.lift(lift_toward(@exercise.head, @cut.hold, value))}
   >
     if lifted_to is some(lift) {
       pull = Pull { lift: F64(lift) }
       <Locks hair={@outcome} pull={pull}/>
       if lift == @cut.lift { <CuttingLine head={@exercise.head} cut={@cut}/> }
       <Gaps hair={@outcome} expected={@expected} tolerance={@tolerance} pull={pull}/>
-      <Dial head={@exercise.head} lift={lift}/>
+      <Dial head={@exercise.head} hold={@cut.hold} lift={lift}/>
     } else {
       <Fall before={hair.uncut(@exercise.head)} cut={@cut}>
         <Gaps hair={@outcome} expected={@expected} tolerance={@tolerance} pull={gravity}/>

@@ -2,13 +2,14 @@
 import icons { Icon }
 import extra/undo
 import ../picture/fall { Fall }
-import ../picture/hold { Dial, Hold, lift_toward }
+import ../picture/hold { Dial, HeldSection, lift_toward }
 import ../picture/outline { Outline }
 import ../picture/stage { Stage }
-import ../rules/cut { Cut }
+import ../rules/cut { Cut, Hold }
 import ../rules/hair { Hair }
 import ../rules/head { Head }
 import ../rules/path
+import ../rules/plane { Point }
 import ./controls { GuideSlider, LiftSlider, TiltSlider }
 import ./legend { Legend }
 import ./words
@@ -58,8 +59,17 @@ pub view Studio() {
       if @before_cut is none { <Legend dots="Where it would fall"/> }
     </figure>
     <div class="desk">
-      <LiftSlider lift={@plan.lift} on.slide={hold(Cut { ..@plan, lift: value })}/>
-      <TiltSlider tilt={@plan.tilt} on.slide={hold(Cut { ..@plan, tilt: value })}/>
+      <HoldPicker/>
+      <LiftSlider
+        hold={@plan.hold}
+        lift={@plan.lift}
+        on.slide={hold(Cut { ..@plan, lift: value })}
+      />
+      <TiltSlider
+        tilt={@plan.tilt}
+        is_locked={@plan.hold == :traveling}
+        on.slide={hold(Cut { ..@plan, tilt: value })}
+      />
       <GuideSlider guide_cm={@plan.guide_cm} on.slide={hold(Cut { ..@plan, guide_cm: value })}/>
       <HeadPicker/>
       <Buttons/>
@@ -69,23 +79,47 @@ pub view Studio() {
 }
 
 view Picture() {
-  live state = if @before_cut is none { "held at {@plan.lift}°" } else { "cut and dropped" }
+  live state = if @before_cut is none {
+    words.holding(@plan.hold, @plan.lift)
+  } else {
+    "cut and dropped"
+  }
+
+  fn aim(at: Point) {
+    hold(Cut { ..@plan, lift: lift_toward(@section.head, @plan.hold, at) })
+  }
 
   <Stage
     label="The section, {@state}"
     head={@section.head}
     is_interactive={true}
-    on.press={hold(Cut { ..@plan, lift: lift_toward(@section.head, value) })}
-    on.drag={hold(Cut { ..@plan, lift: lift_toward(@section.head, value) })}
+    on.press={aim(value)}
+    on.drag={aim(value)}
   >
     if @before_cut is some(before) {
       <Fall before={before} cut={@plan}></Fall>
     } else {
-      <Hold hair={@section} cut={@plan}/>
+      <HeldSection hair={@section} cut={@plan}/>
       <Outline kind="preview" head={@section.head} ends={@preview.ends}/>
-      <Dial head={@section.head} lift={@plan.lift}/>
+      <Dial head={@section.head} hold={@plan.hold} lift={@plan.lift}/>
     }
   </Stage>
+}
+
+view HoldPicker() {
+  <div class="row spread">
+    <span id="hold-picker">"Hold"</span>
+    <div class="segmented" role="group" aria-labelledby="hold-picker">
+      for choice in Hold.all {
+        <button
+          aria-pressed={choice == @plan.hold}
+          on.click={if choice != @plan.hold { hold(@plan.with_hold(choice)) }}
+        >
+          {words.hold_name(choice)}
+        </button>
+      }
+    </div>
+  </div>
 }
 
 view HeadPicker() {

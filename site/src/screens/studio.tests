@@ -1,5 +1,6 @@
 import test_tabs { BrowserTab, css, open_tab, wait }
-import ../reading { drawn_lengths, drawn_tip, points_of, range_of }
+import ../reading { drawn_headings, drawn_lengths, drawn_tip, placed_at, points_of, range_of }
+import ../rules/plane { direction }
 
 with test_tabs
 
@@ -117,4 +118,89 @@ test "a second cut never draws a strand longer than the first one left it" {
     expect drawn_lengths(tab) == [140, 133, 137, 150, 152, 159, 174]
     wait(500ms)
   }
+}
+
+test "switching the hold cuts nothing, and cuts of both holds build on each other and are undone" {
+  tab = open_studio()
+  tab.type("Lift", "0")
+  tab.click("Cut and drop")
+  one_length: List<Text> = [
+    "26.0 cm", "21.9 cm", "18.3 cm", "15.0 cm", "12.0 cm", "9.2 cm", "6.9 cm",
+  ]
+  expect listed(tab) == one_length
+
+  tab.type("Cutting line", "20")
+  tab.click("Traveling")
+  expect tab.texts(css(".slider b")) == ["45°", "Square, locked", "15 cm"]
+  expect tab.is_disabled("Cutting line") and tab.value("Cutting line") == "0"
+  expect range_of(tab, "Lift") == ["45", "135", "5"] and listed(tab) == one_length
+  expect tab.texts(css("[aria-pressed=true]")) == ["Traveling", "Average"]
+
+  tab.type("Lift", "90")
+  tab.type("Guide length", "20")
+  tab.click("Cut and drop")
+  expect listed(tab) == ["20.0 cm", "20.0 cm", "18.3 cm", "15.0 cm", "12.0 cm", "9.2 cm", "6.9 cm"]
+  tab.click("Undo")
+  expect listed(tab) == one_length
+}
+
+test "switching back to Parallel keeps the lift, and unlocks the line" {
+  tab = open_studio()
+  tab.type("Lift", "180")
+  tab.click("Traveling")
+  tab.click("Parallel")
+  expect tab.texts(css(".slider b")) == ["135°", "Square", "15 cm"]
+  expect not tab.is_disabled("Cutting line") and range_of(tab, "Lift") == ["0", "180", "5"]
+  expect tab.is_disabled("Undo")
+}
+
+// On the round head, the lines between the roots run at 51°, 35°, 18°, -8°, -28° and -44°, and the
+// scalp at the guide's root at 7°.
+test "traveling strands fan out from the scalp, and the protractor reads from it" {
+  tab = open_studio()
+  tab.click("Round")
+  tab.click("Traveling")
+  expect drawn_headings(tab) == [141, 125, 108, 97, 82, 62, 46] and drawn_lengths(tab) == [150; 7]
+  expect tab.texts(css(".reading")) == ["90°"]
+  expect (placed_at(tab, ".reading") - direction(96.6) * 236.0).length() < 0.5
+  tab.type("Lift", "45")
+  expect drawn_headings(tab) == [96, 80, 63, 52, 37, 17, 1]
+}
+
+test "dragging a traveling guide aims it from the scalp, and stops at 45° and 135°" {
+  tab = open_studio()
+  tab.click("Round")
+  tab.click("Traveling")
+  tab.point_at(css(".stage"), 313.0, -6.0)
+  tab.pointer_down()
+  expect tab.value("Lift") == "85"
+  tab.point_at(css(".stage"), 113.0, 250.0)
+  expect tab.value("Lift") == "45"
+  tab.point_at(css(".stage"), -50.0, -200.0)
+  expect tab.value("Lift") == "135"
+}
+
+test "the scissors visit a traveling guide's strands in cutting order, and none changes length" {
+  tab = open_studio()
+  tab.set_frame_rate(20)
+  tab.click("Traveling")
+  tab.type("Lift", "45")
+  promised = points_of(tab, ".preview .hem")
+  tab.click("Cut and drop")
+  var visited = List<Int>()
+  for _ in 0..32 {
+    expect drawn_lengths(tab) == [213, 192, 171, 150, 129, 109, 90]
+    if tab.count(css(".scissors")) == 1 {
+      distances =
+        List.filled_by(7, strand => (drawn_tip(tab, strand) - placed_at(tab, ".scissors")).length())
+      nearest = distances.find_where(distance => distance < 15.1)
+        else panic("the scissors are at no strand")
+      if visited.last() != nearest { visited.push(nearest) }
+    }
+
+    wait(100ms)
+  }
+
+  expect visited == [3, 2, 1, 0, 4, 5, 6]
+  expect List.filled_by(7, strand => drawn_tip(tab, strand)) == promised
 }

@@ -1,5 +1,5 @@
 // What the page calls things.
-import ../rules/cut { Tilt }
+import ../rules/cut { Hold, Tilt }
 import ../rules/diagnosis { Factor }
 import ../rules/exercise { Task }
 import ../rules/head { Head, Strand }
@@ -9,6 +9,19 @@ pub table head_name(head: Head) -> Str {
   :flat    => "Flat"
   :average => "Average"
   :round   => "Round"
+}
+
+pub table hold_name(hold: Hold) -> Str {
+  :parallel  => "Parallel"
+  :traveling => "Traveling"
+}
+
+// How the hair is held, for those who can't see the picture.
+pub fn holding(hold: Hold, lift: Int) -> Text {
+  match hold {
+    :parallel => "held parallel at {lift}°"
+    :traveling => "held with a traveling guide at {lift}° from the scalp"
+  }
 }
 
 pub table factor_name(factor: Factor) -> Str {
