@@ -29,7 +29,7 @@ pub type Course {
   // The result that's shown is this exercise's.
   claim if @attempt is some(attempt) { attempt.exercise == @step.exercise() }
   // At most one pair waits on each factor.
-  // allow(slow-guard): there are only three factors
+  // allow(slow-guard): there are only four factors
   claim every later in 0..@owed.size {
     every earlier in 0..later { @owed[earlier].factor != @owed[later].factor }
   }

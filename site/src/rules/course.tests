@@ -108,10 +108,10 @@ test "a later miss replaces the waiting pair on its own factor, and no other" {
   expect course.owed == [pair.after_miss(later, :line), on_the_head]
 }
 
-// An answer that's at least 90° out.
+// An answer at the far end of the hold's lifts.
 fn far_off(course: Course) -> Answer {
   exercise = course.step.exercise()
-  lift = if exercise.cut.lift < 90 { 180 } else { 0 }
+  lift = if exercise.cut.lift < 90 { exercise.cut.hold.highest } else { exercise.cut.hold.lowest }
   if exercise.task == :sketch { misread_as(course, :other_lift(lift)) } else { :lifted(lift) }
 }
 
@@ -130,7 +130,7 @@ test "someone who keeps missing the lift still gets the pair for a mistake about
   expect shown.has(:curvature)
 }
 
-type Habit = careful | misreads_lift | misreads_line | misreads_head
+type Habit = careful | misreads_lift | misreads_line | misreads_head | misreads_hold
 
 fn answer_with(habit: Habit, course: Course) -> Answer {
   match habit {
@@ -138,15 +138,39 @@ fn answer_with(habit: Habit, course: Course) -> Answer {
     :misreads_lift => far_off(course)
     :misreads_line => misread_as(course, :other_line(0))
     :misreads_head => misread_as(course, :no_drape)
+    :misreads_hold => misread_as(course, :held_parallel)
   }
 }
 
-// The longest wait is for the rest of a pair, two more pairs, and a fresh exercise after each.
-test "whatever is missed afterward, a mistake brings a pair on its factor within nine exercises" {
+const traveling_90 = Exercise { ..picker.opener, cut: Cut { lift: 90, hold: :traveling } }
+
+test "the longest wait is for the rest of a pair, three more, and a fresh exercise after each" {
+  var course = Course {
+    step: :first_of(pair.after_miss(Exercise { ..traveling_90, head: :flat }, :curvature)),
+    owed: [Factor.line, Factor.lift, Factor.curvature].map(
+      it => pair.after_miss(picker.opener, it)
+    ),
+  }
+
+  play(edit course, misread_as(course, :held_parallel))
+  expect waiting(course) == [:line, :lift, :curvature, :hold]
+  for _ in 1..12 {
+    expect waiting(course).has(:hold)
+    play(edit course, right(course))
+  }
+
+  expect course.number == 13 and course.step is :first_of(Pair { factor: :hold, .. })
+}
+
+test "whatever is missed afterward, a mistake brings a pair on its factor within twelve exercises" {
   set_time_limit(120s)
   var rng = random.new(each(0..20))
   missed = Exercise { task: :sketch, head: :round, cut: Cut { lift: 90, tilt: 30 } }
-  var course = Course { step: :first_of(pair.after_miss(missed, :line)) }
+  var course = Course {
+    step: :first_of(pair.after_miss(missed, :line)),
+    owed: [pair.after_miss(traveling_90, :hold)],
+  }
+
   var missed_at = Map<Factor, Int>()
   for _ in 0..36 {
     course.submit(answer_with(Habit.all[rng.below(Habit.all.size)], course))
@@ -156,7 +180,7 @@ test "whatever is missed afterward, a mistake brings a pair on its factor within
 
     course.advance(course.number)
     if course.step is :first_of(pair) { _ = missed_at.swap_remove(pair.factor) }
-    expect missed_at.all((_, number) => course.number - number < 9)
+    expect missed_at.all((_, number) => course.number - number < 12)
   }
 }
 

@@ -6,18 +6,29 @@ import ./exercise { Answer, Exercise }
 import ./hair { Ends }
 import ./head { Head, Strand, guide, strand_count }
 
-pub type Factor = lift | line | curvature
+pub type Factor = lift | line | curvature | hold
 pub Factor is Json
 
 // What the apprentice seems to have pictured in place of the real cut. With `no_drape`, each strand
 // drops straight down from its root, as if the skull weren't in its way.
-pub type Misreading = other_lift(Lift) | other_line(Tilt) | other_head(Head) | no_drape
+pub type Misreading =
+  | other_lift(Lift)
+  | other_line(Tilt)
+  | other_head(Head)
+  | no_drape
+  | held_parallel
+
 pub Misreading is Json
 
 pub table factor_of(misreading: Misreading) -> Factor {
   :other_lift(_)              => :lift
   :other_line(_)              => :line
   :other_head(_) or :no_drape => :curvature
+  :held_parallel              => :hold
+}
+
+pub fn can_be_misread(cut: Cut, factor: Factor) -> Bool {
+  factor != (if cut.hold == :traveling { :line } else { :hold })
 }
 
 // `leftover` is the error that would remain if the misreading were right.
@@ -33,6 +44,9 @@ pub fn diagnose(exercise: Exercise, answer: Answer) -> Misreading? {
   claim if result is none and not exercise.is_passed_by(answer) {
     every misreading: Misreading { not fits(exercise, answer, misreading) }
   }
+
+  // Nobody is told that they misread a line that can't tilt, or a hold that they haven't met.
+  claim if result is some(misreading) { can_be_misread(exercise.cut, factor_of(misreading)) }
 
   if exercise.is_passed_by(answer) { return none }
 
@@ -55,8 +69,8 @@ spec fn fits(exercise: Exercise, answer: Answer, misreading: Misreading) -> Bool
     and removes(50, whole, error(pictured(head, cut, misreading), expected))
 }
 
-// Some lift comes near almost any sloping hem, so a misread line or head goes first if it accounts
-// for nine tenths of the error.
+// Some lift comes near almost any sloping hem, so a misread line, head or hold goes first if it
+// accounts for nine tenths of the error.
 fn likeliest(suspects: [Suspect], whole: Int) -> Suspect? {
   require whole >= 0
   claim (result is none) == (every other in suspects { not removes(50, whole, other.leftover) })
@@ -91,6 +105,7 @@ spec fn is_tried(head: Head, cut: Cut, misreading: Misreading) -> Bool {
     :other_line(tilt) => cut.tilt != 0 and (tilt == 0 or tilt == -cut.tilt)
     :other_head(other) => other != head
     :no_drape => true
+    :held_parallel => cut.hold == :traveling
   }
 }
 
@@ -122,6 +137,8 @@ fn misreadings(head: Head, cut: Cut) -> List<Misreading> {
   // A tilt gets overlooked or read backward. A square line gives nothing to misread.
   if cut.tilt != 0 { found.extend([:other_line(0), :other_line(-cut.tilt)]) }
 
+  if cut.hold == :traveling { found.push(:held_parallel) }
+
   for lift in cut.hold.lowest..=cut.hold.highest by degree_step {
     invariant every misreading: Misreading {
       found.has(misreading) == match misreading {
@@ -141,6 +158,7 @@ pub fn pictured(head: Head, cut: Cut, misreading: Misreading) -> Ends {
   match misreading {
     :other_lift(lift) => hair.after_cut(head, Cut { ..cut, lift }).ends
     :other_line(tilt) => hair.after_cut(head, Cut { ..cut, tilt }).ends
+    :held_parallel => hair.after_cut(head, Cut { ..cut, hold: :parallel }).ends
     :other_head(other) => {
       model = hair.after_cut(other, cut)
       hung_like(head, cut, strand => model.end_height(strand))

@@ -126,3 +126,49 @@ test "whatever is pictured, the guide ends where the apprentice was shown" (
   if cut.hold == :traveling and not misreadings(head, cut).has(misreading) { return }
   expect pictured(head, cut, misreading)[guide] == cut.guide_cm * 10
 }
+
+const traveling_90 = Cut { lift: 90, hold: :traveling }
+
+test "a traveling guide that's sketched as if it were held parallel is put down to the hold" {
+  answer = Answer.sketched([185, 165, 154, 150, 152, 159, 174])
+  expect diagnose(sketch_of(:average, traveling_90), answer) == :held_parallel
+}
+
+test "a parallel cut that's sketched as if it traveled is never put down to the hold" {
+  answer = drawn_as(:average, traveling_90)
+  expect diagnose(sketch_of(:average, Cut { lift: 90 }), answer) != :held_parallel
+}
+
+test "75° and 105° for a traveling 90° are put down to the lift" {
+  exercise = Exercise { task: :choose_lift, head: :average, cut: traveling_90 }
+  expect diagnose(exercise, :lifted(each(75, 105))) == :other_lift(90)
+}
+
+test "a traveling cut is tried against its 18 other lifts, two heads, no drape and the hold" {
+  tried = misreadings(:average, traveling_90).map(factor_of)
+  expect Factor.all.map(factor => tried.count(it => it == factor)) == [18, 0, 3, 1]
+}
+
+test "the hold goes before a lift that fits better only if it accounts for nine tenths" {
+  lift = Suspect { misreading: :other_lift(45), leftover: 0 }
+  for (leftover, wins) in [(100, true), (101, false)] {
+    hold = Suspect { misreading: :held_parallel, leftover }
+    expect likeliest([lift, hold], 1000) == (if wins { hold } else { lift })
+  }
+}
+
+test "on every traveling cut that the drill sets, a slip is recognized, and a wrong lift explained" {
+  set_time_limit(120s)
+  head = each(Head.flat, Head.average, Head.round)
+  for set in drill_sketches(head).filter(it => it.cut.hold == :traveling) {
+    for slip in [Misreading.held_parallel, Misreading.no_drape] {
+      answer = Answer.sketched(pictured(head, set.cut, slip))
+      expect set.is_passed_by(answer) or diagnose(set, answer) == slip
+    }
+
+    to_choose = Exercise { ..set, task: :choose_lift }
+    for lift in 45..=135 by 15 {
+      expect (diagnose(to_choose, :lifted(lift)) is none) == to_choose.is_passed_by(:lifted(lift))
+    }
+  }
+}

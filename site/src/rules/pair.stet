@@ -1,7 +1,7 @@
 // Two exercises that follow a mistake, and that differ only in the factor that was misread.
 import json { Json }
 import ./cut { Cut, Lift, max_tilt }
-import ./diagnosis { Factor }
+import ./diagnosis { Factor, can_be_misread }
 import ./exercise { Exercise }
 import ./head { Strand }
 import ./path { max_length }
@@ -21,7 +21,7 @@ pub fn agree_apart_from(factor: Factor, a: Exercise, b: Exercise) -> Bool {
   (factor == :lift or a.cut.lift == b.cut.lift)
     and (factor == :line or a.cut.tilt == b.cut.tilt)
     and (factor == :curvature or a.head == b.head)
-    and a.cut.hold == b.cut.hold
+    and (factor == :hold or a.cut.hold == b.cut.hold)
     and a.cut.guide_cm == b.cut.guide_cm
 }
 
@@ -29,7 +29,7 @@ pub fn agree_apart_from(factor: Factor, a: Exercise, b: Exercise) -> Bool {
 const lift_gap = 60
 
 pub fn after_miss(missed: Exercise, factor: Factor) -> Pair {
-  require factor != :line or missed.cut.hold == :parallel
+  require can_be_misread(missed.cut, factor)
   claim result.factor == factor
   claim agree_apart_from(factor, missed, result.first)
   claim agree_apart_from(factor, missed, result.second)
@@ -45,10 +45,11 @@ pub fn after_miss(missed: Exercise, factor: Factor) -> Pair {
       and min(one.cut.lift, other.cut.lift) <= missed.cut.lift <= max(one.cut.lift, other.cut.lift)
     :line => one.cut.tilt.abs() == 30 and other.cut.tilt == -one.cut.tilt
     :curvature => one.head != :average and other.head != :average
+    :hold => one.cut.hold == :parallel and other.cut.hold == :traveling
   }
 
-  // If only the line or the head changed, the lift to choose would be the same twice. So those
-  // pairs are always sketched.
+  // If only the line, the head or the hold changed, the lift to choose would be the same twice. So
+  // those pairs are always sketched.
   sketch = Exercise { ..missed, task: :sketch }
   (first, second) = match factor {
     :lift => lifts_around(missed)
@@ -57,6 +58,7 @@ pub fn after_miss(missed: Exercise, factor: Factor) -> Pair {
       Exercise { ..sketch, cut: Cut { ..missed.cut, tilt: max_tilt } },
     )
     :curvature => (Exercise { ..sketch, head: :flat }, Exercise { ..sketch, head: :round })
+    :hold => (Exercise { ..sketch, cut: Cut { ..missed.cut, hold: :parallel } }, sketch)
   }
 
   // The cut that was missed has only just been shown, so it never comes first.

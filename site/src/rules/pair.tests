@@ -24,6 +24,19 @@ test "a pair on the line tilts it one way and then the other, with the missed wa
   expect pair.first.task == :sketch
 }
 
+test "a pair on the hold is sketched, parallel and then traveling, with all else as it was" {
+  cut = Cut { lift: 60, guide_cm: 14, hold: :traveling }
+  pair = after_miss(Exercise { task: :choose_lift, head: :round, cut }, :hold)
+  expect pair.first == Exercise { task: :sketch, head: :round, cut: Cut { lift: 60, guide_cm: 14 } }
+  expect pair.second == Exercise { task: :sketch, head: :round, cut }
+}
+
+test "a traveling pair on the head stays traveling" {
+  cut = Cut { lift: 60, hold: :traveling }
+  pair = after_miss(Exercise { task: :sketch, head: :average, cut }, :curvature)
+  expect pair.first.cut == cut and pair.second.cut == cut
+}
+
 test "a pair on curvature sets the flat head against the round one" {
   pair = after_miss(missed_at(90), :curvature)
   expect (pair.first.head, pair.second.head) == (Head.flat, Head.round)
@@ -31,7 +44,7 @@ test "a pair on curvature sets the flat head against the round one" {
 
 test "on one head, copying the first half's ends never passes the second" (missed: Exercise) {
   factor = each(Factor.lift, Factor.line)
-  if factor == :line and missed.cut.hold == :traveling { return }
+  if not can_be_misread(missed.cut, factor) { return }
   pair = after_miss(missed, factor)
   gap = exercise.widest_gap(pair.first.target().ends, pair.second.target().ends)
   expect gap > pair.second.task.tolerance
@@ -58,4 +71,5 @@ test "a saved pair that differs in two things isn't read back" {
   saved = json.encode(after_miss(missed_at(90), :curvature))
   expect json.try_decode<Pair>(saved) is not none
   expect json.try_decode<Pair>(saved.replace("curvature", "line")) is none
+  expect json.try_decode<Pair>(saved.replace_first("parallel", "traveling")) is none
 }

@@ -25,7 +25,18 @@ pub type Verdict = passed | misread(Misreading) | unexplained
 pub Verdict is Json
 
 pub data Attempt { exercise: Exercise, answer: Answer, verdict: Verdict }
+  where exercise.cut.hold == :parallel or suit_traveling(answer, verdict)
+
 pub Attempt is Json
+
+// Whether the cut that was made, and the one that was pictured, are ones that the controls allow.
+fn suit_traveling(answer: Answer, verdict: Verdict) -> Bool {
+  answer is :sketched(_) | :lifted(45..=135) and match verdict {
+    :misread(:other_lift(lift)) => 45 <= lift <= 135
+    :misread(:other_line(_)) => false
+    else => true
+  }
+}
 
 pub fn judge(exercise: Exercise, answer: Answer) -> Attempt {
   claim (result.verdict == :passed) == exercise.is_passed_by(answer)
@@ -54,6 +65,7 @@ pub fn Attempt.blamed_factor(self) -> Factor? {
     :misread(:other_lift(_)) => result == :lift
     :misread(:other_line(_)) => result == :line
     :misread(:other_head(_)) | :misread(:no_drape) => result == :curvature
+    :misread(:held_parallel) => result == :hold
   }
 
   if @verdict is :misread(misreading) { factor_of(misreading) } else { none }
@@ -65,7 +77,7 @@ fn Attempt.drift(self) -> Int? {
   pictured - @exercise.cut_made(@answer).lift
 }
 
-// A miss on the line or the head says nothing about the angle.
+// A miss on the line, the head or the hold says nothing about the angle.
 fn Attempt.tests_lift(self) -> Bool { (@blamed_factor() else :lift) == :lift }
 
 pub const max_attempts_kept = 100

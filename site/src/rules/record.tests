@@ -36,7 +36,7 @@ test "lifting too high for a shape is the same mistake as sketching too few laye
 test "a miss on the line isn't held against the angle" {
   record = record_of([sketch(90, Cut { lift: 90 }, tilt: 30)])
   expect record.standing(:level).tries == 0
-  expect Factor.all.map(factor => record.misses_on(factor)) == [0, 1, 0]
+  expect Factor.all.map(factor => record.misses_on(factor)) == [0, 1, 0, 0]
 }
 
 test "a miss wears off after four passes" {
@@ -98,5 +98,33 @@ test "each miss is counted under its own factor" {
     :misread(:other_head(:flat)),
   ]
   record = record_of(verdicts.map(verdict => judged(90, verdict)))
-  expect Factor.all.map(factor => record.misses_on(factor)) == [1, 2, 3]
+  expect Factor.all.map(factor => record.misses_on(factor)) == [1, 2, 3, 0]
+}
+
+fn traveling(lift: Lift) -> Exercise {
+  Exercise { task: :sketch, head: :average, cut: Cut { lift, hold: :traveling } }
+}
+
+test "a miss on the hold is counted, and isn't a try at any angle" {
+  record = record_of([judge(traveling(90), :sketched([185, 165, 154, 150, 152, 159, 174]))])
+  expect Factor.all.map(factor => record.misses_on(factor)) == [0, 0, 0, 1]
+  expect Band.all.all(band => record.standing(band).tries == 0)
+}
+
+test "a saved traveling attempt isn't read back with a lift or a line that its hold doesn't allow" {
+  for (answer, verdict, is_read) in [
+    (`{"lifted": 45}`, `{"misread": {"other_lift": 135}}`, true),
+    (`{"lifted": 40}`, `"unexplained"`, false),
+    (`{"lifted": 45}`, `{"misread": {"other_lift": 140}}`, false),
+    (`{"lifted": 45}`, `{"misread": {"other_line": 30}}`, false),
+  ] {
+    saved = `{"exercise": `
+      + json.encode(traveling(90))
+      + `, "answer": `
+      + answer
+      + `, "verdict": `
+      + verdict
+      + `}`
+    expect (json.try_decode<Attempt>(saved) is not none) == is_read
+  }
 }

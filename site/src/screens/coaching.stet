@@ -1,5 +1,5 @@
 // What the page says about an attempt.
-import ../rules/cut { Cut, Lift }
+import ../rules/cut { Cut, Hold, Lift }
 import ../rules/diagnosis { Misreading }
 import ../rules/exercise { Answer, Exercise, widest_gap }
 import ../rules/hair { Hair, after_cut }
@@ -11,6 +11,7 @@ pub table headline(verdict: Verdict) -> Str {
   :passed                  => "That's where it falls"
   :misread(:other_lift(_)) => "Look again at the lift"
   :misread(:other_line(_)) => "Look again at the line"
+  :misread(:held_parallel) => "Look again at the hold"
   :misread(_)              => "Look again at the head"
   :unexplained             => "Not quite"
 }
@@ -20,8 +21,8 @@ pub fn explanation(attempt: Attempt) -> Text {
   cause = match attempt.verdict {
     :passed => return "{pass_summary(attempt)} {takeaway(exercise)}"
     :misread(misreading) => misreading_text(attempt, misreading)
-    :unexplained => "No one slip accounts for this. Follow each strand from its root to the "
-      + "line, and then lay that length along its fall."
+    :unexplained => "No one slip accounts for this. {how_to_measure(exercise.cut.hold)}, "
+      + "and then lay that length along its fall."
   }
 
   if attempt.answer is :lifted(lift) {
@@ -29,6 +30,11 @@ pub fn explanation(attempt: Attempt) -> Text {
   } else {
     cause
   }
+}
+
+table how_to_measure(hold: Hold) -> Str {
+  :parallel  => "Follow each strand from its root to the line"
+  :traveling => "Follow each strand from its root to its own red mark"
 }
 
 // Each angle's lesson is about a square line.
@@ -57,7 +63,7 @@ fn misreading_text(attempt: Attempt, misreading: Misreading) -> Text {
   (head, cut) = (attempt.exercise.head, attempt.exercise.cut_made(attempt.answer))
   is_sketch = attempt.answer is :sketched(_)
 
-  // The line or the head can be named ahead of a lift that fits better, so this isn't "most like".
+  // Any other factor can be named ahead of a lift that fits better, so this isn't "most like".
   likeness = if is_sketch {
     "Your sketch looks like what you'd get"
   } else {
@@ -71,7 +77,9 @@ fn misreading_text(attempt: Attempt, misreading: Misreading) -> Text {
     :other_lift(lift) => lift_effect(head, cut, lift)
     :other_line(0) => "{likeness} with a square line. {tilt_effect(head, cut)}"
     :other_line(_) => "{likeness} with the line tilted the other way. {tilt_effect(head, cut)}"
-    :other_head(other) => "{likeness} on the {other.name} head. {curve_effect(head, other)}"
+    :other_head(other) =>
+      "{likeness} on the {other.name} head. {curve_effect(head, other, cut.hold)}"
+    :held_parallel => "{likeness} with the section held parallel. {hold_effect(head, cut)}"
     :no_drape => "{likeness} if each strand dropped straight from its root. But the upper ones "
       + "spend length on getting around the skull, so they end higher."
   }
@@ -96,6 +104,11 @@ fn tilt_effect(head: Head, cut: Cut) -> Text {
   "This line leans {way} the crown, which leaves {change(square, tilted)}."
 }
 
+fn hold_effect(head: Head, cut: Cut) -> Text {
+  (parallel, traveling) = (after_cut(head, Cut { ..cut, hold: :parallel }), after_cut(head, cut))
+  "A traveling guide cuts each strand to its neighbor, which leaves {change(parallel, traveling)}."
+}
+
 fn change(from: Hair, to: Hair) -> Text {
   nape = strand_count - 1
   "the crown {compared(from.ends[0], to.ends[0])} "
@@ -112,10 +125,14 @@ fn spread(hair: Hair) -> F64 {
   heights[strand_count - 1] - heights[0]
 }
 
-fn curve_effect(head: Head, pictured: Head) -> Str {
-  if head.depth > pictured.depth {
-    "This one curves more, so the nape tucks further in and the crown has further to go around."
-  } else {
-    "This one curves less, so the nape tucks in less and the crown has a shorter way down."
+// A traveling guide follows the nape in, so how far that tucks in only matters to a parallel cut.
+fn curve_effect(head: Head, pictured: Head, hold: Hold) -> Str {
+  match (head.depth > pictured.depth, hold) {
+    (true, :parallel) =>
+      "This one curves more, so the nape tucks further in and the crown has further to go around."
+    (false, :parallel) =>
+      "This one curves less, so the nape tucks in less and the crown has a shorter way down."
+    (true, :traveling) => "This one curves more, so the crown has further to go around."
+    (false, :traveling) => "This one curves less, so the crown has a shorter way down."
   }
 }

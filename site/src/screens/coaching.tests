@@ -105,3 +105,36 @@ test "a sketch of one lift's very shape isn't said to look most like anything el
     expect not said.contains("most like") or said.contains("most like what you'd get at {lift}°")
   }
 }
+
+test "whatever is said of a traveling guide is true of it, against the same lift held parallel" {
+  head = each(Head.flat, Head.average, Head.round)
+  for held in drill_sketches(head).filter(it => it.cut.hold == :traveling) {
+    parallel = after_cut(head, Cut { ..held.cut, hold: :parallel })
+    verdict = Verdict.misread(:held_parallel)
+    sketched = Attempt { exercise: held, answer: :sketched(parallel.ends), verdict }
+
+    // What's said of a chosen lift is about the cut that was made, and not the picture's.
+    picture = Exercise {
+      task: :choose_lift,
+      head,
+      cut: Cut { ..held.cut, lift: 180 - held.cut.lift },
+    }
+
+    chosen = Attempt { exercise: picture, answer: :lifted(held.cut.lift), verdict }
+    for attempt in [sketched, chosen] {
+      expect_true_of_lengths(explanation(attempt), parallel, held.target())
+    }
+  }
+}
+
+test "a traveling cut is never coached about one line, or about a nape that tucks in" {
+  verdicts: List<Verdict> = [
+    :unexplained, :misread(:other_head(:flat)), :misread(:other_head(:round)), :misread(:no_drape),
+  ]
+  hold = each(Hold.parallel, Hold.traveling)
+  exercise = Exercise { task: :sketch, head: :average, cut: Cut { lift: 90, hold } }
+  said =
+    verdicts.map(verdict => explanation(Attempt { exercise, answer: :sketched([150; 7]), verdict }))
+  expect said.any(it => it.contains("the line")) == (hold == :parallel)
+  expect said.any(it => it.contains("nape tucks")) == (hold == :parallel)
+}

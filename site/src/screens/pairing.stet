@@ -76,6 +76,7 @@ fn setting(changed: Factor, exercise: Exercise) -> Text {
     :lift => "{exercise.cut.lift}°"
     :line => if exercise.cut.tilt > 0 { "Leaning out" } else { "Leaning in" }
     :curvature => words.head_name(exercise.head)
+    :hold => words.hold_name(exercise.cut.hold)
   }
 }
 

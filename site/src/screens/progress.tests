@@ -42,7 +42,7 @@ test "the angle that's misjudged is named, with the way that the misses lean" {
     == ["0 of 2 passed. You picture the fall of a lift 60° lower."]
   expect tab.texts(css(".wedge .score")) == ["untried", "untried", "0 of 2", "1 of 1", "untried"]
   expect tab.texts(css(".angle-strip .misjudged")) == ["90° Misjudged"]
-  expect tab.texts(css(".facts dd")) == ["2", "0", "0"]
+  expect tab.texts(css(".facts dd")) == ["2", "0", "0", "0"]
 }
 
 test "the history lists each exercise, latest first" {
@@ -113,7 +113,7 @@ test "misses on the line and the head are counted, but no angle is blamed for th
     twice_at([45], :misread(:no_drape)) + [(90, :misread(:other_line(30))), (135, :unexplained)]
   )
   expect tab.texts(css(".grade")) == ["Untried", "Misjudged", "Untried", "Untried", "Untried"]
-  expect tab.texts(css(".facts dd")) == ["0", "1", "2"]
+  expect tab.texts(css(".facts dd")) == ["0", "1", "2", "0"]
   expect tab.texts(css("tbody tr > :nth-child(6)"))
     == ["Missed", "Misread the line", "Misread the head", "Misread the head"]
 }

@@ -28,6 +28,7 @@ pub table factor_name(factor: Factor) -> Str {
   :lift      => "the lift"
   :line      => "the line"
   :curvature => "the head"
+  :hold      => "the hold"
 }
 
 pub fn line_name(tilt: Tilt) -> Text {
