@@ -84,10 +84,9 @@ h2 { font-family: var(--font-heading); font-size: 1.75rem; line-height: 1.15 }
 
 .brief > *, [role=tablist], [role=tabpanel] { margin: 0 }
 
-.facts { display: flex; flex-wrap: wrap; gap: 0.4rem; margin: 0 }
+.facts { display: grid; grid-template-columns: 1fr 1fr; gap: 0.4rem; margin: 0 }
 
 .facts div {
-  flex: auto;
   padding: 0.45rem 0.65rem;
   border: 1px solid var(--rule);
   border-radius: var(--radius);
@@ -97,6 +96,10 @@ h2 { font-family: var(--font-heading); font-size: 1.75rem; line-height: 1.15 }
 .facts dd { margin: 0; font-weight: 700 }
 .facts dd small { font-weight: 400 }
 .facts :last-child dd { white-space: nowrap }
+
+/* The rows are fixed, so that the main button stays put when the Lift box gains a second lift. */
+.cut-facts { grid-template-columns: 1fr 5.5rem 6.25rem }
+.cut-facts > :first-child { grid-column: span 2 }
 
 .facts .changed {
   border-color: var(--pencil);

@@ -1,7 +1,8 @@
 // Helpers for page tests, which set up an exercise and read drawings back.
 import json
 import test_tabs { BrowserTab, css, open_tab }
-import ./rules/exercise { Exercise }
+import ./rules/cut { Cut, Lift }
+import ./rules/exercise { Exercise, Task }
 import ./rules/plane { Point, heading_of, point }
 
 pub fn points_of(tab: BrowserTab, selector: Str) -> List<Point> {
@@ -58,6 +59,11 @@ pub fn place_ends(tab: BrowserTab, ends: [Int]) {
   for strand, name in names {
     if strand != 3 { tab.type(name, "{ends[strand]}") }
   }
+}
+
+// A cut with a traveling guide of 15 cm, on the average head.
+pub fn traveling_at(task: Task, lift: Lift) -> Exercise {
+  Exercise { task, head: :average, cut: Cut { lift, hold: :traveling } }
 }
 
 pub fn heading(tab: BrowserTab) -> Text { tab.texts(css("h2")).join(" | ") }

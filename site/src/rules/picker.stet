@@ -56,9 +56,19 @@ fn one_of<T: Copy>(choices: [T], edit rng: Rng) -> T { choices[rng.below(choices
 
 // Where the lift control starts. It's never near the answer, and varies so as not to hint at it.
 pub fn starting_lift(exercise: Exercise, number: Int) -> Lift {
-  claim (result - exercise.cut.lift).abs() >= 45
+  claim (result - exercise.cut.lift).abs() >= 45 and exercise.cut.hold.allows(result)
 
-  start = 45 * number.floor_mod(5)
-  if (start - exercise.cut.lift).abs() >= 45 { return start }
+  cut = exercise.cut
+  start = if cut.hold == :traveling {
+    45 + 45 * number.floor_mod(3)
+  } else {
+    45 * number.floor_mod(5)
+  }
+
+  if (start - cut.lift).abs() >= 45 { return start }
+  if cut.hold == :traveling {
+    return if cut.lift < 90 { 135 } else { 45 }
+  }
+
   if start < 90 { start + 90 } else { start - 90 }
 }

@@ -4,9 +4,9 @@ import ../rules/cut {
 }
 import ./words
 
-pub view LiftSlider(label: Str = "Lift", hold: Hold, lift: Lift, on.slide: Lift) {
+pub view LiftSlider(hold: Hold, lift: Lift, on.slide: Lift) {
   <Slider
-    label={label}
+    label="Lift"
     reading="{lift}°"
     position={lift}
     low={hold.lowest}

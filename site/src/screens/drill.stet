@@ -69,11 +69,13 @@ table question(task: Task) -> Str {
   :choose_lift => "Which lift leaves this shape?"
 }
 
-fn instruction(task: Task) -> Text {
-  match task {
-    :sketch => "This section is about to be cut on the red line and let go. Drag each dot to where "
-      + "its strand will end, or draw one line across them all. The filled dot is the guide, and is given."
-    :choose_lift => "Drag the hair up or down, until a cut on the red line would leave its ends "
+fn instruction(exercise: Exercise) -> Text {
+  red = if exercise.cut.hold == :traveling { "marks" } else { "line" }
+  match exercise.task {
+    :sketch =>
+      "This section is about to be cut on the red {red} and let go. Drag each dot to where "
+        + "its strand will end, or draw one line across them all. The filled dot is the guide, and is given."
+    :choose_lift => "Drag the hair up or down, until a cut on the red {red} would leave its ends "
       + "hanging on the dots. Any lift that lands close enough passes."
   }
 }
@@ -91,13 +93,13 @@ view Brief(exercise: Exercise) {
     >
       {@verdict.map(coaching.headline) else question(exercise.task)}
     </h2>
-    <p>{saved.current.attempt.map(coaching.explanation) else instruction(exercise.task)}</p>
+    <p>{saved.current.attempt.map(coaching.explanation) else instruction(exercise)}</p>
   </div>
 }
 
 // `held_at` is the lift that the hair is cut at. It's none while that's still to be chosen.
 view Facts(exercise: Exercise, held_at: Lift?) {
-  <dl class="facts">
+  <dl class="facts cut-facts">
     <div class.changed={pairing.factor == :lift}>
       <dt>"Lift"</dt>
       <dd>
@@ -109,6 +111,9 @@ view Facts(exercise: Exercise, held_at: Lift?) {
           }
         }
       </dd>
+    </div>
+    <div class.changed={pairing.factor == :hold}>
+      <dt>"Hold"</dt><dd>{words.hold_name(exercise.cut.hold)}</dd>
     </div>
     <div class.changed={pairing.factor == :line}>
       <dt>"Line"</dt><dd>{words.line_name(exercise.cut.tilt)}</dd>

@@ -1,6 +1,7 @@
 import test_tabs { BrowserTab, css, open_tab, wait }
 import ../reading {
   drawn_lengths, drawn_tip, heading, open_at, parse_points, place_ends, points_of, range_of,
+  traveling_at,
 }
 import ../rules/cut { Cut }
 import ../rules/head { Head }
@@ -25,7 +26,7 @@ fn drag_through(tab: BrowserTab, points: [(F64, F64)]) {
 test "the first exercise shows its cut, and starts the sketch as a level line" {
   tab = open_tab("/")
   expect heading(tab) == "Where will it fall?"
-  expect tab.texts(css(".facts dd")) == ["90°", "Square", "Average", "15 cm"]
+  expect tab.texts(css(".facts dd")) == ["90°", "Parallel", "Square", "Average", "15 cm"]
   expect drawn_lengths(tab) == right_at_90
   expect is_level(sketch_heights(tab), 142) and tab.is_disabled("Clear sketch")
 }
@@ -145,7 +146,7 @@ test "a damaged save starts the drill afresh" {
     `{"step": {"single": {"task": "sketch", "head": "flat", "cut": {"lift": 7}}}}`,
   )
   tab.reload()
-  expect tab.texts(css(".facts dd")) == ["90°", "Square", "Average", "15 cm"]
+  expect tab.texts(css(".facts dd")) == ["90°", "Parallel", "Square", "Average", "15 cm"]
 }
 
 test "the lanes run down to the uncut hem, and each offcut starts at the line" {
@@ -222,4 +223,29 @@ test "a half-made sketch is dropped when another tab brings another exercise or 
     ),
   )
   expect tab.is_disabled("Clear sketch")
+}
+
+test "a traveling sketch names its hold, marks each strand's cut, and passes at the guide's length" {
+  tab = open_at(traveling_at(:sketch, 90))
+  expect tab.texts(css(".facts dd")) == ["90°", "Traveling", "Square", "Average", "15 cm"]
+  expect tab.has_text(css(".brief"), "on the red marks") and tab.count(css(".cutting-line")) == 7
+  expect tab.has_text(css(".primer"), "Parallel holds")
+    and tab.has_text(css(".primer"), "Traveling cuts")
+  place_ends(tab, [150; 7])
+  tab.click("Cut and drop")
+  expect tab.texts(css(".offsets b")) == List.filled(7, "exact")
+}
+
+test "a traveling lift is chosen from 45° to 135°, and passes within 1.5 cm" {
+  (lift, verdict, crown) = each(
+    (75, "Look again at the lift", "2.4 cm long"),
+    (80, "That's where it falls", "1.5 cm long"),
+    (100, "That's where it falls", "1.5 cm short"),
+    (105, "Look again at the lift", "2.4 cm short"),
+  )
+  tab = open_at(traveling_at(:choose_lift, 90))
+  expect range_of(tab, "Lift") == ["45", "135", "5"] and tab.value("Lift") == "45"
+  tab.type("Lift", "{lift}")
+  tab.click("Cut and drop")
+  expect heading(tab) == verdict and tab.texts(css(".offsets b"))[0] == crown
 }

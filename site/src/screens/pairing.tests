@@ -1,5 +1,5 @@
 import test_tabs { BrowserTab, css, open_tab, wait }
-import ../reading { drawn_lengths, heading, open_at, place_ends, points_of }
+import ../reading { drawn_lengths, heading, open_at, place_ends, points_of, traveling_at }
 import ../rules/cut { Cut }
 import ../rules/plane { Point }
 
@@ -20,12 +20,12 @@ test "a mistake about the lift brings two exercises that change only the lift" {
   hand_in(tab, [232, 201, 173, 150, 131, 117, 111])
   tab.click("Practice the lift")
   expect tab.texts(css(".eyebrow")) == ["Exercise 2 · Pair on the lift, 1 of 2"]
-  expect facts(tab) == ["135°", "Square", "Average", "15 cm"]
+  expect facts(tab) == ["135°", "Parallel", "Square", "Average", "15 cm"]
   expect tab.texts(css(".changed dt")) == ["Lift"] and tab.count(css(".earlier")) == 0
   pass(tab)
   tab.click("Second of the pair")
   tab.reload()
-  expect facts(tab) == ["75°", "Square", "Average", "15 cm"]
+  expect facts(tab) == ["75°", "Parallel", "Square", "Average", "15 cm"]
 
   // At 135° the nape fell out of the section, and kept its full length.
   expect points_of(tab, ".earlier .hem")[6].y == 270.0
@@ -40,10 +40,10 @@ test "a mistake about the line brings two that change only the line, and says wh
   tab = open_at(Exercise { task: :sketch, head: :average, cut: Cut { lift: 90, tilt: 30 } })
   hand_in(tab, [185, 165, 154, 150, 152, 159, 174])
   tab.click("Practice the line")
-  expect facts(tab) == ["90°", "30°, crown shorter", "Average", "15 cm"]
+  expect facts(tab) == ["90°", "Parallel", "30°, crown shorter", "Average", "15 cm"]
   pass(tab)
   tab.click("Second of the pair")
-  expect facts(tab) == ["90°", "30°, crown longer", "Average", "15 cm"]
+  expect facts(tab) == ["90°", "Parallel", "30°, crown longer", "Average", "15 cm"]
   pass(tab)
 
   expect tab.texts(css(".pair-note figcaption")) == ["Leaning in", "Leaning out"]
@@ -59,10 +59,10 @@ test "a mistake about the head's curve brings two that change only the head" {
   tab = open_at(Exercise { task: :sketch, head: :round, cut: Cut { lift: 90 } })
   hand_in(tab, [265, 205, 168, 150, 154, 168, 190])
   tab.click("Practice the head")
-  expect facts(tab) == ["90°", "Square", "Flat", "15 cm"]
+  expect facts(tab) == ["90°", "Parallel", "Square", "Flat", "15 cm"]
   pass(tab)
   tab.click("Second of the pair")
-  expect facts(tab) == ["90°", "Square", "Round", "15 cm"]
+  expect facts(tab) == ["90°", "Parallel", "Square", "Round", "15 cm"]
   expect tab.texts(css(".changed dt")) == ["Head"]
 }
 
@@ -107,4 +107,41 @@ test "the second half shows how the first really fell, and its own fall only onc
   expect tips_in(tab, ".pair-note .photo:nth-of-type(1)") == first
   expect tips_in(tab, ".pair-note .photo:nth-of-type(2)") == second and second != first
   expect tab.texts(css(".pair-note figcaption")) == ["Flat", "Round"]
+}
+
+test "a mistake about the hold brings a parallel sketch, and then the same cut traveling" {
+  tab = open_at(traveling_at(:sketch, 90))
+  hand_in(tab, [185, 165, 154, 150, 152, 159, 174])
+  expect heading(tab) == "Look again at the hold"
+  expect tab.has_text(css(".brief"), "which leaves the crown shorter and the nape shorter")
+  tab.click("Practice the hold")
+  expect tab.texts(css(".eyebrow")) == ["Exercise 2 · Pair on the hold, 1 of 2"]
+  expect heading(tab) == "Where will it fall?" and tab.texts(css(".changed dt")) == ["Hold"]
+  expect facts(tab) == ["90°", "Parallel", "Square", "Average", "15 cm"]
+  pass(tab)
+  tab.click("Second of the pair")
+  tab.reload()
+  expect heading(tab) == "Where will it fall?"
+  expect facts(tab) == ["90°", "Traveling", "Square", "Average", "15 cm"]
+  pass(tab)
+  expect tab.texts(css(".pair-note figcaption")) == ["Parallel", "Traveling"]
+
+  // The crown goes from 185 to 150 mm, and the nape from 174 to 150.
+  expect tab.has_text(
+    css(".pair-note"),
+    "the crown's end 3.5 cm higher and the nape's 2.4 cm higher",
+  )
+}
+
+test "90° for a traveling 135° shows both lifts, and brings traveling 75° and then 135°" {
+  tab = open_at(traveling_at(:choose_lift, 135))
+  tab.type("Lift", "90")
+  tab.click("Cut and drop")
+  expect facts(tab)[..2] == ["Yours 90°, picture's 135°", "Traveling"]
+  for (button, lift) in [("Practice the lift", 75), ("Second of the pair", 135)] {
+    tab.click(button)
+    tab.type("Lift", "{lift}")
+    tab.click("Cut and drop")
+    expect facts(tab) == ["{lift}°", "Traveling", "Square", "Average", "15 cm"]
+  }
 }

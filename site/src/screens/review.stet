@@ -7,11 +7,11 @@ import ../picture/hold { Dial, lift_toward }
 import ../picture/locks { Locks }
 import ../picture/scissors { CuttingLine }
 import ../picture/stage { Stage }
-import ../rules/cut { Lift }
+import ../rules/cut { Hold, Lift, degree_step }
 import ../rules/hair
-import ../rules/path { Pull, gravity }
+import ../rules/path { gravity }
 import ../rules/record { Attempt }
-import ./controls { LiftSlider }
+import ./controls { Slider }
 import ./legend { Legend }
 import ./pairing { PairNote }
 import ./words
@@ -43,14 +43,30 @@ pub view Review(attempt: Attempt, next_label: Str, on.next, children: view()) {
       </button>
     </div>
     <Offsets attempt={attempt}/>
-    <LiftSlider
-      label="Lift the cut hair again"
+    <LiftAgain
       hold={attempt.exercise.cut.hold}
-      lift={@lifted_to else 0}
-      on.slide={@lifted_to = value}
+      lifted_to={@lifted_to}
+      on.lift={@lifted_to = value}
     />
     <PairNote/>
   </div>
+}
+
+// Dropped hair is at 0° when it's parallel, but at none of a traveling guide's lifts. So there the
+// slider has one more stop, below them, which lets the hair hang.
+view LiftAgain(hold: Hold, lifted_to: Lift?, on.lift: Lift) {
+  live lowest = if hold == :traveling { hold.lowest - degree_step } else { hold.lowest }
+  live lift = lifted_to else @lowest
+
+  <Slider
+    label="Lift the cut hair again"
+    reading={if hold.allows(@lift) { "{@lift}°" } else { "Dropped" }}
+    position={@lift}
+    low={@lowest}
+    high={hold.highest}
+    step={degree_step}
+    on.slide={on.lift(Lift.of(value) else return)}
+  />
 }
 
 view Picture(attempt: Attempt, lifted_to: Lift?, on.lift: Lift) {
@@ -68,11 +84,14 @@ view Picture(attempt: Attempt, lifted_to: Lift?, on.lift: Lift) {
     on.drag={on.lift(lift_toward(@exercise.head, @cut.hold, value))}
   >
     if lifted_to is some(lift) {
-      pull = Pull { lift: F64(lift) }
+      is_held = @cut.hold.allows(lift)
+      pull = if is_held { @cut.hold.pull(lift) } else { gravity }
       <Locks hair={@outcome} pull={pull}/>
       if lift == @cut.lift { <CuttingLine head={@exercise.head} cut={@cut}/> }
       <Gaps hair={@outcome} expected={@expected} tolerance={@tolerance} pull={pull}/>
-      <Dial head={@exercise.head} hold={@cut.hold} lift={lift}/>
+      if is_held {
+        <Dial head={@exercise.head} hold={@cut.hold} lift={lift}/>
+      }
     } else {
       <Fall before={hair.uncut(@exercise.head)} cut={@cut}>
         <Gaps hair={@outcome} expected={@expected} tolerance={@tolerance} pull={gravity}/>

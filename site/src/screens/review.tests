@@ -1,5 +1,7 @@
 import test_tabs { BrowserTab, css, open_tab, wait }
-import ../reading { drawn_lengths, drawn_tip, heading, open_at, place_ends, points_of }
+import ../reading {
+  drawn_headings, drawn_lengths, drawn_tip, heading, open_at, place_ends, points_of, traveling_at,
+}
 import ../rules/cut { Cut }
 import ../rules/diagnosis
 import ../rules/exercise { Exercise }
@@ -183,4 +185,25 @@ test "a nape that's out of the scissors' reach at both lifts isn't said to get l
   tab.click("Cut and drop")
   expect tab.texts(css(".offsets b"))[6] == "exact"
   expect says(tab, "More lift leaves the crown shorter and the nape the same")
+}
+
+test "hair that was cut traveling is lifted again as it was held, and can be dropped again" {
+  tab = open_at(traveling_at(:sketch, 45))
+  held = drawn_headings(tab)
+  _ = sketched(tab, [150; 7])
+  expect tab.texts(css(".slider b")) == ["Dropped"]
+  wait(3s)
+  dropped = drawn_headings(tab)
+
+  for lift in [45, 90, 135] {
+    tab.type("Lift the cut hair again", "{lift}")
+    expect drawn_headings(tab) == held.map(heading => heading + lift - 45)
+    expect drawn_lengths(tab) == [213, 192, 171, 150, 129, 109, 90]
+    expect tab.count(css(".cutting-line")) == (if lift == 45 { 7 } else { 0 })
+    expect tab.texts(css(".reading")) == ["{lift}°"]
+  }
+
+  tab.type("Lift the cut hair again", "40")
+  expect drawn_headings(tab) == dropped and dropped != held
+  expect tab.texts(css(".slider b")) == ["Dropped"] and tab.count(css(".reading")) == 0
 }
