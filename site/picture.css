@@ -114,5 +114,7 @@
 
 .wedge.untried path { fill: none; stroke-dasharray: 3 3 }
 .wedge text { fill: var(--tone) }
-.wedge .angle { font: 700 24px var(--font-heading) }
+.wedge .angle { font: 700 22px var(--font-heading) }
 .wedge .score { font-size: 13px }
+.wedge.traveling path { stroke-width: 3 }
+.ring-name { fill: var(--foreground); font: italic 700 21px var(--font-heading) }

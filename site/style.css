@@ -192,11 +192,13 @@ h2 { font-family: var(--font-heading); font-size: 1.75rem; line-height: 1.15 }
 .settling { --tone: var(--fair) }
 .steady { --tone: var(--good) }
 
+.hold-angles h3 { margin: 0; font: italic 700 1.15rem var(--font-heading) }
 .angles { margin: 0 }
+.angles li { padding-block: 0.35rem }
 .angles small { white-space: normal }
 .grade { color: var(--tone); font-size: 0.85rem; font-weight: 700 }
 
-.angle-strip {
+.angle-strip, .angle-strip ul {
   display: flex;
   gap: 0.3rem;
   align-items: center;
@@ -206,11 +208,8 @@ h2 { font-family: var(--font-heading); font-size: 1.75rem; line-height: 1.15 }
   font-size: 0.8rem;
 }
 
-.angle-strip::before {
-  content: "Your angles";
-  margin-inline-end: 0.3rem;
-  color: var(--muted-foreground);
-}
+.angle-strip > span { margin-inline-end: 0.15rem; color: var(--muted-foreground) }
+.angle-strip ul + span { margin-inline-start: 0.7rem }
 
 .angle-strip li {
   margin: 0;
@@ -220,6 +219,7 @@ h2 { font-family: var(--font-heading); font-size: 1.75rem; line-height: 1.15 }
   color: var(--tone);
 }
 
+.angle-strip .traveling li { border-radius: 0.2rem }
 .angle-strip .untried { border-style: dashed }
 
 .angle-strip li:not(.untried) {

@@ -19,6 +19,17 @@ test "every screen fits a phone" {
   }
 }
 
+test "on a phone, Progress names the hold of each ring and list of angles" {
+  tab = open_phone()
+  tab.click("Progress")
+  for place in [".ring-name", ".hold-angles h3"] {
+    for name in ["Parallel", "Traveling"] {
+      box = tab.bounding_box(css(place, text: name))
+      expect box.height >= 13.0 and box.x >= 0.0 and box.x + box.width <= 360.0
+    }
+  }
+}
+
 test "a fingertip picks up an end that it only lands near" {
   tab = open_phone()
   tab.finger_down(css(".stage"), 56.0, 148.0)

@@ -3,7 +3,7 @@ import random { Rng }
 import ./cut { Cut, Lift, Tilt, max_lift }
 import ./exercise { Exercise, Task }
 import ./head { Head }
-import ./record { Band, Grade, Record }
+import ./record { Band, Grade, Record, bands_of }
 
 pub const opener = Exercise { task: :sketch, head: :average, cut: Cut { lift: 90 } }
 
@@ -29,8 +29,9 @@ pub fn pick(record: Record, edit rng: Rng) -> Exercise {
   claim if record.passed < 6 { result.head == :average }
   claim if result.task == :sketch { result.cut.lift >= 30 }
 
-  weights = Band.all.map(band => weight(record.standing(band).grade()))
-  band = Band.all[rng.weighted(weights) else panic("every band has a weight")]
+  bands = bands_of(:parallel)
+  weights = bands.map(band => weight(record.standing(band).grade()))
+  band = bands[rng.weighted(weights) else panic("every band has a weight")]
   lifts = [band.middle - 15, band.middle, band.middle + 15].filter(lift => 0 <= lift <= max_lift)
   tilts: List<Tilt> = if record.passed < passes_before_tilts { [0] } else { [-30, 0, 0, 30] }
   heads: List<Head> = if record.passed < passes_before_heads { [:average] } else { Head.all }

@@ -20,8 +20,8 @@ fn record_missing(missed: Lift?) -> Record {
 test "a misjudged angle comes up about two times in three, and the rest aren't forgotten" {
   missed = each(45, 135)
   picked = picks(record_missing(missed))
-  for band in Band.all {
-    count = picked.count(exercise => band_of(exercise.cut.lift) == band)
+  for band in bands_of(:parallel) {
+    count = picked.count(exercise => band_of(exercise.cut) == band)
     if band.middle == missed { expect 360 < count < 440 } else { expect 25 < count < 75 }
   }
 }
@@ -67,7 +67,7 @@ test "an untried angle comes up more than one that's settling, and that more tha
 
   // The weights are 1, 3, 5, 1 and 1, so 600 picks should give about 55, 164, 273, 55 and 55.
   picked = picks(record)
-  counts = Band.all.map(band => picked.count(exercise => band_of(exercise.cut.lift) == band))
+  counts = Band.all.map(band => picked.count(exercise => band_of(exercise.cut) == band))
   expect 30 < counts[0] < 80 and 130 < counts[1] < 200 and 235 < counts[2] < 310
 }
 

@@ -1,24 +1,36 @@
 // What the drill has learned about an apprentice: which holding angles they misjudge, and which
 // way.
 import json { Json }
-import ./cut { Lift }
+import ./cut { Cut, Hold, Lift }
 import ./diagnosis { Factor, Misreading, factor_of }
 import ./exercise { Answer, Exercise }
 
-// Each lift belongs to the nearest of the five angles that a salon teaches.
-pub table Band | middle: Lift | lowest: Lift | highest: Lift {
-  down         | 0            | 0            | 20
-  low          | 45           | 25           | 65
-  level        | 90           | 70           | 110
-  high         | 135          | 115          | 155
-  up           | 180          | 160          | 180
+// Each cut belongs to the nearest of the angles that a salon teaches for its hold.
+pub table Band | hold: Hold | middle: Lift | lowest: Lift | highest: Lift {
+  down         | :parallel  | 0            | 0            | 20
+  low          | :parallel  | 45           | 25           | 65
+  level        | :parallel  | 90           | 70           | 110
+  high         | :parallel  | 135          | 115          | 155
+  up           | :parallel  | 180          | 160          | 180
+  toward_nape  | :traveling | 45           | 45           | 65
+  uniform      | :traveling | 90           | 70           | 110
+  toward_crown | :traveling | 135          | 115          | 135
 }
 
-pub fn band_of(lift: Lift) -> Band {
-  claim every band: Band { (band == result) == (band.lowest <= lift <= band.highest) }
-  claim every band: Band { (lift - result.middle).abs() <= (lift - band.middle).abs() }
+pub fn bands_of(hold: Hold) -> List<Band> { Band.all.filter(band => band.hold == hold) }
 
-  Band.all[(lift + 22) / 45]
+pub fn band_of(cut: Cut) -> Band {
+  claim every band: Band { (band == result) == is_within(band, cut) }
+  claim every band: Band {
+    band.hold != cut.hold or (cut.lift - result.middle).abs() <= (cut.lift - band.middle).abs()
+  }
+
+  nearest = (cut.lift + 22) / 45
+  Band.all[if cut.hold == :parallel { nearest } else { Int(Band.toward_nape) + nearest - 1 }]
+}
+
+spec fn is_within(band: Band, cut: Cut) -> Bool {
+  cut.hold == band.hold and band.lowest <= cut.lift <= band.highest
 }
 
 pub type Verdict = passed | misread(Misreading) | unexplained
@@ -122,7 +134,7 @@ pub data Standing { tries: Size, misses: Size, drift: Int? }
 // A pass, a miss on the lift and a miss that nothing explains are all tries at the exercise's
 // angle.
 spec fn is_try_at(band: Band, attempt: Attempt) -> Bool {
-  band.lowest <= attempt.exercise.cut.lift <= band.highest
+  is_within(band, attempt.exercise.cut)
     and attempt.verdict is :passed | :misread(:other_lift(_)) | :unexplained
 }
 
@@ -150,7 +162,7 @@ pub fn Record.standing(self, band: Band) -> Standing {
     result.drift == leans.sum() / leans.size
   }
 
-  all = @attempts.filter(it => band_of(it.exercise.cut.lift) == band and it.tests_lift())
+  all = @attempts.filter(it => band_of(it.exercise.cut) == band and it.tests_lift())
   latest = all[max(0, all.size - tries_judged)..]
   drifts = latest.filter_map(attempt => attempt.drift())
   Standing {
@@ -176,16 +188,22 @@ pub fn Standing.grade(self) -> Grade {
 pub proof fn is_not_blamed_unfairly(record: Record, band: Band) {
   claim if record.standing(band).grade() == :misjudged {
     any attempt in record.attempts {
-      band.lowest <= attempt.exercise.cut.lift <= band.highest
+      is_within(band, attempt.exercise.cut)
         and attempt.verdict is :misread(:other_lift(_)) | :unexplained
     }
   }
+}
+
+// A try counts only toward an angle of its own hold.
+pub proof fn keeps_holds_apart(record: Record, band: Band) {
+  claim record.standing(band).tries
+    <= record.attempts.count(attempt => attempt.exercise.cut.hold == band.hold)
 }
 
 // Nobody is told that an angle is steady or untried just after they got it wrong.
 pub proof fn is_not_praised_after_a_miss(record: Record) {
   claim if record.attempts.last() is some(latest)
       and latest.verdict is :misread(:other_lift(_)) | :unexplained {
-    record.standing(band_of(latest.exercise.cut.lift)).grade() is :misjudged | :settling
+    record.standing(band_of(latest.exercise.cut)).grade() is :misjudged | :settling
   }
 }

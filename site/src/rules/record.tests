@@ -23,7 +23,7 @@ test "misses count against their own angle, with the way that they lean" {
   expect record.standing(:level) == Standing { tries: 3, misses: 2, drift: -35 }
   expect record.standing(:high) == Standing { tries: 1, misses: 0, drift: none }
   expect Band.all.map(band => record.standing(band).grade().name)
-    == ["untried", "untried", "misjudged", "settling", "untried"]
+    == ["untried", "untried", "misjudged", "settling", "untried", "untried", "untried", "untried"]
   expect (record.answered, record.passed) == (4, 2)
 }
 
@@ -88,7 +88,7 @@ test "the lean is that of the last four tries only" {
 test "a chosen lift is a try at the picture's angle, and not at the one that was chosen" {
   exercise = Exercise { task: :choose_lift, head: :average, cut: Cut { lift: 135 } }
   record = record_of([judge(exercise, :lifted(45))])
-  expect Band.all.map(band => record.standing(band).tries) == [0, 0, 0, 1, 0]
+  expect Band.all.map(band => record.standing(band).tries) == [0, 0, 0, 1, 0, 0, 0, 0]
 }
 
 test "each miss is counted under its own factor" {
@@ -127,4 +127,18 @@ test "a saved traveling attempt isn't read back with a lift or a line that its h
       + `}`
     expect (json.try_decode<Attempt>(saved) is not none) == is_read
   }
+}
+
+test "a traveling try belongs to 45° up to 65°, to 90° from 70° to 110°, and to 135° from 115°" {
+  expect [45, 65, 70, 110, 115, 135].map(lift => band_of(traveling(lift).cut).middle)
+    == [45, 45, 90, 90, 135, 135]
+}
+
+test "tries with one hold neither count for the other's angle nor push its tries out" {
+  miss = Attempt { exercise: traveling(135), answer: :sketched([150; 7]), verdict: :unexplained }
+  expect record_of([miss]).standing(:high).grade() == :untried
+
+  record = record_of([miss] + List.filled(4, judged(135, :passed)))
+  expect record.standing(:toward_crown) == Standing { tries: 1, misses: 1, drift: none }
+  expect record.standing(:high) == Standing { tries: 4, misses: 0, drift: none }
 }

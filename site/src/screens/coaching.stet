@@ -40,7 +40,7 @@ table how_to_measure(hold: Hold) -> Str {
 // Each angle's lesson is about a square line.
 fn takeaway(exercise: Exercise) -> Text {
   cut = exercise.cut
-  if cut.tilt == 0 { words.lesson(band_of(cut.lift)) } else { tilt_effect(exercise.head, cut) }
+  if cut.tilt == 0 { words.lesson(band_of(cut)) } else { tilt_effect(exercise.head, cut) }
 }
 
 fn pass_summary(attempt: Attempt) -> Text {

@@ -138,3 +138,20 @@ test "a traveling cut is never coached about one line, or about a nape that tuck
   expect said.any(it => it.contains("the line")) == (hold == :parallel)
   expect said.any(it => it.contains("nape tucks")) == (hold == :parallel)
 }
+
+test "each traveling angle's lesson is true of every cut that the drill sets at it" {
+  head = each(Head.flat, Head.average, Head.round)
+  for exercise in drill_sketches(head).filter(it => it.cut.hold == :traveling) {
+    ends = exercise.target().ends
+    said = explanation(record.judge(exercise, :sketched(ends)))
+    leads = List.filled_by(6, upper => ends[upper] - ends[upper + 1])
+    if exercise.cut.lift <= 65 {
+      expect said.contains("longer than the one below") and leads.all(lead => lead > 0)
+    } else if exercise.cut.lift <= 110 {
+      expect said.contains("about its neighbor's length") and leads.all(lead => lead.abs() < 10)
+    } else {
+      expect said.contains("upper strands are cut shortest") and leads[..5].all(lead => lead < 0)
+      expect ends[6] > ends[4]
+    }
+  }
+}

@@ -5,7 +5,16 @@ import ../rules/record { Attempt, Record, Verdict }
 import ../rules/diagnosis { factor_of }
 import ./words
 
-pub data Entry { number: Int, task: Text, lift: Int, line: Text, head: Text, result: Text }
+pub data Entry {
+  number: Int,
+  task: Text,
+  hold: Text,
+  lift: Int,
+  line: Text,
+  head: Text,
+  result: Text,
+}
+
 pub Entry is fields.Fields
 
 fn entry(number: Int, attempt: Attempt) -> Entry {
@@ -13,6 +22,7 @@ fn entry(number: Int, attempt: Attempt) -> Entry {
   Entry {
     number,
     task: if attempt.answer is :lifted(lift) { "Chose {lift}°" } else { "Sketched" },
+    hold: words.hold_name(exercise.cut.hold),
     lift: exercise.cut.lift,
     line: words.line_name(exercise.cut.tilt),
     head: words.head_name(exercise.head),
@@ -32,6 +42,7 @@ fn entries(record: Record) -> List<Entry> {
 pub view History(record: Record) {
   live columns = [
     data_table.column("number", "Exercise"),
+    data_table.column("hold", "Hold"),
     data_table.column("lift", "Lift (°)"),
     data_table.column("line", "Line"),
     data_table.column("head", "Head"),

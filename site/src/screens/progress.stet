@@ -2,8 +2,9 @@
 import widgets/dialog
 import ../picture/fan { Fan }
 import ../picture/stage { Stage }
+import ../rules/cut { Hold }
 import ../rules/diagnosis { Factor }
-import ../rules/record { Band, Grade, Record, Standing, tries_judged }
+import ../rules/record { Band, Grade, Record, Standing, bands_of, tries_judged }
 import ../saved
 import ./draft
 import ./history { History }
@@ -37,14 +38,24 @@ pub view Progress() {
       </p>
     </div>
     <figure class="easel">
-      <Stage label="The five holding angles, colored by how well you judge each" head={:average}>
+      <Stage
+        label="The five parallel angles and the three traveling ones, colored by how well you judge each"
+        head={:average}
+      >
         <Fan record={@learned}/>
       </Stage>
     </figure>
     <div class="desk">
-      <ul class="list angles">
-        for band in Band.all.reversed() { <Angle band={band} standing={@learned.standing(band)}/> }
-      </ul>
+      for hold in Hold.all {
+        <section class="hold-angles">
+          <h3>{words.hold_name(hold)}</h3>
+          <ul class="list angles" aria-label="{words.hold_name(hold)} angles">
+            for band in bands_of(hold).reversed() {
+              <Angle band={band} standing={@learned.standing(band)}/>
+            }
+          </ul>
+        </section>
+      }
       <dl class="facts">
         for factor in Factor.all {
           <div>
@@ -64,7 +75,7 @@ pub view Progress() {
 fn summary(record: Record) -> Text {
   if record.answered == 0 { return "Nothing learned yet" }
   grades = Band.all.map(band => (band, record.standing(band).grade()))
-  misjudged = grades.filter(it => it.1 == :misjudged).map(it => "{it.0.middle}°")
+  misjudged = grades.filter(it => it.1 == :misjudged).map(it => words.angle_name(it.0))
   if misjudged.size > 2 { return "{misjudged.size} angles to work on" }
   if not misjudged.is_empty() { return "Work on {misjudged.join(" and ")}" }
   if grades.all(it => it.1 == :steady) { "Every angle is steady" } else { "No weak angle so far" }
@@ -95,14 +106,19 @@ fn habit(band: Band, standing: Standing) -> Text {
   "{score} You picture the fall of a lift {drift.abs()}° {if drift < 0 { "lower" } else { "higher" }}."
 }
 
-// The five angles at a glance, for the top of the page.
+// The angles at a glance, for the top of the page.
 pub view AngleStrip() {
-  <ul class="angle-strip" aria-label="Your angles">
-    for band in Band.all {
-      grade = @learned.standing(band).grade()
-      <li class={grade.name}>
-        "{band.middle}°"<span class="sr-only">" {grade_name(grade)}"</span>
-      </li>
+  <div class="angle-strip" role="group" aria-label="Your angles">
+    for hold in Hold.all {
+      <span id="strip-{hold.name}">{words.hold_name(hold)}</span>
+      <ul class={hold.name} aria-labelledby="strip-{hold.name}">
+        for band in bands_of(hold) {
+          grade = @learned.standing(band).grade()
+          <li class={grade.name}>
+            "{band.middle}°"<span class="sr-only">" {grade_name(grade)}"</span>
+          </li>
+        }
+      </ul>
     }
-  </ul>
+  </div>
 }

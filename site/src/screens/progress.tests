@@ -1,6 +1,6 @@
 import json
 import test_tabs { BrowserTab, css, open_tab }
-import ../reading { drawn_lengths, open_at, place_ends }
+import ../reading { drawn_lengths, open_at, place_ends, traveling_at }
 import ../rules/cut { Cut, Lift }
 import ../rules/exercise { Exercise }
 import ../rules/record { Attempt, Verdict }
@@ -28,19 +28,21 @@ test "before any exercise, every angle is untried and there's nothing to forget"
   tab = open_tab("/")
   tab.click("Progress")
   expect tab.texts(css("h2")) == ["Nothing learned yet"] and tab.is_disabled("Start over")
-  expect tab.count(css(".wedge.untried")) == 5
+  expect tab.count(css(".wedge.untried")) == 8
 }
 
 test "the angle that's misjudged is named, with the way that the misses lean" {
   tab = after_three_exercises()
   expect tab.texts(css(".eyebrow")) == ["1 of 3 passed"]
-  expect tab.texts(css(".brief h2")) == ["Work on 90°"]
-  expect tab.texts(css(".grade")) == ["Untried", "Settling", "Misjudged", "Untried", "Untried"]
+  expect tab.texts(css(".brief h2")) == ["Work on Parallel 90°"]
+  expect tab.texts(css(".grade"))
+    == ["Untried", "Settling", "Misjudged", "Untried", "Untried", "Untried", "Untried", "Untried"]
 
   // The two misses were 45° and 75° low.
   expect tab.texts(css(".angles .misjudged small"))
     == ["0 of 2 passed. You picture the fall of a lift 60° lower."]
-  expect tab.texts(css(".wedge .score")) == ["untried", "untried", "0 of 2", "1 of 1", "untried"]
+  expect tab.texts(css(".wedge .score"))
+    == ["untried", "untried", "0 of 2", "1 of 1", "untried", "untried", "untried", "untried"]
   expect tab.texts(css(".angle-strip .misjudged")) == ["90° Misjudged"]
   expect tab.texts(css(".facts dd")) == ["2", "0", "0", "0"]
 }
@@ -48,8 +50,8 @@ test "the angle that's misjudged is named, with the way that the misses lean" {
 test "the history lists each exercise, latest first" {
   tab = after_three_exercises()
   expect tab.texts(css("tbody tr > :nth-child(1)")) == ["3", "2", "1"]
-  expect tab.texts(css("tbody tr > :nth-child(2)")) == ["75", "135", "90"]
-  expect tab.texts(css("tbody tr > :nth-child(6)"))
+  expect tab.texts(css("tbody tr > :nth-child(3)")) == ["75", "135", "90"]
+  expect tab.texts(css("tbody tr > :nth-child(7)"))
     == ["Misread the lift", "Passed", "Misread the lift"]
 }
 
@@ -62,14 +64,16 @@ test "starting over asks first, and then goes back to the first exercise" {
   tab.click("Forget them")
   tab.reload()
   expect tab.texts(css(".eyebrow")) == ["Exercise 1"] and tab.is_disabled("Clear sketch")
-  expect tab.count(css(".angle-strip .untried")) == 5
+  expect tab.count(css(".angle-strip .untried")) == 8
 }
 
 test "the fan runs from straight down to straight up, with each label in its own wedge" {
   tab = open_tab("/")
   tab.click("Progress")
   var below = F64.infinity()
-  for number in 1..=5 {
+  for number in 1..=8 {
+    // The traveling ring starts again from the bottom.
+    if number == 6 { below = F64.infinity() }
     label = tab.bounding_box(css(".wedge:nth-child({number}) .angle"))
     wedge = tab.bounding_box(css(".wedge:nth-child({number}) path"))
     expect wedge.y < label.y < wedge.y + wedge.height and label.y < below
@@ -78,11 +82,13 @@ test "the fan runs from straight down to straight up, with each label in its own
 }
 
 // Opens Progress on a saved record of sketches at these lifts, with these verdicts.
-fn open_after(results: [(Lift, Verdict)]) -> BrowserTab {
+fn open_after(parallel: [(Lift, Verdict)], traveling: [(Lift, Verdict)] = []) -> BrowserTab {
   var record = Record()
-  for (lift, verdict) in results {
-    exercise = Exercise { task: :sketch, head: :average, cut: Cut { lift } }
-    record.add(Attempt { exercise, answer: :sketched([150; 7]), verdict })
+  for hold in Hold.all {
+    for (lift, verdict) in (if hold == :parallel { parallel } else { traveling }) {
+      exercise = Exercise { task: :sketch, head: :average, cut: Cut { lift, hold } }
+      record.add(Attempt { exercise, answer: :sketched([150; 7]), verdict })
+    }
   }
 
   tab = open_tab("/")
@@ -97,24 +103,31 @@ fn twice_at(lifts: [Lift], verdict: Verdict) -> List<(Lift, Verdict)> {
 
 test "the headline names up to two weak angles, and calls them all steady only when they are" {
   for (results, headline) in [
-    (twice_at([45, 180], :unexplained), "Work on 45° and 180°"),
+    (twice_at([45, 180], :unexplained), "Work on Parallel 45° and Parallel 180°"),
     (twice_at([0, 45, 180], :unexplained), "3 angles to work on"),
     (twice_at([0, 45, 90, 135], :passed), "No weak angle so far"),
-    (twice_at([0, 45, 90, 135, 180], :passed), "Every angle is steady"),
+    (twice_at([0, 45, 90, 135, 180], :passed), "No weak angle so far"),
   ] {
     tab = open_after(results)
     expect tab.texts(css(".brief h2")) == [headline]
     tab.close()
   }
+
+  tab = open_after(
+    twice_at([0, 45, 90, 135, 180], :passed),
+    traveling: twice_at([45, 90, 135], :passed),
+  )
+  expect tab.texts(css(".brief h2")) == ["Every angle is steady"]
 }
 
 test "misses on the line and the head are counted, but no angle is blamed for them" {
   tab = open_after(
     twice_at([45], :misread(:no_drape)) + [(90, :misread(:other_line(30))), (135, :unexplained)]
   )
-  expect tab.texts(css(".grade")) == ["Untried", "Misjudged", "Untried", "Untried", "Untried"]
+  expect tab.texts(css(".grade"))
+    == ["Untried", "Misjudged", "Untried", "Untried", "Untried", "Untried", "Untried", "Untried"]
   expect tab.texts(css(".facts dd")) == ["0", "1", "2", "0"]
-  expect tab.texts(css("tbody tr > :nth-child(6)"))
+  expect tab.texts(css("tbody tr > :nth-child(7)"))
     == ["Missed", "Misread the line", "Misread the head", "Misread the head"]
 }
 
@@ -140,7 +153,7 @@ test "the history gives both the picture's lift and the one that was chosen" {
   tab.click("Cut and drop")
   tab.click("Progress")
   expect tab.texts(css("tbody tr > *"))
-    == ["1", "90", "30°, crown longer", "Flat", "Chose 95°", "Passed"]
+    == ["1", "Parallel", "90", "30°, crown longer", "Flat", "Chose 95°", "Passed"]
 }
 
 test "starting over drops a sketch of the first exercise that another tab went on to answer" {
@@ -152,4 +165,36 @@ test "starting over drops a sketch of the first exercise that another tab went o
   tab.click("Forget them")
   tab.click("Drill")
   expect tab.is_disabled("Clear sketch")
+}
+
+test "a miss at traveling 135° is held against that angle, and parallel 135° stays untried" {
+  tab = open_at(traveling_at(:choose_lift, 135))
+  tab.type("Lift", "90")
+  tab.click("Cut and drop")
+  tab.click("Progress")
+  expect tab.texts(css(".brief h2")) == ["Work on Traveling 135°"]
+  expect tab.texts(css(".hold-angles h3")) == ["Parallel", "Traveling"]
+  expect tab.texts(css("[aria-label='Parallel angles'] .grade")) == List.filled(5, "Untried")
+  expect tab.texts(css("[aria-label='Traveling angles'] .grade"))
+    == ["Misjudged", "Untried", "Untried"]
+  expect tab.texts(css("[aria-label='Traveling angles'] small")) == [
+    "0 of 1 passed. You picture the fall of a lift 45° higher.",
+    "Lifts from 70° to 110°.",
+    "Lifts from 45° to 65°.",
+  ]
+  expect tab.texts(css(".wedge.traveling .score")) == ["untried", "untried", "0 of 1"]
+  expect tab.texts(css(".angle-strip .traveling li"))
+    == ["45° Untried", "90° Untried", "135° Misjudged"]
+  expect tab.texts(css("tbody tr > *"))
+    == ["1", "Traveling", "135", "Square", "Average", "Chose 90°", "Misread the lift"]
+}
+
+test "a misreading of the hold is counted, and no angle gains a try" {
+  tab = open_at(traveling_at(:sketch, 90))
+  hand_in(tab, [185, 165, 154, 150, 152, 159, 174])
+  tab.click("Progress")
+  expect tab.texts(css(".grade")) == List.filled(8, "Untried")
+  expect tab.texts(css(".facts dt"))[3] == "Misread the hold"
+  expect tab.texts(css(".facts dd")) == ["0", "0", "0", "1"]
+  expect tab.texts(css("tbody tr > :nth-child(7)")) == ["Misread the hold"]
 }

@@ -59,17 +59,25 @@ pub fn offset_text(millimeters: Int) -> Text {
 }
 
 pub table band_name(band: Band) -> Str {
-  :down  => "One length"
-  :low   => "Graduation"
-  :level => "Square layers"
-  :high  => "Steep layers"
-  :up    => "Long layers"
+  :down         => "One length"
+  :low          => "Graduation"
+  :level        => "Square layers"
+  :high         => "Steep layers"
+  :up           => "Long layers"
+  :toward_nape  => "Graduated layers"
+  :uniform      => "Uniform layers"
+  :toward_crown => "Increasing layers"
 }
 
+pub fn angle_name(band: Band) -> Text { "{hold_name(band.hold)} {band.middle}°" }
+
 pub table lesson(band: Band) -> Str {
-  :down  => "With little or no lift, the hair stays about where it was cut."
-  :low   => "A low lift stacks the ends close together, which builds weight."
-  :level => "Near level, the strands are cut to similar lengths, so each ends above the next."
-  :high  => "Above level, the upper strands are cut shortest, which takes the weight out."
-  :up    => "Overhead, the crown is cut shortest, and the nape doesn't reach the line at all."
+  :down         => "With little or no lift, the hair stays about where it was cut."
+  :low          => "A low lift stacks the ends close together, which builds weight."
+  :level        => "Near level, the strands are cut to similar lengths, so each ends above the next."
+  :high         => "Above level, the upper strands are cut shortest, which takes the weight out."
+  :up           => "Overhead, the crown is cut shortest, and the nape doesn't reach the line at all."
+  :toward_nape  => "Leaning toward the nape, each strand is cut longer than the one below it."
+  :uniform      => "Near square to the scalp, each strand is cut to about its neighbor's length."
+  :toward_crown => "Leaning toward the crown, the upper strands are cut shortest."
 }
