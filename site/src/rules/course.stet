@@ -159,6 +159,10 @@ fn Course.advance(edit self, seed: Int) {
     (@record.passed >= 3 or fresh.cut.tilt == 0) and (@record.passed >= 6 or fresh.head == :average)
   }
 
+  claim if old @attempt is not none and @step is :single(fresh) {
+    @record.passed >= 9 or fresh.cut.hold == :parallel
+  }
+
   // A pair stops waiting only by being shown.
   claim every waiting in old @owed { @owed.has(waiting) or @step == :first_of(waiting) }
 

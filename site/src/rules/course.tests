@@ -1,7 +1,7 @@
 import ./cut { Cut }
 import ./diagnosis { Factor }
 import ./hair
-import ./record { Band }
+import ./record { Band, band_of, judge }
 
 fn right(course: Course) -> Answer {
   exercise = course.step.exercise()
@@ -162,6 +162,12 @@ test "the longest wait is for the rest of a pair, three more, and a fresh exerci
   expect course.number == 13 and course.step is :first_of(Pair { factor: :hold, .. })
 }
 
+fn record_with_passes(passes: Int) -> Record {
+  var record = Record()
+  for _ in 0..passes { record.add(judge(picker.opener, sketched_at(90))) }
+  record
+}
+
 test "whatever is missed afterward, a mistake brings a pair on its factor within twelve exercises" {
   set_time_limit(120s)
   var rng = random.new(each(0..20))
@@ -169,6 +175,7 @@ test "whatever is missed afterward, a mistake brings a pair on its factor within
   var course = Course {
     step: :first_of(pair.after_miss(missed, :line)),
     owed: [pair.after_miss(traveling_90, :hold)],
+    record: record_with_passes(each(0, 9)),
   }
 
   var missed_at = Map<Factor, Int>()
@@ -194,18 +201,18 @@ test "a second answer to an exercise changes nothing" {
 
 // The whole drill, against an apprentice who pictures 45° too little lift around one angle.
 test "the drill finds the one angle that's misjudged, and the way that it leans" {
-  (weak, seed) = (each(Band.low, Band.level, Band.high), each(0..3))
+  (weak, seed) = (each(Band.low, Band.level, Band.high, Band.uniform), each(0..3))
   var course = Course()
   for _ in 0..80 {
     exercise = course.step.exercise()
     lift = exercise.cut.lift
     course.submit(
-      if not (weak.lowest <= lift <= weak.highest) {
+      if band_of(exercise.cut) != weak {
         right(course)
       } else if exercise.task == :sketch {
-        misread_as(course, :other_lift(max(lift - 45, 0)))
+        misread_as(course, :other_lift(max(lift - 45, weak.hold.lowest)))
       } else {
-        :lifted(min(lift + 45, 180))
+        :lifted(min(lift + 45, weak.hold.highest))
       }
     )
 

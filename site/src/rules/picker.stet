@@ -1,15 +1,16 @@
 // Picks fresh exercises, and comes back most often to the angles that an apprentice misjudges.
 import random { Rng }
-import ./cut { Cut, Lift, Tilt, max_lift }
+import ./cut { Cut, Lift, Tilt }
 import ./exercise { Exercise, Task }
 import ./head { Head }
-import ./record { Band, Grade, Record, bands_of }
+import ./record { Band, Grade, Record }
 
 pub const opener = Exercise { task: :sketch, head: :average, cut: Cut { lift: 90 } }
 
 // One factor comes in at a time, after this many passes.
 pub const passes_before_tilts = 3
 pub const passes_before_heads = 6
+pub const passes_before_traveling = 9
 
 table weight(grade: Grade) -> F64 {
   :misjudged => 8.0
@@ -24,16 +25,18 @@ claim every grade: Grade {
 }
 
 pub fn pick(record: Record, edit rng: Rng) -> Exercise {
-  // A beginner never gets a tilted line or another head from here.
+  // A beginner never gets a tilted line, another head or a traveling guide from here.
   claim if record.passed < 3 { result.cut.tilt == 0 }
   claim if record.passed < 6 { result.head == :average }
+  claim if record.passed < 9 { result.cut.hold == :parallel }
   claim if result.task == :sketch { result.cut.lift >= 30 }
 
-  bands = bands_of(:parallel)
+  bands = Band.all.filter(it => it.hold == :parallel or record.passed >= passes_before_traveling)
   weights = bands.map(band => weight(record.standing(band).grade()))
   band = bands[rng.weighted(weights) else panic("every band has a weight")]
-  lifts = [band.middle - 15, band.middle, band.middle + 15].filter(lift => 0 <= lift <= max_lift)
-  tilts: List<Tilt> = if record.passed < passes_before_tilts { [0] } else { [-30, 0, 0, 30] }
+  lifts = [band.middle - 15, band.middle, band.middle + 15].filter(lift => band.hold.allows(lift))
+  is_square = band.hold == :traveling or record.passed < passes_before_tilts
+  tilts: List<Tilt> = if is_square { [0] } else { [-30, 0, 0, 30] }
   heads: List<Head> = if record.passed < passes_before_heads { [:average] } else { Head.all }
 
   Exercise {
@@ -43,6 +46,7 @@ pub fn pick(record: Record, edit rng: Rng) -> Exercise {
       lift: one_of(lifts, edit rng),
       tilt: one_of(tilts, edit rng),
       guide_cm: rng.between(13, 16),
+      hold: band.hold,
     },
   }
 }

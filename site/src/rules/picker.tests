@@ -1,4 +1,4 @@
-import ./record { band_of, judge }
+import ./record { band_of, bands_of, judge }
 
 fn picks(record: Record) -> List<Exercise> {
   var rng = random.new(7), picked = List<Exercise>()
@@ -73,4 +73,31 @@ test "an untried angle comes up more than one that's settling, and that more tha
 
 test "guides of 13 to 16 cm come up" {
   expect Set.of(picks(Record()).map(exercise => exercise.cut.guide_cm)) == Set.of([13, 14, 15, 16])
+}
+
+test "no exercise is traveling at eight passes, and at nine every kind is, on a square line" {
+  misses = each(0, 1)
+  expect picks(record_with(8, misses)).all(exercise => exercise.cut.hold == :parallel)
+
+  picked = picks(record_with(9, misses)).filter(exercise => exercise.cut.hold == :traveling)
+  expect Set.of(picked.map(it => it.cut.lift)) == Set.of([45, 60, 75, 90, 105, 120, 135])
+  expect Set.of(picked.map(it => it.head)).size == 3
+  expect picked.all(
+    it => it.cut.tilt == 0 and it.task == (if misses == 0 { :choose_lift } else { :sketch })
+  )
+}
+
+test "a traveling angle is picked by the same weights as a parallel one" {
+  var record = record_missing(none)
+  for (lift, chosen) in [(45, 45), (45, 45), (135, 90)] {
+    exercise = Exercise { task: :choose_lift, head: :average, cut: Cut { lift, hold: :traveling } }
+    record.add(judge(exercise, :lifted(chosen)))
+  }
+
+  // Six angles weigh 1, one 5 and one 8, so 600 picks should give about 32 each, 158 and 253.
+  picked = picks(record)
+  counts = Band.all.map(band => picked.count(exercise => band_of(exercise.cut) == band))
+  expect counts[..6].all(count => 15 < count < 50)
+    and 125 < counts[6] < 190
+    and 215 < counts[7] < 290
 }
