@@ -1,6 +1,6 @@
 import json
 import test_tabs { BrowserTab, css, open_tab }
-import ./reading { heading }
+import ./reading { drawn_lengths, heading, place_ends }
 import ./rules/cut { Cut }
 import ./rules/hair
 
@@ -85,4 +85,46 @@ test "nor another result of the first exercise, which is the same after starting
   tab = stale_tab(answered(Course(), sketched_at(90)), latest)
   tab.click("Next exercise")
   expect stored(tab) == latest and heading(tab) == "Look again at the lift"
+}
+
+// The page saved this before cuts had a hold. It's in the second half of a pair, and one more
+// waits.
+const before_holds = `{"number":4,"step":{"second_of":{"factor":"lift",`
+  + `"first":{"task":"choose_lift","head":"average","cut":{"lift":75,"tilt":0,"guide_cm":14}},`
+  + `"second":{"task":"choose_lift","head":"average","cut":{"lift":15,"tilt":0,"guide_cm":14}}}},`
+  + `"owed":[{"factor":"lift",`
+  + `"first":{"task":"choose_lift","head":"average","cut":{"lift":120,"tilt":0,"guide_cm":14}},`
+  + `"second":{"task":"choose_lift","head":"average","cut":{"lift":60,"tilt":0,"guide_cm":14}}}],`
+  + `"record":{"attempts":[`
+  + `{"exercise":{"task":"sketch","head":"average","cut":{"lift":90,"tilt":0,"guide_cm":15}},`
+  + `"answer":{"sketched":[185,165,154,150,152,159,174]},"verdict":"passed"},`
+  + `{"exercise":{"task":"choose_lift","head":"average","cut":{"lift":30,"tilt":0,"guide_cm":14}},`
+  + `"answer":{"lifted":180},"verdict":{"misread":{"other_lift":30}}},`
+  + `{"exercise":{"task":"choose_lift","head":"average","cut":{"lift":75,"tilt":0,"guide_cm":14}},`
+  + `"answer":{"lifted":0},"verdict":{"misread":{"other_lift":75}}}],"answered":3,"passed":1}}`
+
+test "a course that was saved before there were holds opens with nothing lost, all of it parallel" {
+  tab = open_tab("/")
+  tab.store(:local, "course", before_holds)
+  tab.reload()
+  expect tab.texts(css(".eyebrow")) == ["Exercise 4 · Pair on the lift, 2 of 2"]
+
+  tab.click("Progress")
+  expect tab.texts(css(".eyebrow")) == ["1 of 3 passed"]
+  expect tab.texts(css(".wedge.parallel .score"))
+    == ["untried", "0 of 1", "1 of 2", "untried", "untried"]
+  expect tab.texts(css(".angle-strip .parallel .misjudged")) == ["45° Misjudged", "90° Misjudged"]
+  expect tab.count(css(".wedge.traveling.untried")) == 3
+  expect tab.texts(css(".facts dd")) == ["2", "0", "0", "0"]
+  expect tab.texts(css("tbody tr > :nth-child(2)")) == List.filled(3, "Parallel")
+
+  tab.click("Drill")
+  tab.type("Lift", "15")
+  tab.click("Cut and drop")
+  expect tab.texts(css(".facts dd")) == ["15°", "Parallel", "Square", "Average", "14 cm"]
+  tab.click("Next exercise")
+  place_ends(tab, drawn_lengths(tab))
+  tab.click("Cut and drop")
+  tab.click("Practice the lift")
+  expect stored(tab).step.exercise().cut == Cut { lift: 120, guide_cm: 14 }
 }
