@@ -26,6 +26,8 @@ pub fn Hold.allows(self, lift: Int) -> Bool { @lowest <= lift <= @highest }
 
 // The closest lift that the controls allow.
 pub fn Hold.nearest_lift(self, degrees: F64) -> Lift {
+  claim @allows(result)
+
   steps = (degrees / F64(degree_step)).round()
   steps.to_int_clamped(@lowest / degree_step, @highest / degree_step) * degree_step
 }
@@ -49,7 +51,7 @@ pub Cut is Json
 // The nearest cut that another hold allows.
 pub fn Cut.with_hold(self, hold: Hold) -> Cut {
   claim result.hold == hold and result.guide_cm == @guide_cm
-  claim hold == :traveling or (result.lift == @lift and result.tilt == @tilt)
+  claim result.tilt == (if hold == :traveling { 0 } else { @tilt })
   claim every lift: Lift {
     if hold.allows(lift) { (result.lift - @lift).abs() <= (lift - @lift).abs() }
   }

@@ -76,7 +76,8 @@ spec fn lands_on(ends: Ends, exercise: Exercise) -> Bool {
 // No exercise is impossible: there's a lift on the control that leaves the target exactly.
 pub proof fn can_be_passed(exercise: Exercise) {
   claim any lift: Lift {
-    exercise.outcome(:lifted(lift)).ends == exercise.target().ends
+    exercise.cut.hold.allows(lift)
+      and exercise.outcome(:lifted(lift)).ends == exercise.target().ends
       and exercise.is_passed_by(:lifted(lift))
   }
 

@@ -46,6 +46,11 @@ pub fn Hair.trimmed(self, cut: Cut) -> Hair {
   // A cut never lengthens a strand.
   claim every strand in 0..strand_count { result.ends[strand] <= @ends[strand] }
 
+  // A traveling guide at 90° leaves every strand at the guide's length, unless it was shorter.
+  claim if cut.hold == :traveling and cut.lift == 90 {
+    every strand in 0..strand_count { result.ends[strand] == min(@ends[strand], cut.guide_cm * 10) }
+  }
+
   lengths = match cut.hold {
     :parallel => {
       line = cut.line(@head)
