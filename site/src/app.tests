@@ -1,5 +1,6 @@
 import test_tabs { BrowserTab, css, open_blank_tab, open_tab, wait }
-import ./reading { heading, points_of }
+import ./reading { heading, open_at, points_of, traveling_at }
+import ./rules/exercise { Task }
 
 with test_tabs
 
@@ -65,4 +66,11 @@ test "no run of clicks, typing and reloads breaks the page" {
   tab = open_tab("/")
   tab.set_frame_rate(2)
   tab.run_random_steps(150)
+}
+
+test "nor does one that starts at a traveling exercise" {
+  set_time_limit(120s)
+  tab = open_at(traveling_at(each(Task.sketch, Task.choose_lift), 135))
+  tab.set_frame_rate(2)
+  tab.run_random_steps(50)
 }

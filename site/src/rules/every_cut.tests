@@ -103,3 +103,11 @@ test "in every pair on the head, some strand's length or outline differs by over
     expect widest_gap(first.ends, second.ends) > 15 or widest_gap(redrawn, second.ends) > 15
   }
 }
+
+test "in a pair on the hold, the first half's ends pass the second only on the flat head" {
+  head = each(Head.average, Head.round)
+  for missed in drill_sketches(head).filter(it => it.cut.hold == :traveling) {
+    halves = pair.after_miss(missed, :hold)
+    expect widest_gap(halves.first.target().ends, halves.second.target().ends) > 20
+  }
+}
