@@ -38,25 +38,30 @@ allowed, and squares and locks the line. Switching back unlocks the line, and re
 
 | Rule | Proved | Only tested |
 |-|-|-|
-| A cut never lengthens a strand. | Each strand is left at its old length or at its distance to the line, whichever is less. | Measuring that distance, on every cut. |
-| Lifting or dropping never changes a strand's length. | A strand is a chain of links, and at any lift, or in mid-swing, they add up to its length. | That the links join up, so that the line on the screen measures the same, and that it stays out of the skull. |
-| Every target shape comes from a cut that the controls allow. | A target is what its cut leaves of uncut hair. Every exercise has an allowed lift that leaves it exactly, and that passes. | That the sliders reach every cut, that a sketch can be set to every target, and that the picture is of the target. That a line drawn through the true ends passes, from either end, on every cut that the drill sets. |
+| A cut never lengthens a strand. | With either hold, each strand is left at its old length or at the length that the cut gives it, whichever is less. | Measuring that length, on every cut: to the line, or from neighbor to neighbor. |
+| Traveling at 90° leaves the guide's length. | On any head and after any earlier cuts, every strand is left at exactly the guide's length, unless it was already shorter. | That the picture shows it. |
+| Lifting or dropping never changes a strand's length. | A strand is a chain of links, and with either hold, at any lift or in mid-swing, they add up to its length. | That the links join up, so that the line on the screen measures the same, and that it stays out of the skull. |
+| Every target shape comes from a cut that the controls allow. | A target is what its cut leaves of uncut hair. Every exercise has a lift that its hold allows, that leaves it exactly, and that passes. | That the sliders reach every cut, that a sketch can be set to every target, and that the picture is of the target. That a line drawn through the true ends passes, from either end, on every cut that the drill sets. |
 | Any cut that lands close enough passes. | An answer passes exactly when every strand is within 1.5 cm of the target for a cut, or 2 cm for a sketch, whatever lift was chosen. The figures for each strand agree with that verdict. | That the answer that's judged is the one on the screen. |
-| A miss is put down to a slip that fits it. | A slip is named exactly when one of those listed below accounts for half of the error. The step that chooses among them keeps to the order given there. | The shape that each slip would leave, and that what's said of a lift or a line is true of the hair. Nothing checks that it's what the apprentice really had in mind. |
-| A mistake about the lift, the line or the head's curve brings a pair of exercises that change only that. | A miss that's put down to a factor queues a pair on it, and nothing else does. The halves differ in that factor, and have the rest of the missed exercise's head and cut. The first never repeats the missed cut on the same head, and the second follows it. | On the lift or the line, that the first half's ends never pass the second. On the head, just that some strand's length or outline differs by over 1.5 cm. |
-| A pair isn't lost. | It waits until it's shown, or until a later miss on the same factor takes over its place in the queue. No answer moves it back, and after each fresh exercise the one at the front is shown. | That a mistake brings a pair on its factor within nine exercises, whatever else is missed. |
-| It learns which angles are misjudged. | Which attempts count for an angle, its grade, and how far its misses lean, all as given below. An angle is never called misjudged without a miss that counts against it, nor steady just after one. | That misjudged angles come up most often, and that a whole course finds an apprentice's weak angle. |
-| One factor comes in at a time. | No fresh exercise has a tilted line before three passes, or another head before six. | That they do come in then. |
+| A miss is put down to a slip that fits it. | A slip is named exactly when one of those listed below accounts for half of the error. The step that chooses among them keeps to the order given there. A Parallel miss is never put down to the hold, nor a Traveling one to the line. | The shape that each slip would leave, and that what's said of a lift, a line or a hold is true of the hair. Nothing checks that it's what the apprentice really had in mind. |
+| A mistake about the lift, the line, the head's curve or the hold brings a pair of exercises that change only that. | A miss that's put down to a factor queues a pair on it, and nothing else does. The halves differ in that factor, and have the rest of the missed exercise's head and cut. The first never repeats the missed cut on the same head, and the second follows it. A pair on the hold is Parallel and then Traveling. | On the lift or the line, that the first half's ends never pass the second. On the head, just that some strand's length or outline differs by over 1.5 cm. On the hold, that the first half's ends never pass the second on the average or the round head. |
+| A pair isn't lost. | It waits until it's shown, or until a later miss on the same factor takes over its place in the queue. No answer moves it back, and after each fresh exercise the one at the front is shown. | That a mistake brings a pair on its factor within twelve exercises, whatever else is missed. |
+| It learns which angles are misjudged. | Which attempts count for an angle, its grade, and how far its misses lean, all as given below. A try counts only toward an angle of its own hold. An angle is never called misjudged without a miss that counts against it, nor steady just after one. | That misjudged angles come up most often, and that a whole course finds an apprentice's weak angle. |
+| One factor comes in at a time. | No fresh exercise has a tilted line before three passes, another head before six, or a traveling guide before nine. | That they do come in then. |
 | An exercise counts once. | A second answer to it changes nothing. Nor does answering or moving on in a tab that shows another exercise or result than the course has. | That the page names what was on its screen, across reloads and tabs. |
 | Starting over asks first. | No handler starts over without a yes in its dialog. This rests on Stet's experimental model of a page. | That it then forgets everything. |
+
+Switching the hold is proved to give the nearest lift that it allows, and Traveling a square line.
+That it cuts nothing is only tested.
 
 A sketch is proved never to be longer than the uncut hair, and no gesture moves its guide. What
 else the gestures do is only tested, as is all that the page draws or says.
 
 **Where the proofs stop.** They don't follow the floating-point geometry, so it's tested, and "every
-cut" above means all 12,987 that the controls allow, made on uncut hair. The drill sets 468 of
-them. The proofs are about calls that return, and don't rule out a panic. A browser has no lock on
-its storage, so if two tabs save within a few milliseconds, one change may be lost.
+cut" above means all 13,500 that the controls allow, made on uncut hair: 12,987 Parallel and 513
+Traveling. The drill sets 468 and 84 of them. The proofs are about calls that return, and don't rule
+out a panic. A browser has no lock on its storage, so if two tabs save within a few milliseconds,
+one change may be lost.
 
 **Checked at run time.** A saved course is checked as it's read: its cuts are allowed ones, each
 pair differs in one factor, at most one waits on each, and its result is of its own exercise. If it
@@ -91,18 +96,27 @@ fails, the drill starts afresh.
   angles after nine. A pair on the head can bring the other heads sooner.
 - **The Lift box** shows both the lift that was chosen and the picture's, once they're known to
   differ.
-- **The scissors** keep clear of the head.
+- **The scissors** keep clear of the head. On a Parallel cut they run from the crown to the nape, or
+  the other way if the head or its bun leaves no room at the crown.
+- **A Traveling picture** has each strand at the angle it's cut at. The guide has no neighbor to be
+  measured from, so it and the protractor go by the scalp at its root. The slider that lifts the cut
+  hair again has one more stop, below 45°, which drops it.
 - **A course that was saved before there were holds** opens as it was, all of it Parallel.
 
 ## Limits
 
 - **A wrong lift can be blamed on something else,** by the nine-tenths rule. On a tilted line, about
   a third of the misses that are purely of lift get another factor's pair, and don't count against
-  the angle. On a square line that's held parallel, it's about one in forty.
+  the angle. On a square line that's held parallel, it's about one in forty. None was, on the
+  drill's Traveling cuts.
 - **A sketch that tilts a square line** is mostly put down to the lift.
 - **A pair on the head keeps the missed cut,** even where the two heads hang alike. On nearly half of
   the drill's Parallel cuts, tracing the first half passes the second, though the lengths mostly
   differ.
+- **On the flat head, the two holds leave much the same lengths,** so copying the first half of a
+  pair on the hold passes the second. On the other heads it never does.
+- **A traveling guide leaves much the same lengths on every head,** so a Traveling pair on the head
+  differs mainly in how they hang.
 - **Only the course is kept.** A reload loses an answer that hasn't been handed in, and the free cut.
   A browser that's killed can lose the last minute's answers, and a save that can't be read starts
   the drill afresh without a word.
