@@ -8,7 +8,8 @@ misjudge, and brings those back.
   drawing across them or using the sliders. Or choose the lift that leaves a pictured shape. The cut
   then plays out, and you can lift the cut hair again to see why it fell as it did.
 - **Free cut** gives you the hold, the lift, the cutting line, the length and the head, with nothing
-  to get right. Cuts build on each other, and can be undone.
+  to get right. Cuts build on each other, and can be undone. A teacher can turn the shape into a
+  question, and hand the page to an apprentice.
 - **Progress** shows how each holding angle is going, and which way your misses lean.
 
 It runs in the browser, with no server, and keeps your progress there. It's written in Stet, whose
@@ -33,6 +34,23 @@ pages are experimental, and has been tried only in Chromium.
 
 In Free cut, switching the hold cuts nothing. Switching to Traveling brings the lift to the nearest
 allowed, and squares and locks the line. Switching back unlocks the line, and restores neither.
+
+## Asking for a shape
+
+In Free cut, **Ask for this shape** opens a choose-the-lift question whose dots are the ends of the
+hair as it's been cut, to the millimeter. The apprentice gets uncut hair on the same head, with the
+hold, line and guide length of the last cut that hasn't been undone, wherever the controls are now.
+The picture's lift is hidden until the answer is in, and the control starts at least 45° from it.
+The answer is judged, played out and explained as in the drill, however few passes there have been.
+
+There's a question only if the last cut, made alone on uncut hair, would leave exactly this shape.
+So there's none for uncut hair, or where an earlier cut left some strand shorter than the last one
+would, even by a millimeter: the dots have to be the hair's own ends, and a target has to come from
+one cut. The button is then disabled, and a line beside it says which.
+
+The question is an aside. It has no number, counts toward nothing, earns no pair, and changes nothing
+in Progress or the drill. **Back to Free cut** forgets it, and returns to the same hair, controls and
+Undo. A visit to another screen keeps the question, its lift and its result, and a reload forgets it.
 
 ## The rules it keeps
 
@@ -97,7 +115,8 @@ fails, the drill starts afresh.
 - **The Lift box** shows both the lift that was chosen and the picture's, once they're known to
   differ.
 - **The scissors** keep clear of the head. On a Parallel cut they run from the crown to the nape, or
-  the other way if the head or its bun leaves no room at the crown.
+  the other way if the head or its bun leaves no room at the crown. On a Traveling cut they wait
+  beyond the ends, clear of every red mark and of the protractor's reading.
 - **A Traveling picture** has each strand at the angle it's cut at. The guide has no neighbor to be
   measured from, so it and the protractor go by the scalp at its root. The slider that lifts the cut
   hair again has one more stop, below 45°, which drops it.
@@ -117,9 +136,9 @@ fails, the drill starts afresh.
   pair on the hold passes the second. On the other heads it never does.
 - **A traveling guide leaves much the same lengths on every head,** so a Traveling pair on the head
   differs mainly in how they hang.
-- **Only the course is kept.** A reload loses an answer that hasn't been handed in, and the free cut.
-  A browser that's killed can lose the last minute's answers, and a save that can't be read starts
-  the drill afresh without a word.
+- **Only the course is kept.** A reload loses an answer that hasn't been handed in, and the free cut
+  with its question. A browser that's killed can lose the last minute's answers, and a save that
+  can't be read starts the drill afresh without a word.
 
 ## The code
 
