@@ -7,12 +7,13 @@ import ../rules/traveling
 import ./mannequin
 import ./svg
 
-// `closed` is how much of the cut has been made, from 0 to 1.
-pub view CuttingLine(head: Head, cut: Cut, closed: F64 = 0.0) {
+// `closed` is how much of the cut has been made, from 0 to 1. It's none while the scissors wait.
+pub view CuttingLine(head: Head, cut: Cut, closed: F64? = none) {
   live lines = lines_of(head, cut)
   live tracks = @lines.map(line => track_along(head, line))
-  live pose = pose_at(@tracks, closed)
-  live blade_angle = 11.0 + 8.0 * (closed * 25.0).cos()
+  live is_resting = closed is none and cut.hold == :traveling
+  live pose = if @is_resting { rest_by(@lines[0]) } else { pose_at(@tracks, closed else 0.0) }
+  live blade_angle = 11.0 + 8.0 * ((closed else 0.0) * 25.0).cos()
 
   <g class="cutting {cut.hold.name}">
     for turn, line in @lines key turn {
@@ -59,6 +60,13 @@ fn pose_at(tracks: [Span], closed: F64) -> (Point, F64) {
   done = closed * F64(tracks.size)
   turn = done.floor().to_int_clamped(0, tracks.size - 1)
   (tracks[turn].at(done - F64(turn)), tracks[turn].heading())
+}
+
+// At the start of the guide's mark, the handles would lie on the next one. So the scissors wait
+// beyond the ends, and far enough back to miss the protractor's reading.
+fn rest_by(mark: Span) -> (Point, F64) {
+  heading = mark.heading()
+  (mark.from + direction(heading + 90.0) * 22.0 - direction(heading) * 20.0, heading)
 }
 
 // A short line that's square across one held strand, at the length that it's cut to. It runs away

@@ -1,5 +1,5 @@
-import test_tabs { open_tab, wait }
-import ../reading { drawn_tip, placed_at }
+import test_tabs { css, open_tab, wait }
+import ../reading { drawn_tip, placed_at, points_of }
 import ../rules/every_cut { parallel_sketches, traveling_sketches }
 
 fn turned(at: Point, degrees: F64) -> Point {
@@ -81,4 +81,38 @@ test "at 180°, crown shorter, the page cuts from the nape's side, and ends at t
   tab.click("Cut and drop")
   wait(850ms)
   expect (placed_at(tab, ".scissors") - drawn_tip(tab, 0)).length() < 23.0
+}
+
+// Whether some of the metal comes within 4 mm of a mark, which is 2.2 mm thick.
+fn touch_mark(parts: [Point], mark: Span) -> Bool {
+  along = List.filled_by(31, step => mark.at(F64(step) / 30.0))
+  parts.any(part => along.any(at => (part - at).length() < 4.0))
+}
+
+test "on every traveling cut, they wait in the frame, clear of the marks, the reading and the head" {
+  head = each(Head.flat, Head.average, Head.round)
+  for exercise in traveling_sketches(head, each(12..=20)) {
+    marks = lines_of(head, exercise.cut)
+    (at, heading) = rest_by(marks[0])
+    parts = metal().map(part => at + turned(part, 90.0 - heading))
+    reading = head.root(guide) + direction(head.baseline(guide) + F64(exercise.cut.lift)) * 236.0
+    expect not marks.any(mark => touch_mark(parts, mark))
+    expect parts.all(it => (it - reading).length() > 19.0)
+    expect parts.all(it => not is_on_head(head, it) and it.x < 380.0 and -268.0 < it.y < 288.0)
+  }
+}
+
+test "held traveling at 90°, the page draws the scissors on none of the seven marks"
+    with test_tabs {
+  tab = open_tab("/")
+  tab.click("Free cut")
+  tab.click("Traveling")
+  transform = tab.attribute(css(".scissors"), "transform") else panic("they aren't placed")
+  degrees = transform.cut_text("rotate(").1?.cut(')').0.to_float() else panic("they aren't turned")
+  at = placed_at(tab, ".scissors")
+  parts = metal().map(part => at + turned(part, degrees))
+  for turn in 1..=7 {
+    ends = points_of(tab, ".cutting-line:nth-child({turn})")
+    expect not touch_mark(parts, Span { from: ends[0], to: ends[1] })
+  }
 }
