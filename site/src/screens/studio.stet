@@ -6,6 +6,7 @@ import ../picture/hold { Dial, HeldSection, lift_toward }
 import ../picture/outline { Outline }
 import ../picture/stage { Stage }
 import ../rules/cut { Cut, Hold }
+import ../rules/free_cut { FreeCut }
 import ../rules/hair { Hair }
 import ../rules/head { Head }
 import ../rules/path
@@ -14,13 +15,14 @@ import ./controls { GuideSlider, LiftSlider, TiltSlider }
 import ./legend { Legend }
 import ./words
 
-var section = hair.uncut(:average)
-var history = undo.History<Hair>.new()
+var work = FreeCut(:average)
+var history = undo.History<FreeCut>.new()
 var plan = Cut { lift: 90 }
 
 // The hair as it was before the cut that's on show. It's none while the section is held.
 var before_cut: Hair? = none
 
+live section = @work.hair
 live preview = @section.trimmed(@plan)
 
 fn hold(next: Cut) {
@@ -30,19 +32,19 @@ fn hold(next: Cut) {
 
 fn make_cut() {
   @before_cut = @section
-  change_to(@preview)
+  change_to(@work.trimmed(@plan))
 }
 
 fn start_over(head: Head) {
   @before_cut = none
-  change_to(hair.uncut(head))
+  change_to(FreeCut(head))
 }
 
-fn change_to(next: Hair) { @history.change(edit @section, it => it = next) }
+fn change_to(next: FreeCut) { @history.change(edit @work, it => it = next) }
 
 fn step_back() {
   @before_cut = none
-  @history.undo(edit @section)
+  @history.undo(edit @work)
 }
 
 pub view Studio() {
