@@ -77,10 +77,10 @@ h2 { font-family: var(--font-heading); font-size: 1.75rem; line-height: 1.15 }
   text-transform: uppercase;
 }
 
-#drill-heading { outline: none }
+#brief-heading { outline: none }
 
 /* Room for the longest explanation, so that the main button stays put. */
-@media (min-width: 50.01rem) { #drill-heading + p { min-height: 4lh } }
+@media (min-width: 50.01rem) { #brief-heading + p { min-height: 4lh } }
 
 .brief > *, [role=tablist], [role=tabpanel] { margin: 0 }
 

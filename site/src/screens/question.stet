@@ -5,7 +5,7 @@ import ../picture/outline { Outline }
 import ../picture/pad { Pad }
 import ../picture/photo { Photo }
 import ../picture/stage { Stage }
-import ../rules/cut { Cut }
+import ../rules/cut { Cut, Lift }
 import ../rules/exercise { Exercise }
 import ../rules/hair
 import ../rules/head { guide }
@@ -65,36 +65,29 @@ pub view SketchControls(on.submit) {
   </details>
 }
 
-pub view LiftPicture(exercise: Exercise) {
-  live lift = draft.current.lift
-
-  fn aim(at: Point) {
-    draft.change(it => it.lift = lift_toward(exercise.head, exercise.cut.hold, at))
-  }
+// `children` are drawn under the target.
+pub view LiftPicture(exercise: Exercise, lift: Lift, on.lift: Lift, children: view()) {
+  fn aim(at: Point) { on.lift(lift_toward(exercise.head, exercise.cut.hold, at)) }
 
   <Stage
-    label="A section {words.holding(exercise.cut.hold, @lift)}, with the outline of the shape to cut"
+    label="A section {words.holding(exercise.cut.hold, lift)}, with the outline of the shape to cut"
     head={exercise.head}
     is_interactive={true}
     on.press={aim(value)}
     on.drag={aim(value)}
   >
-    <HeldSection hair={hair.uncut(exercise.head)} cut={Cut { ..exercise.cut, lift: @lift }}/>
-    <EarlierOutline/>
+    <HeldSection hair={hair.uncut(exercise.head)} cut={Cut { ..exercise.cut, lift }}/>
+    children()
     <Outline kind="target" head={exercise.head} ends={exercise.target().ends}/>
-    <Dial head={exercise.head} hold={exercise.cut.hold} lift={@lift}/>
+    <Dial head={exercise.head} hold={exercise.cut.hold} lift={lift}/>
   </Stage>
 }
 
-pub view LiftControls(exercise: Exercise, on.submit) {
+pub view LiftControls(exercise: Exercise, lift: Lift, on.lift: Lift, on.submit) {
   // The button comes first, so that it's where "Next exercise" was, and a double click on that
   // can't move the slider.
   <div class="row"><CutButton on.submit={on.submit()}/></div>
-  <LiftSlider
-    hold={exercise.cut.hold}
-    lift={draft.current.lift}
-    on.slide={draft.change(it => it.lift = value)}
-  />
+  <LiftSlider hold={exercise.cut.hold} lift={lift} on.slide={on.lift(value)}/>
   <Photo hair={exercise.target()} caption="“Like this, please.”"/>
 }
 

@@ -13,11 +13,10 @@ import ../rules/path { gravity }
 import ../rules/record { Attempt }
 import ./controls { Slider }
 import ./legend { Legend }
-import ./pairing { PairNote }
 import ./words
 
-// `children` go at the top of the desk.
-pub view Review(attempt: Attempt, next_label: Str, on.next, children: view()) {
+// `children` go at the top of the desk, and `note` at the bottom.
+pub view Review(attempt: Attempt, next_label: Str, on.next, children: view(), note: view()) {
   var lifted_to: Lift? = none
   var replays = 0
 
@@ -48,7 +47,7 @@ pub view Review(attempt: Attempt, next_label: Str, on.next, children: view()) {
       lifted_to={@lifted_to}
       on.lift={@lifted_to = value}
     />
-    <PairNote/>
+    note()
   </div>
 }
 
