@@ -154,6 +154,9 @@ h2 { font-family: var(--font-heading); font-size: 1.75rem; line-height: 1.15 }
 
 .spread { justify-content: space-between }
 
+.ask { display: grid; grid-template-columns: auto 1fr; gap: 0.75rem; align-items: center }
+.ask p { align-content: center; min-height: 2lh; margin: 0; font-size: 0.85rem }
+
 .lengths {
   display: grid;
   gap: 0.2rem;

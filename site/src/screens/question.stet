@@ -83,10 +83,14 @@ pub view LiftPicture(exercise: Exercise, lift: Lift, on.lift: Lift, children: vi
   </Stage>
 }
 
-pub view LiftControls(exercise: Exercise, lift: Lift, on.lift: Lift, on.submit) {
+// `children` go beside the button.
+pub view LiftControls(exercise: Exercise, lift: Lift, on.lift: Lift, on.submit, children: view()) {
   // The button comes first, so that it's where "Next exercise" was, and a double click on that
   // can't move the slider.
-  <div class="row"><CutButton on.submit={on.submit()}/></div>
+  <div class="row">
+    <CutButton on.submit={on.submit()}/>
+    children()
+  </div>
   <LiftSlider hold={exercise.cut.hold} lift={lift} on.slide={on.lift(value)}/>
   <Photo hair={exercise.target()} caption="“Like this, please.”"/>
 }

@@ -16,7 +16,7 @@ import ./legend { Legend }
 import ./words
 
 // `children` go at the top of the desk, and `note` at the bottom.
-pub view Review(attempt: Attempt, next_label: Str, on.next, children: view(), note: view()) {
+pub view Review(attempt: Attempt, next_label: Str, next_icon: icons.Drawing = icons.arrow_right, on.next, children: view(), note: view()) {
   var lifted_to: Lift? = none
   var replays = 0
 
@@ -29,7 +29,7 @@ pub view Review(attempt: Attempt, next_label: Str, on.next, children: view(), no
     <div class="row">
       <button class="primary" on.click={on.next()}>
         {next_label}
-        <Icon name={icons.arrow_right}/>
+        <Icon name={next_icon}/>
       </button>
       <button
         class="ghost"

@@ -11,6 +11,7 @@ import ../rules/hair { Hair }
 import ../rules/head { Head }
 import ../rules/path
 import ../rules/plane { Point }
+import ./aside { Aside }
 import ./controls { GuideSlider, LiftSlider, TiltSlider }
 import ./legend { Legend }
 import ./words
@@ -48,6 +49,11 @@ fn step_back() {
 }
 
 pub view Studio() {
+  if aside.asked is some(exercise) {
+    <Aside exercise={exercise}/>
+    return
+  }
+
   <div class="bench">
     <div class="brief">
       <h2>"Try any cut"</h2>
@@ -75,6 +81,7 @@ pub view Studio() {
       <GuideSlider guide_cm={@plan.guide_cm} on.slide={hold(Cut { ..@plan, guide_cm: value })}/>
       <HeadPicker/>
       <Buttons/>
+      <AskButton/>
       <Lengths/>
     </div>
   </div>
@@ -168,6 +175,28 @@ view Buttons() {
   if @would_miss {
     <p class="muted">"No strand reaches past this line, so there's nothing to cut."</p>
   }
+}
+
+view AskButton() {
+  live question = @work.question()
+
+  <div class="ask">
+    <button
+      id="ask-button"
+      disabled={@question is none}
+      aria-describedby="ask-note"
+      on.click={aside.ask(@question else return)}
+    >
+      "Ask for this shape"
+    </button>
+    <p id="ask-note" class="muted">
+      if @work.last_cut is none {
+        "The hair is uncut, so there's no shape to ask for."
+      } else if @question is none {
+        "An earlier cut still shows, and a question needs a shape that one cut leaves."
+      }
+    </p>
+  </div>
 }
 
 view Lengths() {

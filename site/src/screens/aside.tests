@@ -1,0 +1,165 @@
+import test_tabs { BrowserTab, css, open_tab, wait }
+import ../picture/outline { tips }
+import ../reading { drawn_lengths, drawn_tip, heading, points_of, range_of }
+import ../rules/hair { Ends }
+import ../rules/head { Head }
+import ../rules/path { gravity }
+
+with test_tabs
+
+const ask_label = "Ask for this shape"
+const passed = "That's where it falls"
+const missed_lift = "Look again at the lift"
+
+fn open_studio() -> BrowserTab {
+  tab = open_tab("/")
+  tab.click("Free cut")
+  tab
+}
+
+// This makes a cut in Free cut, or answers its question.
+fn cut_at(tab: BrowserTab, degrees: Int) {
+  tab.type("Lift", "{degrees}")
+  tab.click("Cut and drop")
+}
+
+fn boxes(tab: BrowserTab) -> List<Text> { tab.texts(css(".facts dd")) }
+
+fn expect_dots(tab: BrowserTab, head: Head, ends: Ends) {
+  dots = points_of(tab, ".target .hem")
+  for strand, tip in tips(head, ends, gravity) { expect (dots[strand] - tip).length() < 0.01 }
+}
+
+test "a cut at 45° is asked for with its lift hidden, and is judged as in the drill" {
+  (chosen, verdict) = each((30, missed_lift), (35, passed), (55, passed), (60, missed_lift))
+  tab = open_studio()
+  cut_at(tab, 45)
+  tab.click(ask_label)
+  expect heading(tab) == "Which lift leaves this shape?" and tab.is_focused(css("h2"))
+  expect tab.texts(css(".eyebrow")) == ["An aside · It counts toward nothing"]
+  expect_dots(tab, :average, [232, 201, 173, 150, 131, 117, 111])
+  expect boxes(tab) == ["?", "Parallel", "Square", "Average", "15 cm"]
+  expect not tab.has_text(css("main"), "45°")
+  cut_at(tab, chosen)
+  expect heading(tab) == verdict and tab.is_focused(css("h2"))
+  expect tab.has_text(css("main"), "You lifted to {chosen}°, and the picture was cut at 45°.")
+}
+
+test "the dots are where Free cut drew the ends, and the apprentice cuts uncut hair" {
+  tab = open_studio()
+  tab.set_frame_rate(4)
+  cut_at(tab, 90)
+  wait(3s)
+  shown = List.filled_by(7, strand => drawn_tip(tab, strand))
+  tab.click(ask_label)
+  expect points_of(tab, ".target .hem") == shown
+  cut_at(tab, 0)
+  wait(3s)
+  expect drawn_lengths(tab) == [260, 219, 183, 150, 120, 92, 69]
+  expect points_of(tab, ".expected .hem") == shown
+}
+
+test "a traveling cut on the round head can be asked for before any passes" {
+  (chosen, verdict) = each((130, passed), (110, missed_lift))
+  tab = open_studio()
+  tab.click("Round")
+  tab.click("Traveling")
+  tab.type("Guide length", "18")
+  cut_at(tab, 120)
+  tab.click(ask_label)
+  expect boxes(tab) == ["?", "Traveling", "Square", "Round", "18 cm"]
+  expect range_of(tab, "Lift") == ["45", "135", "5"] and tab.value("Lift") == "45"
+  expect_dots(tab, :round, [130, 148, 165, 180, 195, 210, 197])
+  cut_at(tab, chosen)
+  expect heading(tab) == verdict
+}
+
+test "controls that were moved since the cut make no difference, and are as they were after Back" {
+  tab = open_studio()
+  tab.click("Flat")
+  tab.type("Cutting line", "20")
+  tab.type("Guide length", "13")
+  cut_at(tab, 100)
+  tab.click("Traveling")
+  tab.type("Guide length", "20")
+  before = tab.screen()
+  tab.click(ask_label)
+  expect boxes(tab) == ["?", "Parallel", "20°, crown longer", "Flat", "13 cm"]
+  expect_dots(tab, :flat, [161, 146, 136, 130, 125, 122, 125])
+  tab.type("Lift", "15")
+  if each(false, true) { tab.click("Cut and drop") }
+  tab.click(back_label)
+  expect tab.texts(css("[aria-pressed=true]")) == ["Traveling", "Flat"]
+  expect tab.texts(css(".slider b")) == ["100°", "Square, locked", "20 cm"]
+  expect tab.screen() == before and tab.is_focused(ask_label)
+}
+
+test "Undo takes the question back to the cut before, and each asking starts unanswered" {
+  tab = open_studio()
+  for guide_cm in [18, 15] {
+    tab.type("Guide length", "{guide_cm}")
+    cut_at(tab, 90)
+  }
+
+  tab.click(ask_label)
+  expect boxes(tab)[4] == "15 cm"
+  expect_dots(tab, :average, [185, 165, 154, 150, 152, 159, 174])
+  cut_at(tab, 90)
+  for step in [back_label, "Undo", ask_label] { tab.click(step) }
+  expect boxes(tab) == ["?", "Parallel", "Square", "Average", "18 cm"]
+  expect_dots(tab, :average, [215, 195, 184, 180, 182, 189, 197])
+}
+
+test "the lift control starts at least 45° from the picture's, and not always in one place" {
+  tab = open_studio()
+  cut_at(tab, 80)
+  var starts = Set<Text>()
+  for _ in 0..12 {
+    tab.click(ask_label)
+    expect tab.value("Lift") is "0" | "135" | "180"
+    starts.add(tab.value("Lift"))
+    tab.click(back_label)
+  }
+
+  expect starts.size > 1
+}
+
+test "uncut hair can't be asked for, and a line says why" {
+  why = "The hair is uncut, so there's no shape to ask for."
+  tab = open_studio()
+  expect tab.is_disabled(ask_label) and tab.is_visible(why)
+  steps = [
+    ("Cut and drop", false), ("Fresh hair", true), ("Undo", false), ("Round", true),
+    ("Undo", false),
+  ]
+  for (step, is_uncut) in steps {
+    tab.click(step)
+    expect tab.is_disabled(ask_label) == is_uncut and tab.is_visible(why) == is_uncut
+  }
+}
+
+test "nor can a shape in which an earlier cut still shows" {
+  why = "An earlier cut still shows, and a question needs a shape that one cut leaves."
+  tab = open_studio()
+  cut_at(tab, 45)
+  cut_at(tab, 90)
+  expect tab.is_disabled(ask_label) and tab.is_visible(why)
+  tab.click("Undo")
+  expect not tab.is_visible(why)
+  tab.click(ask_label)
+  expect_dots(tab, :average, [232, 201, 173, 150, 131, 117, 111])
+}
+
+test "a visit to another screen keeps the question and its lift, and a reload forgets it" {
+  tab = open_studio()
+  fresh = tab.screen()
+  cut_at(tab, 45)
+  tab.click(ask_label)
+  tab.type("Lift", "70")
+  before = tab.screen()
+  for screen in ["Drill", "Progress", "Free cut"] { tab.click(screen) }
+  expect tab.screen() == before and tab.value("Lift") == "70"
+  tab.reload()
+  tab.click("Free cut")
+  expect tab.screen() == fresh and heading(tab) == "Try any cut"
+}
