@@ -5,6 +5,7 @@ import ../rules/exercise { Exercise }
 import ../rules/picker { starting_lift }
 import ../rules/record { Attempt, judge }
 import ./brief { Brief, Facts }
+import ./draft
 import ./legend { Legend }
 import ./primer { Primer }
 import ./question { LiftControls, LiftPicture }
@@ -16,6 +17,10 @@ var lift: Lift = 0
 var attempt: Attempt? = none
 
 pub fn ask(exercise: Exercise) {
+  // Asking touches neither the saved course nor the drill's unfinished answer.
+  claim never uses Storage
+  claim draft.change never called and draft.clear never called
+
   @asked = exercise
 
   // There's no number to vary the start by. Fifteen is shared evenly by either hold's starts.
@@ -25,6 +30,10 @@ pub fn ask(exercise: Exercise) {
 }
 
 fn submit(exercise: Exercise) {
+  // Nor does answering.
+  claim never uses Storage
+  claim draft.change never called and draft.clear never called
+
   @attempt = judge(exercise, :lifted(@lift))
   Window.focus("brief-heading")
 }

@@ -1,6 +1,7 @@
 import test_tabs { BrowserTab, css, open_tab, wait }
 import ../picture/outline { tips }
-import ../reading { drawn_lengths, drawn_tip, heading, points_of, range_of }
+import ../reading { drawn_lengths, drawn_tip, heading, open_at, place_ends, points_of, range_of }
+import ../rules/cut { Cut }
 import ../rules/hair { Ends }
 import ../rules/head { Head }
 import ../rules/path { gravity }
@@ -162,4 +163,84 @@ test "a visit to another screen keeps the question and its lift, and a reload fo
   tab.reload()
   tab.click("Free cut")
   expect tab.screen() == fresh and heading(tab) == "Try any cut"
+}
+
+test "a miss earns no pair, and leaves Progress and an unfinished sketch as they were" {
+  tab = open_tab("/")
+  tab.click("Place the ends with sliders")
+  tab.type("Nape", "150")
+  (sketch, stored) = (points_of(tab, ".sketch .hem"), tab.stored(:local, "course"))
+  tab.click("Free cut")
+  cut_at(tab, 45)
+  tab.click(ask_label)
+  cut_at(tab, 90)
+  expect heading(tab) == missed_lift and boxes(tab)[0] == "Yours 90°, picture's 45°"
+  expect tab.texts(css(".desk button")) == [back_label, "Replay"]
+
+  tab.click("Progress")
+  expect heading(tab) == "Nothing learned yet" and tab.stored(:local, "course") == stored
+  tab.click("Drill")
+  expect tab.texts(css(".eyebrow")) == ["Exercise 1"]
+  expect points_of(tab, ".sketch .hem") == sketch and sketch[6].y == 73.0 + 150.0
+  tab.click("Free cut")
+  expect heading(tab) == missed_lift and boxes(tab)[0] == "Yours 90°, picture's 45°"
+}
+
+test "the drill keeps its own lift, even when it asks the very same question" {
+  tab = open_at(Exercise { task: :choose_lift, head: :average, cut: Cut { lift: 90 } })
+  tab.type("Lift", "70")
+  tab.click("Free cut")
+  cut_at(tab, 90)
+  tab.click(ask_label)
+  expect tab.value("Lift") != "70"
+  cut_at(tab, 90)
+  expect heading(tab) == passed
+  tab.click("Drill")
+  expect heading(tab) == "Which lift leaves this shape?" and tab.value("Lift") == "70"
+}
+
+fn signs_of_a_pair(tab: BrowserTab) -> Int {
+  tab.count(css(".pair-note, .changed, .earlier, .key-earlier"))
+}
+
+test "a pair that the drill is in the middle of doesn't show in the question" {
+  tab = open_tab("/")
+  place_ends(tab, [232, 201, 173, 150, 131, 117, 111])
+  for step in ["Cut and drop", "Practice the lift", "Cut and drop", "Second of the pair"] {
+    tab.click(step)
+  }
+
+  expect signs_of_a_pair(tab) == 4
+  for step in ["Free cut", "Cut and drop", ask_label, "Cut and drop"] {
+    tab.click(step)
+    expect signs_of_a_pair(tab) == 0
+  }
+}
+
+test "a double click neither moves a control nor skips the result" {
+  set_time_limit(120s)
+  tab = open_studio()
+  (width, height) = each((1280, 800), (360, 740))
+  tab.resize(width, height)
+  cut_at(tab, 90)
+  readings = tab.texts(css(".slider b"))
+  wait(1s)
+  tab.double_click(ask_label)
+  expect boxes(tab)[0] == "?" and tab.value("Lift") is "0" | "45" | "135" | "180"
+  wait(1s)
+  if each(false, true) {
+    tab.double_click("Cut and drop")
+    expect heading(tab) == missed_lift
+    wait(1s)
+  }
+
+  tab.double_click(back_label)
+  expect tab.texts(css(".slider b")) == readings and tab.is_visible("Lift it again")
+}
+
+test "a slider still takes clicks that begin on it" {
+  tab = open_studio()
+  tab.resize(1280, 800)
+  if each(false, true) { tab.double_click("Guide length") } else { tab.click("Guide length") }
+  expect tab.value("Guide length") == "16"
 }

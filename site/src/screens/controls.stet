@@ -50,6 +50,8 @@ pub view Slider(
   is_locked: Bool = false,
   on.slide: Int,
 ) {
+  var was_pressed = false
+
   <label class="slider">
     <span>{label}</span>
     <b aria-hidden="true">{reading}</b>
@@ -62,6 +64,10 @@ pub view Slider(
       step={step}
       value={position}
       disabled={is_locked}
+      on.mousedown={
+        // The rest of a double click on "Back to Free cut" lands on the slider that takes its place.
+        if event.click_count > 1 and not @was_pressed { event.prevent_default() } else { @was_pressed = true }
+      }
       on.input={on.slide(value)}
     />
   </label>
