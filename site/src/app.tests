@@ -20,6 +20,14 @@ test "every screen fits a phone" {
   }
 }
 
+test "so does a question from Free cut, before and after its answer" {
+  tab = open_phone()
+  for step in ["Free cut", "Cut and drop", "Ask for this shape", "Cut and drop"] {
+    tab.click(step)
+    expect not tab.overflows_horizontally(css("html"))
+  }
+}
+
 test "on a phone, Progress names the hold of each ring and list of angles" {
   tab = open_phone()
   tab.click("Progress")
@@ -72,5 +80,13 @@ test "nor does one that starts at a traveling exercise" {
   set_time_limit(120s)
   tab = open_at(traveling_at(each(Task.sketch, Task.choose_lift), 135))
   tab.set_frame_rate(2)
+  tab.run_random_steps(50)
+}
+
+test "nor does one that starts at a question from Free cut" {
+  set_time_limit(120s)
+  tab = open_tab("/")
+  tab.set_frame_rate(2)
+  for step in ["Free cut", "Traveling", "Cut and drop", "Ask for this shape"] { tab.click(step) }
   tab.run_random_steps(50)
 }

@@ -1,6 +1,6 @@
 // The coaching states rules of thumb. These check that the hair really follows them.
 import ../rules/cut { GuideLength, Lift }
-import ../rules/every_cut { drill_sketches }
+import ../rules/every_cut { drill_sketches, sketches_on }
 import ../rules/exercise { Exercise }
 import ../rules/record
 import ../rules/hair { Hair, after_cut, uncut }
@@ -152,6 +152,26 @@ test "each traveling angle's lesson is true of every cut that the drill sets at 
     } else {
       expect said.contains("upper strands are cut shortest") and leads[..5].all(lead => lead < 0)
       expect ends[6] > ends[4]
+    }
+  }
+}
+
+// Free cut can ask for the lifts at an angle's edges, and for guides that the drill never sets.
+test "what a lesson says of the lengths is true of every square cut that can be asked for" {
+  set_time_limit(120s)
+  head = each(Head.flat, Head.average, Head.round)
+  for exercise in sketches_on(head, each(12..=20)).filter(it => it.cut.tilt == 0) {
+    ends = exercise.target().ends
+    leads = List.filled_by(6, upper => ends[upper] - ends[upper + 1])
+
+    // The nape is 19.7 cm uncut, so with a 20 cm guide the scissors may not reach it.
+    is_nape_whole = ends[6] == uncut(head).ends[6]
+    expect match band_of(exercise.cut) {
+      :high | :toward_crown => ends[..3].min() == ends.min()
+      :up => ends.min() == ends[0] and is_nape_whole
+      :toward_nape => leads.all(lead => lead > 0)
+      :uniform => leads[..(if is_nape_whole { 5 } else { 6 })].all(lead => lead.abs() <= 15)
+      :down | :low | :level => true
     }
   }
 }
