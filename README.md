@@ -51,6 +51,7 @@ one cut. The button is then disabled, and a line beside it says which.
 The question is an aside. It has no number, counts toward nothing, earns no pair, and changes nothing
 in Progress or the drill. **Back to Free cut** forgets it, and returns to the same hair, controls and
 Undo. A visit to another screen keeps the question, its lift and its result, and a reload forgets it.
+On any return, a cut that was on show plays again.
 
 ## The rules it keeps
 
@@ -67,6 +68,8 @@ Undo. A visit to another screen keeps the question, its lift and its result, and
 | It learns which angles are misjudged. | Which attempts count for an angle, its grade, and how far its misses lean, all as given below. A try counts only toward an angle of its own hold. An angle is never called misjudged without a miss that counts against it, nor steady just after one. | That misjudged angles come up most often, and that a whole course finds an apprentice's weak angle. |
 | One factor comes in at a time. | No fresh exercise has a tilted line before three passes, another head before six, or a traveling guide before nine. | That they do come in then. |
 | An exercise counts once. | A second answer to it changes nothing. Nor does answering or moving on in a tab that shows another exercise or result than the course has. | That the page names what was on its screen, across reloads and tabs. |
+| A question's dots are the ends that Free cut showed. | The two are compared on every call, and there's a question exactly when they match. It has the hair's head and its last cut. Any first cut makes one. | That the page draws those ends, that Undo brings back the cut before, and that the lift stays hidden. |
+| Asking or answering changes nothing in Progress or the drill. | The step that asks and the step that answers neither use the saved course, nor change or clear the drill's unfinished answer. | The same of choosing the lift and going back, and that the drill's pair doesn't show in the question. |
 | Starting over asks first. | No handler starts over without a yes in its dialog. This rests on Stet's experimental model of a page. | That it then forgets everything. |
 
 Switching the hold is proved to give the nearest lift that it allows, and Traveling a square line.
@@ -136,6 +139,9 @@ fails, the drill starts afresh.
   pair on the hold passes the second. On the other heads it never does.
 - **A traveling guide leaves much the same lengths on every head,** so a Traveling pair on the head
   differs mainly in how they hang.
+- **An angle's lesson is about the strands that are cut.** Asked from Free cut, Traveling at 105° or
+  110° with a 20 cm guide is said to cut each strand to about its neighbor's length. The nape is too
+  short to reach there, and stays about 2 cm shorter.
 - **Only the course is kept.** A reload loses an answer that hasn't been handed in, and the free cut
   with its question. A browser that's killed can lose the last minute's answers, and a save that
   can't be read starts the drill afresh without a word.
@@ -143,7 +149,8 @@ fails, the drill starts afresh.
 ## The code
 
 In site/src, rules/ has the geometry, the judging and the course, with no vars or views. picture/
-draws the side view, screens/ has the three screens, and saved.stet keeps the course.
+draws the side view, screens/ has the three screens and Free cut's question, and saved.stet keeps the
+course.
 
 It uses Stet's look, tabs, dialog, icons, data table and undo. It leaves out the zoomable frame,
 since a drag on the picture has to sketch and not pan. It has no toasts or tooltips, since feedback

@@ -195,6 +195,7 @@ test "the drill keeps its own lift, even when it asks the very same question" {
   expect tab.value("Lift") != "70"
   cut_at(tab, 90)
   expect heading(tab) == passed
+  tab.click(back_label)
   tab.click("Drill")
   expect heading(tab) == "Which lift leaves this shape?" and tab.value("Lift") == "70"
 }
