@@ -65,8 +65,13 @@ pub view Slider(
       value={position}
       disabled={is_locked}
       on.mousedown={
-        // The rest of a double click on "Back to Free cut" lands on the slider that takes its place.
-        if event.click_count > 1 and not @was_pressed { event.prevent_default() } else { @was_pressed = true }
+        // The rest of a double click on "Back to Free cut" lands on the slider that takes its
+        // place.
+        if event.click_count > 1 and not @was_pressed {
+          event.prevent_default()
+        } else {
+          @was_pressed = true
+        }
       }
       on.input={on.slide(value)}
     />

@@ -16,7 +16,14 @@ import ./legend { Legend }
 import ./words
 
 // `children` go at the top of the desk, and `note` at the bottom.
-pub view Review(attempt: Attempt, next_label: Str, next_icon: icons.Drawing = icons.arrow_right, on.next, children: view(), note: view()) {
+pub view Review(
+  attempt: Attempt,
+  next_label: Str,
+  next_icon: icons.Drawing = icons.arrow_right,
+  on.next,
+  children: view(),
+  note: view(),
+) {
   var lifted_to: Lift? = none
   var replays = 0
 
