@@ -57,32 +57,40 @@ On any return, a cut that was on show plays again.
 
 | Rule | Proved | Only tested |
 |-|-|-|
-| A cut never lengthens a strand. | With either hold, each strand is left at its old length or at the length that the cut gives it, whichever is less. | Measuring that length, on every cut: to the line, or from neighbor to neighbor. |
-| Traveling at 90° leaves the guide's length. | On any head and after any earlier cuts, every strand is left at exactly the guide's length, unless it was already shorter. | That the picture shows it. |
-| Lifting or dropping never changes a strand's length. | A strand is a chain of links, and with either hold, at any lift or in mid-swing, they add up to its length. | That the links join up, so that the line on the screen measures the same, and that it stays out of the skull. |
-| Every target shape comes from a cut that the controls allow. | A target is what its cut leaves of uncut hair. Every exercise has a lift that its hold allows, that leaves it exactly, and that passes. | That the sliders reach every cut, that a sketch can be set to every target, and that the picture is of the target. That a line drawn through the true ends passes, from either end, on every cut that the drill sets. |
-| Any cut that lands close enough passes. | An answer passes exactly when every strand is within 1.5 cm of the target for a cut, or 2 cm for a sketch, whatever lift was chosen. The figures for each strand agree with that verdict. | That the answer that's judged is the one on the screen. |
-| A miss is put down to a slip that fits it. | A slip is named exactly when one of those listed below accounts for half of the error. The step that chooses among them keeps to the order given there. A Parallel miss is never put down to the hold, nor a Traveling one to the line. | The shape that each slip would leave, and that what's said of a lift, a line or a hold is true of the hair. Nothing checks that it's what the apprentice really had in mind. |
-| A mistake about the lift, the line, the head's curve or the hold brings a pair of exercises that change only that. | A miss that's put down to a factor queues a pair on it, and nothing else does. The halves differ in that factor, and have the rest of the missed exercise's head and cut. The first never repeats the missed cut on the same head, and the second follows it. A pair on the hold is Parallel and then Traveling. | On the lift or the line, that the first half's ends never pass the second. On the head, just that some strand's length or outline differs by over 1.5 cm. On the hold, that the first half's ends never pass the second on the average or the round head. |
-| A pair isn't lost. | It waits until it's shown, or until a later miss on the same factor takes over its place in the queue. No answer moves it back, and after each fresh exercise the one at the front is shown. | That a mistake brings a pair on its factor within twelve exercises, whatever else is missed. |
-| It learns which angles are misjudged. | Which attempts count for an angle, its grade, and how far its misses lean, all as given below. A try counts only toward an angle of its own hold. An angle is never called misjudged without a miss that counts against it, nor steady just after one. | That misjudged angles come up most often, and that a whole course finds an apprentice's weak angle. |
+| A cut never lengthens a strand. | With either hold, each strand is left at its old length or at the length that the cut gives it, whichever is less. | That the cut gives the right length, on every cut. |
+| Traveling at 90° leaves the guide's length. | On any head and after any earlier cuts, every strand is left at exactly the guide's length, unless it was already shorter. | |
+| Lifting or dropping never changes a strand's length. | A strand is a chain of links. With either hold, at any lift or in mid-swing, they add up to its length. | That the links join up, and stay out of the skull. |
+| Every target shape comes from a cut that the controls allow. | A target is what its cut leaves of uncut hair. Some lift that its hold allows leaves it exactly, and passes. | That the sliders reach every cut, and that a sketch can be set to every target. |
+| Any cut that lands close enough passes. | An answer passes exactly when every strand is within 1.5 cm of the target, or 2 cm for a sketch. The figures by strand are all within that limit exactly when it passes. | Each figure's size, and whether it says long or short. |
+| A line drawn through the true ends passes. | Only that a sketch is never longer than the uncut hair, and that its guide can't be moved. | That it passes from either end, on the drill's cuts, if it begins clear of the dots. One that begins near a dot can miss, mostly with a finger (REVIEWS.md). |
+| A miss is put down to a slip that fits it. | A miss gets a slip exactly when one that the drill tries accounts for half of the error, and the one that's named does. A Parallel miss is never put down to the hold, nor a Traveling one to the line. | The shape that each slip would leave. Which is named when several fit, though their ranking is proved. |
+| A mistake about the lift, the line, the head or the hold brings a pair of exercises that change only that. | Such a miss earns a pair, and nothing else does. The two differ in that factor alone, and keep the rest of the missed head and cut. The first is never the missed cut on the same head, and the second comes right after it. A pair on the hold is Parallel and then Traveling. | That the two differ enough to matter. Copying the first never passes the second on the lift or the line, but can on the head or the hold (see Limits). |
+| A pair isn't lost. | It waits until it's shown, or until a later miss on the same factor takes its place. No answer moves it back, and the one at the front follows each fresh exercise. | That a mistake brings a pair on its factor within twelve exercises, whatever else is missed. |
+| It learns which angles are misjudged. | Each angle's tries, grade and lean are as "An angle" says below. A try counts only toward an angle of its own hold. An angle is never called misjudged without a miss that counts against it, nor steady just after one. | That misjudged angles come up most often, and that a whole course finds an apprentice's weak angle. |
 | One factor comes in at a time. | No fresh exercise has a tilted line before three passes, another head before six, or a traveling guide before nine. | That they do come in then. |
-| An exercise counts once. | A second answer to it changes nothing. Nor does answering or moving on in a tab that shows another exercise or result than the course has. | That the page names what was on its screen, across reloads and tabs. |
-| A question's dots are the ends that Free cut showed. | The two are compared on every call, and there's a question exactly when they match. It has the hair's head and its last cut. Any first cut makes one. | That the page draws those ends, that Undo brings back the cut before, and that the lift stays hidden. |
-| Asking or answering changes nothing in Progress or the drill. | The step that asks and the step that answers neither use the saved course, nor change or clear the drill's unfinished answer. | The same of choosing the lift and going back, and that the drill's pair doesn't show in the question. |
-| Starting over asks first. | No handler starts over without a yes in its dialog. This rests on Stet's experimental model of a page. | That it then forgets everything. |
+| An exercise counts once. | A second answer to it changes nothing. Nor does answering or moving on in a tab that's out of date. | |
+| A question's dots are the ends that Free cut showed. | This is checked on every call, and there's a question exactly when they match. It has the hair's head and its last cut. Any first cut makes one. | That Undo brings back the cut before, and that the lift stays hidden. |
+| Asking or answering changes nothing in Progress or the drill. | Neither step saves anything, or changes the drill's unfinished answer. | The same of choosing the lift and going back, and that the drill's pair doesn't show in the question. |
+| Switching the hold cuts nothing. | Only that it gives the nearest lift that the hold allows, and Traveling a square line. | That the hair is left as it was. |
+| Starting over asks first. | The step that starts over runs only after a yes in a dialog. | That it then forgets everything. |
 
-Switching the hold is proved to give the nearest lift that it allows, and Traveling a square line.
-That it cuts nothing is only tested.
+A *slip* is the drill's guess at what was misread, and nothing checks that it's what the apprentice
+had in mind. A *fresh* exercise is one that isn't part of a pair.
 
-A sketch is proved never to be longer than the uncut hair, and no gesture moves its guide. What
-else the gestures do is only tested, as is all that the page draws or says.
+**Where the proofs stop.**
 
-**Where the proofs stop.** They don't follow the floating-point geometry, so it's tested, and "every
-cut" above means all 13,500 that the controls allow, made on uncut hair: 12,987 Parallel and 513
-Traveling. The drill sets 468 and 84 of them. The proofs are about calls that return, and don't rule
-out a panic. A browser has no lock on its storage, so if two tabs save within a few milliseconds,
-one change may be lost.
+- They cover the rules, and not the page around them. It's only tested that the page hands over
+  what's on its screen, and that it draws, explains and saves what comes back.
+- What's proved of pairs, and of when each factor comes in, is about the two steps that take an
+  answer and move on. It's only tested that nothing else changes the waiting pairs or the exercise.
+- They don't follow the floating-point geometry, so that's tested. "Every cut" above means all 13,500
+  that the controls allow, made on uncut hair: 12,987 Parallel and 513 Traveling. The drill sets 468
+  and 84 of them.
+- They don't rule out a panic.
+- Two rest on Stet's experimental model of a page: that a question leaves the drill alone, and that
+  starting over asks first.
+- A browser has no lock on its storage, so if two tabs save within a few milliseconds, one change may
+  be lost.
 
 **Checked at run time.** A saved course is checked as it's read: its cuts are allowed ones, each
 pair differs in one factor, at most one waits on each, and its result is of its own exercise. If it
@@ -111,8 +119,10 @@ fails, the drill starts afresh.
   to 110°) and 135° (from 115°). Each is judged by its last four tries, leaving out misses on the
   line, the head or the hold. A miss that nothing explains counts against it. It's misjudged if half
   or more were missed, and steady if there were at least two and none was. A try belongs to the
-  angle of its own hold that's nearest the exercise's own lift. The last hundred attempts are kept,
-  and the tries and the counts of misreadings are from those.
+  angle of its own hold that's nearest the exercise's own lift. An angle's lean is how far the lift
+  that was pictured is from the one that was cut at, averaged over its misses on the lift among those
+  four. The last hundred attempts are kept, and the tries and the counts of misreadings are from
+  those.
 - **Tilted lines** come in after three passes, the flat and round heads after six, and the Traveling
   angles after nine. A pair on the head can bring the other heads sooner.
 - **The Lift box** shows both the lift that was chosen and the picture's, once they're known to
