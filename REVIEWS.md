@@ -60,3 +60,50 @@ These gaps are known, and each could hurt a user.
 - **Should more of Free cut's shapes make a question?** A few that one cut does leave are refused.
   Cut at 15° with a 12 cm guide, and then at 0° with 13 cm. The line says that "a question needs a
   shape that one cut leaves", yet 5° with the line 10°, crown shorter, and 12 cm leaves just that.
+
+## 2027-01-09, at cfdb1b2
+
+No new bug. The code hasn't changed since the review above, so its two bugs and its questions stand.
+
+**Tried** the released build in Chromium, where that review didn't look:
+
+- 1,200 random steps in Free cut, with 166 cuts and 61 questions, against a separate model of the
+  hair. Every length, Undo, dot and verdict matched. Drawn strands kept their length in mid-swing.
+- A tab of the build from before there were holds, left open beside this one. It's told that it
+  can't save, and the course is unharmed. Also storage that's blocked or cleared, and coming back by
+  the browser's Back button after another tab has moved on.
+- The keyboard alone, three other locales, forced colors, sorting the table after 116 exercises, and
+  refusing and then accepting Start over.
+- By emulated touch: double taps on the drill's buttons at six sizes, a swipe, a pinch, and a drag
+  that begins on cut hair and ends outside the picture.
+- In the model, on the drill's 552 cuts: lines that overshoot the ends or run beside them, and
+  answers that make exactly one slip. The counts below are the model's, and each example was seen in
+  the page.
+
+Not tried: a real touch screen, a screen reader or another browser.
+
+### For the owner to decide
+
+- **Should a swipe to scroll be able to spoil a sketch?** On a 390 × 844 phone, the picture fills
+  nearly half of the screen and stays in view. Sketch 90° on the average head exactly, and swipe up
+  from the middle of the picture. The page doesn't scroll, and the top three ends go from 18.5, 16.5
+  and 15.4 cm to 7.9, 7.4 and 9.4. A pinch moves an end too, and doesn't zoom. The change shows, but
+  there's no Undo, only Clear sketch.
+- **Should a line that's 2 mm from the true outline miss?** A steep outline runs along the strands.
+  Sketch 180° on the round head, with the line 30°, crown shorter, and a 13 cm guide. Draw through
+  the true ends, but 2 mm nearer the head, which is under 3 pixels at 1280 × 800. "Above guide" is
+  marked at 4.4 cm and not 9.4, and it's "Not quite", which counts against the angle. That shift
+  fails on 32 cuts, and 3 mm either way on about 50, all at 105° or more.
+- **Should choosing a lift ever bring a Traveling pair on the hold or the head?** For Traveling at
+  105° on the average head with a 15 cm guide, someone who pictures it held parallel chooses 120°.
+  They get "Look again at the lift", and a pair on the lift. So do all 18 such misses on the hold,
+  and all 41 that picture another head. Exact sketches of those slips are named rightly.
+- **Should the Parallel 90° lesson say "similar lengths"?** A pass at 75° on the round head with a
+  13 cm guide says that "the strands are cut to similar lengths". They run from 12.6 to 20.4 cm.
+  Expecting equal lengths is the very mix-up that a pair on the hold is there to cure.
+- **Should a pair's first half pass by copying the answer just shown?** Miss a square 165° picture
+  on the average head, 15 cm, and be told that it was 165°. The pair opens at 180°, where 165° passes
+  and counts toward the angle that was just missed. That's so for 32 cuts, at 150° and 165°.
+- **Should the waiting scissors stay in the picture on a Parallel cut?** With a long guide and the
+  line 30°, crown longer, they can be cut off. On the round head at 75° with 20 cm, only their points
+  show. The cut's ends are always in view.
