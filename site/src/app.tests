@@ -1,16 +1,10 @@
-import test_tabs { BrowserTab, css, open_blank_tab, open_tab, wait }
-import ./reading { heading, open_at, points_of, traveling_at }
+import test_tabs { BrowserTab, css, open_tab, wait }
+import ./reading { heading, open_at, open_touch_screen, points_of, traveling_at }
 import ./rules/exercise { Task }
 
 with test_tabs
 
-fn open_phone() -> BrowserTab {
-  tab = open_blank_tab()
-  tab.add_touch_screen()
-  tab.resize(360, 740)
-  tab.visit("/")
-  tab
-}
+fn open_phone() -> BrowserTab { open_touch_screen(360, 740) }
 
 test "every screen fits a phone" {
   tab = open_phone()

@@ -1,6 +1,6 @@
 // Helpers for page tests, which set up an exercise and read drawings back.
 import json
-import test_tabs { BrowserTab, css, open_tab }
+import test_tabs { BrowserTab, css, open_blank_tab, open_tab }
 import ./rules/cut { Cut, Lift }
 import ./rules/exercise { Exercise, Task }
 import ./rules/plane { Point, heading_of, point }
@@ -18,12 +18,19 @@ pub fn parse_points(text: Str) -> List<Point> {
 
 // The length of each lock as it's drawn, to the nearest millimeter, from the crown to the nape.
 pub fn drawn_lengths(tab: BrowserTab) -> List<Int> {
-  List.filled_by(7, strand => {
-    points = points_of(tab, ".stage .lock.strand-{strand} .body")
-    var total = 0.0
-    for i in 1..points.size { total += (points[i] - points[i - 1]).length() }
-    total.round().to_int_clamped()
-  })
+  List.filled_by(7, strand => length_of(tab, ".stage .lock.strand-{strand} .body"))
+}
+
+// The same of the sketch's threads.
+pub fn sketched_lengths(tab: BrowserTab) -> List<Int> {
+  List.filled_by(7, strand => length_of(tab, ".sketch :nth-child({strand + 1} of .thread)"))
+}
+
+fn length_of(tab: BrowserTab, selector: Str) -> Int {
+  points = points_of(tab, selector)
+  var total = 0.0
+  for i in 1..points.size { total += (points[i] - points[i - 1]).length() }
+  total.round().to_int_clamped()
 }
 
 pub fn drawn_tip(tab: BrowserTab, strand: Int) -> Point {
@@ -45,11 +52,35 @@ pub fn placed_at(tab: BrowserTab, selector: Str) -> Point {
 }
 
 // Opens the drill at an exercise of the test's choosing.
-pub fn open_at(exercise: Exercise) -> BrowserTab {
-  tab = open_tab("/")
+pub fn open_at(exercise: Exercise) -> BrowserTab { reopen_at(open_tab("/"), exercise) }
+
+pub fn reopen_at(tab: BrowserTab, exercise: Exercise) -> BrowserTab {
   tab.store(:local, "course", json.fill(`{"step": {"single": ?}}`, exercise))
   tab.reload()
   tab
+}
+
+pub fn open_touch_screen(width: Int, height: Int) -> BrowserTab {
+  tab = open_blank_tab()
+  tab.add_touch_screen()
+  tab.resize(width, height)
+  tab.visit("/")
+  tab
+}
+
+// One stroke in the picture, through points that are in the picture's millimeters.
+pub fn draw(tab: BrowserTab, points: [Point], by_finger: Bool) {
+  stage = css(".stage")
+  if by_finger {
+    tab.finger_down(stage, points[0].x, points[0].y)
+    for at in points[1..] { tab.finger_move(stage, at.x, at.y) }
+    tab.finger_up()
+  } else {
+    tab.point_at(stage, points[0].x, points[0].y)
+    tab.pointer_down()
+    for at in points[1..] { tab.point_at(stage, at.x, at.y) }
+    tab.pointer_up()
+  }
 }
 
 // Sketches by the sliders. The guide's length is ignored, since it's given.
