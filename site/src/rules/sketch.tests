@@ -7,9 +7,9 @@ fn fresh() -> Sketch {
   Sketch(Exercise { task: :sketch, head: :average, cut: Cut { lift: 90 } })
 }
 
-fn traced(sketch: Sketch, points: [Point]) -> Sketch {
+fn traced(sketch: Sketch, points: [Point], grip: F64 = 6.0) -> Sketch {
   var drawn = sketch
-  drawn.press(points[0], 6.0)
+  drawn.press(points[0], grip)
   for at in points[1..] { drawn.drag(at) }
   drawn.release()
   drawn
@@ -28,13 +28,13 @@ test "one quick stroke marks every strand that it crosses, apart from the guide"
   }
 }
 
-// Draws one line through the target's own ends, starting just outside them.
-fn outline_of(exercise: Exercise, is_upward: Bool) -> Ends {
+// Draws one line through the target's own ends, starting `run_up` millimeters outside them.
+fn outline_of(exercise: Exercise, is_upward: Bool, run_up: F64 = 15.0, grip: F64 = 6.0) -> Ends {
   target = exercise.target()
   var tips = List.filled_by(strand_count, strand => target.path(strand, gravity).tip())
   if is_upward { tips.reverse() }
-  run_up = tips[0] + point(if is_upward { -15.0 } else { 15.0 }, 0.0)
-  traced(Sketch(exercise), [run_up] + tips).ends
+  start = tips[0] + point(if is_upward { -run_up } else { run_up }, 0.0)
+  traced(Sketch(exercise), [start] + tips, grip: grip).ends
 }
 
 test "tracing the true outline passes, from either end" (head: Head, cut: Cut, is_upward: Bool) {
@@ -52,6 +52,46 @@ test "on every sketch that the drill sets, the true outline lands within 1 cm fr
   is_upward = each(false, true)
   for set in drill_sketches(each(Head.flat, Head.average, Head.round)) {
     expect exercise.widest_gap(outline_of(set, is_upward), set.target().ends) <= 10
+  }
+}
+
+// With these grips, a press picks up the nearest dot however far off it is, or never picks one up.
+const any_dot = 1000.0
+const no_dot = -1.0
+
+test "so it does if the line begins on a dot, at the first true end or outside it" {
+  set_time_limit(120s)
+  (is_upward, run_up) = (each(false, true), each(0.0, 15.0))
+  for set in drill_sketches(each(Head.flat, Head.average, Head.round)) {
+    drawn = outline_of(set, is_upward, run_up: run_up, grip: any_dot)
+    expect exercise.widest_gap(drawn, set.target().ends) <= 10
+  }
+}
+
+type Height = Int where 100 <= it <= 280
+
+// A point at this height on a strand of the average head, or on its way to the floor.
+fn on_lane(strand: Strand, y: Height) -> Point {
+  path.lay(:average, strand, hair.length_down_to(:average, strand, F64(y)), gravity).tip()
+}
+
+test "a stroke from any dot is a line exactly when it reaches all seven strands" (
+  heights: [Height; 7],
+) {
+  (held, unreached) = (each(0, 1, 2, 4, 5, 6), each(none, some(0), some(6)))
+  if unreached == held { return }
+  var points: List<Point> = [path.lay(:average, held, fresh().ends[held], gravity).tip()]
+  for strand, y in heights {
+    if unreached != strand { points.push(on_lane(strand, y)) }
+  }
+
+  ends = traced(fresh(), points).ends
+  if unreached is none {
+    expect ends == traced(fresh(), points, grip: no_dot).ends
+  } else {
+    for strand in 0..strand_count {
+      expect strand == held or ends[strand] == fresh().ends[strand]
+    }
   }
 }
 
