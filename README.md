@@ -62,7 +62,7 @@ On any return, a cut that was on show plays again.
 | Lifting or dropping never changes a strand's length. | A strand is a chain of links. With either hold, at any lift or in mid-swing, they add up to its length. | That the links join up, and stay out of the skull. |
 | Every target shape comes from a cut that the controls allow. | A target is what its cut leaves of uncut hair. Some lift that its hold allows leaves it exactly, and passes. | That the sliders reach every cut, and that a sketch can be set to every target. |
 | Any cut that lands close enough passes. | An answer passes exactly when every strand is within 1.5 cm of the target, or 2 cm for a sketch. The figures by strand are all within that limit exactly when it passes. | Each figure's size, and whether it says long or short. |
-| A line drawn through the true ends passes. | Only that a sketch is never longer than the uncut hair, and that its guide can't be moved. | That it passes from either end, on the drill's cuts, if it begins clear of the dots. One that begins near a dot can miss, mostly with a finger (REVIEWS.md). |
+| A line drawn through the true ends passes. | Only that a sketch is never longer than the uncut hair, and that its guide can't be moved. | That it passes from either end, on the drill's cuts, even if it begins on a dot. |
 | A miss is put down to a slip that fits it. | A miss gets a slip exactly when one that the drill tries accounts for half of the error, and the one that's named does. A Parallel miss is never put down to the hold, nor a Traveling one to the line. | The shape that each slip would leave. Which is named when several fit, though their ranking is proved. |
 | A mistake about the lift, the line, the head or the hold brings a pair of exercises that change only that. | Such a miss earns a pair, and nothing else does. The two differ in that factor alone, and keep the rest of the missed head and cut. The first is never the missed cut on the same head, and the second comes right after it. A pair on the hold is Parallel and then Traveling. | That the two differ enough to matter. Copying the first never passes the second on the lift or the line, but can on the head or the hold (see Limits). |
 | A pair isn't lost. | It waits until it's shown, or until a later miss on the same factor takes its place. No answer moves it back, and the one at the front follows each fresh exercise. | That a mistake brings a pair on its factor within twelve exercises, whatever else is missed. |
@@ -115,6 +115,8 @@ fails, the drill starts afresh.
   one.
 - **A drawn line** marks each strand where it crosses. If it runs along a strand, the point furthest
   from the root counts, and if it leaves and comes back, the later crossing does.
+- **A stroke that begins on a dot** moves only that dot, until it has reached all seven strands. From
+  then on it's a line. It reaches a strand by coming within 7 mm, and nearer than to any other.
 - **An angle** belongs to one hold. Parallel has five, and Traveling has 45° (lifts to 65°), 90° (70°
   to 110°) and 135° (from 115°). Each is judged by its last four tries, leaving out misses on the
   line, the head or the hold. A miss that nothing explains counts against it. It's misjudged if half

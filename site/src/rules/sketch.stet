@@ -15,16 +15,14 @@ const on_strand = 1.0
 // No cut leaves a strand shorter than this.
 pub const shortest_end = 5
 
-// A press on a strand's end drags just that end. A press anywhere else draws, and marks each strand
-// where the pencil came nearest to it.
-type Gesture = dragging(Strand) | drawing(marks: [Mark; strand_count])
-
-// `distance` is how near the pencil was when it marked a strand. `is_following` says that it has
+// Where the pencil came nearest to a strand, and how near that was. `is_following` says that it has
 // been right on the strand, and hasn't gone out of reach of it since.
-data Mark { distance: F64 = pencil_reach, is_following: Bool = false }
+data Mark { length: Length, distance: F64, is_following: Bool }
 
-// `before` has the ends as they were when the gesture began.
-data Stroke { gesture: Gesture, before: Ends, trace: List<Point> }
+// A stroke is a line, which moves each end to its mark. But one that begins on a dot drags just
+// that `held` end, until it has reached every strand. `before` has the ends as they were when it
+// began.
+data Stroke { held: Strand?, marks: [Mark?; strand_count], before: Ends, trace: List<Point> }
 
 // `longest` is the uncut hair. A sketch is held to it, since no cut could leave more.
 pub type Sketch {
@@ -71,13 +69,8 @@ pub fn Sketch.set_end(edit self, strand: Strand, length: Int) {
 pub fn Sketch.press(edit self, at: Point, grip: F64) {
   claim @ends[guide] == old @ends[guide]
 
-  gesture: Gesture = if @end_near(at, grip) is some(strand) {
-    :dragging(strand)
-  } else {
-    :drawing([Mark {}; strand_count])
-  }
-
-  @stroke = Stroke { gesture, before: @ends, trace: [at] }
+  held = @end_near(at, grip)
+  @stroke = Stroke { held, marks: [none; strand_count], before: @ends, trace: [at] }
   @drag(at)
 }
 
@@ -85,12 +78,18 @@ pub fn Sketch.drag(edit self, to: Point) {
   claim @ends[guide] == old @ends[guide]
 
   var stroke = @stroke.take() else return
-  match edit stroke.gesture {
-    :dragging(strand) => @set_end(strand, spot_on(@lane(strand), strand, to).length)
-    :drawing(marks) => @draw(stroke.trace.last() else to, to, edit marks)
+  @draw(stroke.trace.last() else to, to, edit stroke.marks)
+  stroke.trace.push(to)
+  if stroke.marks.all(mark => mark is not none) { stroke.held = none }
+
+  if stroke.held is some(strand) {
+    @set_end(strand, spot_on(@lane(strand), strand, to).length)
+  } else {
+    for strand in 0..strand_count {
+      if stroke.marks[strand] is some(mark) { @set_end(strand, mark.length) }
+    }
   }
 
-  stroke.trace.push(to)
   @stroke = stroke
 }
 
@@ -109,7 +108,7 @@ pub fn Sketch.interrupt(edit self) {
 
 // The line that the pencil is drawing now, if it's drawing.
 pub fn Sketch.trace(self) -> List<Point> {
-  if @stroke is some(stroke) and stroke.gesture is :drawing(_) { stroke.trace } else { [] }
+  if @stroke is some(stroke) and stroke.held is none { stroke.trace } else { [] }
 }
 
 fn Sketch.end_near(self, at: Point, grip: F64) -> Strand? {
@@ -122,25 +121,30 @@ fn Sketch.end_near(self, at: Point, grip: F64) -> Strand? {
 }
 
 // A fast pointer is only heard from now and then, so this visits every millimeter between reports.
-fn Sketch.draw(edit self, from: Point, to: Point, edit marks: [Mark; strand_count]) {
+fn Sketch.draw(self, from: Point, to: Point, edit marks: [Mark?; strand_count]) {
   lanes = List.filled_by(strand_count, strand => @lane(strand))
   steps = (to - from).length().ceil().to_int_clamped(1, 1000)
   for step in 1..=steps {
     at = from.mix(to, F64(step) / F64(steps))
     spots = List.filled_by(strand_count, strand => spot_on(lanes[strand], strand, at))
     for strand, other in spots {
-      if other.distance > pencil_reach { marks[strand].is_following = false }
+      if other.distance > pencil_reach and edit marks[strand] is some(mark) {
+        mark.is_following = false
+      }
     }
 
     spot = spots.min_by(it => it.distance) else panic("a section has strands")
-    mark = marks[spot.strand]
-    if spot.distance > max(mark.distance, on_strand) { continue }
+    last = marks[spot.strand]
+    if spot.distance > max(last?.distance else pencil_reach, on_strand) { continue }
 
     // The outline of a steep cut runs along a strand, and the hair ends where they part, which is
     // the point that's furthest from the root.
-    if mark.is_following and spot.length < @ends[spot.strand] { continue }
-    marks[spot.strand] = Mark { distance: spot.distance, is_following: spot.distance <= on_strand }
-    @set_end(spot.strand, spot.length)
+    if last is some(mark) and mark.is_following and spot.length < mark.length { continue }
+    marks[spot.strand] = Mark {
+      length: spot.length,
+      distance: spot.distance,
+      is_following: spot.distance <= on_strand,
+    }
   }
 }
 

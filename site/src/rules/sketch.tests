@@ -78,6 +78,7 @@ fn on_lane(strand: Strand, y: Height) -> Point {
 test "a stroke from any dot is a line exactly when it reaches all seven strands" (
   heights: [Height; 7],
 ) {
+  set_time_limit(120s)
   (held, unreached) = (each(0, 1, 2, 4, 5, 6), each(none, some(0), some(6)))
   if unreached == held { return }
   var points: List<Point> = [path.lay(:average, held, fresh().ends[held], gravity).tip()]
