@@ -15,8 +15,8 @@ fn traced(sketch: Sketch, points: [Point], grip: F64 = 6.0) -> Sketch {
   drawn
 }
 
-fn height_of_end(sketch: Sketch, strand: Strand) -> F64 {
-  path.lay(sketch.head, strand, sketch.ends[strand], gravity).tip().y
+fn dot_of(sketch: Sketch, strand: Strand) -> Point {
+  path.lay(sketch.head, strand, sketch.ends[strand], gravity).tip()
 }
 
 expect fresh().ends == [260, 219, 183, 150, 120, 92, 69]
@@ -24,15 +24,19 @@ expect fresh().ends == [260, 219, 183, 150, 120, 92, 69]
 test "one quick stroke marks every strand that it crosses, apart from the guide" {
   sketch = traced(fresh(), [point(20.0, 200.0), point(200.0, 200.0)])
   for strand in 0..strand_count {
-    expect height_of_end(sketch, strand).is_near(if strand == guide { 142.0 } else { 200.0 }, 1.0)
+    expect dot_of(sketch, strand).y.is_near(if strand == guide { 142.0 } else { 200.0 }, 1.0)
   }
+}
+
+fn true_ends(exercise: Exercise, is_upward: Bool) -> List<Point> {
+  target = exercise.target()
+  tips = List.filled_by(strand_count, strand => target.path(strand, gravity).tip())
+  if is_upward { tips.reversed() } else { tips }
 }
 
 // Draws one line through the target's own ends, starting `run_up` millimeters outside them.
 fn outline_of(exercise: Exercise, is_upward: Bool, run_up: F64 = 15.0, grip: F64 = 6.0) -> Ends {
-  target = exercise.target()
-  var tips = List.filled_by(strand_count, strand => target.path(strand, gravity).tip())
-  if is_upward { tips.reverse() }
+  tips = true_ends(exercise, is_upward)
   start = tips[0] + point(if is_upward { -run_up } else { run_up }, 0.0)
   traced(Sketch(exercise), [start] + tips, grip: grip).ends
 }
@@ -68,6 +72,15 @@ test "so it does if the line begins on a dot, at the first true end or outside i
   }
 }
 
+test "a line passes that begins on any of the sketch's dots, and goes on through the true ends" {
+  set_time_limit(120s)
+  (dot, is_upward) = (each(0..strand_count), each(false, true))
+  for set in drill_sketches(each(Head.flat, Head.average, Head.round)) {
+    drawn = traced(Sketch(set), [dot_of(Sketch(set), dot)] + true_ends(set, is_upward))
+    expect set.is_passed_by(:sketched(drawn.ends))
+  }
+}
+
 type Height = Int where 100 <= it <= 280
 
 // A point at this height on a strand of the average head, or on its way to the floor.
@@ -81,7 +94,7 @@ test "a stroke from any dot is a line exactly when it reaches all seven strands"
   set_time_limit(120s)
   (held, unreached) = (each(0, 1, 2, 4, 5, 6), each(none, some(0), some(6)))
   if unreached == held { return }
-  var points: List<Point> = [path.lay(:average, held, fresh().ends[held], gravity).tip()]
+  var points: List<Point> = [dot_of(fresh(), held)]
   for strand, y in heights {
     if unreached != strand { points.push(on_lane(strand, y)) }
   }

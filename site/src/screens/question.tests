@@ -10,8 +10,9 @@ with test_tabs
 
 const passed = "That's where it falls"
 
-// The first exercise's sketch, as it starts.
-const level = [260, 219, 183, 150, 120, 92, 69]
+// The first exercise's sketch as it starts, and its answer.
+const level: Ends = [260, 219, 183, 150, 120, 92, 69]
+const right_at_90: Ends = [185, 165, 154, 150, 152, 159, 174]
 
 fn open_phone() -> BrowserTab { open_touch_screen(390, 844) }
 
@@ -42,6 +43,14 @@ test "so does a mouse's" {
   cut = Cut { lift: 30, tilt: 30, guide_cm: 13 }
   tab = open_at(Exercise { task: :sketch, head: :flat, cut })
   draw(tab, line_through(:flat, [226, 195, 163, 130, 97, 65, 39], :on_crown), false)
+  tab.click("Cut and drop")
+  expect heading(tab) == passed
+}
+
+test "so does one that first slides the crown's dot up to its true end" {
+  tab = open_tab("/")
+  dot = tips(:average, level, gravity)[0]
+  draw(tab, [dot] + line_through(:average, right_at_90, :on_crown), false)
   tab.click("Cut and drop")
   expect heading(tab) == passed
 }
