@@ -116,7 +116,8 @@ fails, the drill starts afresh.
 - **A drawn line** marks each strand where it crosses. If it runs along a strand, the point furthest
   from the root counts, and if it leaves and comes back, the later crossing does.
 - **A stroke that begins on a dot** moves only that dot, until it has reached all seven strands. From
-  then on it's a line. It reaches a strand by coming within 7 mm, and nearer than to any other.
+  then on it's a line. It reaches a strand by coming within 7 mm, and nearer than to any other. If
+  it first slid the dot along its own strand, that strand is marked where the stroke left it.
 - **An angle** belongs to one hold. Parallel has five, and Traveling has 45° (lifts to 65°), 90° (70°
   to 110°) and 135° (from 115°). Each is judged by its last four tries, leaving out misses on the
   line, the head or the hold. A miss that nothing explains counts against it. It's misjudged if half

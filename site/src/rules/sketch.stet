@@ -78,12 +78,10 @@ pub fn Sketch.drag(edit self, to: Point) {
   claim @ends[guide] == old @ends[guide]
 
   var stroke = @stroke.take() else return
-  @draw(stroke.trace.last() else to, to, edit stroke.marks)
-  stroke.trace.push(to)
-  if stroke.marks.all(mark => mark is not none) { stroke.held = none }
-
+  lanes = List.filled_by(strand_count, strand => @lane(strand))
+  stroke.draw(lanes, to)
   if stroke.held is some(strand) {
-    @set_end(strand, spot_on(@lane(strand), strand, to).length)
+    @set_end(strand, spot_on(lanes[strand], strand, to).length)
   } else {
     for strand in 0..strand_count {
       if stroke.marks[strand] is some(mark) { @set_end(strand, mark.length) }
@@ -121,32 +119,37 @@ fn Sketch.end_near(self, at: Point, grip: F64) -> Strand? {
 }
 
 // A fast pointer is only heard from now and then, so this visits every millimeter between reports.
-fn Sketch.draw(self, from: Point, to: Point, edit marks: [Mark?; strand_count]) {
-  lanes = List.filled_by(strand_count, strand => @lane(strand))
+fn Stroke.draw(edit self, lanes: [List<Point>], to: Point) {
+  from = @trace.last() else to
   steps = (to - from).length().ceil().to_int_clamped(1, 1000)
   for step in 1..=steps {
     at = from.mix(to, F64(step) / F64(steps))
     spots = List.filled_by(strand_count, strand => spot_on(lanes[strand], strand, at))
     for strand, other in spots {
-      if other.distance > pencil_reach and edit marks[strand] is some(mark) {
+      if other.distance > pencil_reach and edit @marks[strand] is some(mark) {
         mark.is_following = false
       }
     }
 
     spot = spots.min_by(it => it.distance) else panic("a section has strands")
-    last = marks[spot.strand]
+    last = @marks[spot.strand]
     if spot.distance > max(last?.distance else pencil_reach, on_strand) { continue }
 
     // The outline of a steep cut runs along a strand, and the hair ends where they part, which is
     // the point that's furthest from the root.
     if last is some(mark) and mark.is_following and spot.length < mark.length { continue }
-    marks[spot.strand] = Mark {
-      length: spot.length,
-      distance: spot.distance,
-      is_following: spot.distance <= on_strand,
-    }
+
+    // But a dot that's slid along its own strand, before any other is reached, goes where it's slid.
+    is_sliding = @held == spot.strand and @strands_reached() <= 1
+    is_following = spot.distance <= on_strand and not is_sliding
+    @marks[spot.strand] = Mark { length: spot.length, distance: spot.distance, is_following }
   }
+
+  @trace.push(to)
+  if @strands_reached() == strand_count { @held = none }
 }
+
+fn Stroke.strands_reached(self) -> Int { @marks.count(mark => mark is not none) }
 
 // The way that a strand would fall if it were as long as can be, so that a line that's drawn below
 // the uncut hair still counts.

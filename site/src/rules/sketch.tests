@@ -101,7 +101,9 @@ test "a stroke from any dot is a line exactly when it reaches all seven strands"
 
   ends = traced(fresh(), points).ends
   if unreached is none {
-    expect ends == traced(fresh(), points, grip: no_dot).ends
+    // The crown comes first, so a stroke from its dot slides that along its own strand.
+    from = if held == 0 { 1 } else { 0 }
+    expect ends[from..] == traced(fresh(), points, grip: no_dot).ends[from..]
   } else {
     for strand in 0..strand_count {
       expect strand == held or ends[strand] == fresh().ends[strand]
