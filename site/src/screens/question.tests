@@ -1,6 +1,8 @@
 import test_tabs { BrowserTab, css, open_tab }
 import ../picture/outline { tips }
-import ../reading { draw, heading, open_at, open_touch_screen, reopen_at, sketched_lengths }
+import ../reading {
+  draw, heading, open_at, open_touch_screen, place_ends, reopen_at, sketched_lengths,
+}
 import ../rules/hair { Ends }
 import ../rules/head { Head }
 import ../rules/path { gravity }
@@ -60,4 +62,41 @@ test "a dot that's dragged over the next two strands is still all that moves" {
   tab = if by_finger { open_phone() } else { open_tab("/") }
   draw(tab, [point(68.0, 142.0), point(96.0, 190.0), point(68.0, 230.0)], by_finger)
   expect sketched_lengths(tab) == level[..6] + [157]
+}
+
+test "on a phone, Undo brings back a finished sketch that a swipe has spoiled" {
+  tab = open_phone()
+  expect sketched_lengths(tab) == level and tab.is_disabled("Undo")
+  expect not tab.overflows_horizontally(css("html"))
+  place_ends(tab, right_at_90)
+  draw(tab, [point(127.5, 10.0), point(127.5, -200.0)], true)
+  expect sketched_lengths(tab)[0] < 120
+  tab.tap("Undo")
+  expect sketched_lengths(tab) == right_at_90
+  tab.tap("Cut and drop")
+  expect heading(tab) == passed
+
+  // The exercise in between is a choice of lift, and missing it brings a pair of those.
+  tab.click("Next exercise")
+  while heading(tab) != "Where will it fall?" { tab.click(css(".desk .primary")) }
+  expect tab.is_disabled("Undo")
+}
+
+test "Undo takes back Clear sketch and each slider's run, and outlasts a visit to Free cut" {
+  tab = open_tab("/")
+  tab.click("Place the ends with sliders")
+  for length in [250, 220, 200] { tab.type("Crown", "{length}") }
+  tab.type("Nape", "100")
+  draw(tab, [point(300.0, -200.0)], false)
+  for step in ["Clear sketch", "Free cut", "Drill", "Place the ends with sliders"] {
+    tab.click(step)
+  }
+
+  for (crown, nape) in [(200, 100), (200, 69), (260, 69)] {
+    tab.click("Undo")
+    expect sketched_lengths(tab) == [crown] + level[1..6] + [nape]
+    expect (tab.value("Crown"), tab.value("Nape")) == ("{crown}", "{nape}")
+  }
+
+  expect tab.is_disabled("Undo")
 }
