@@ -1,7 +1,8 @@
+import random { Rng }
 import test_tabs { BrowserTab, css, open_tab }
 import ../picture/outline { tips }
 import ../reading {
-  draw, heading, open_at, open_touch_screen, place_ends, reopen_at, sketched_lengths,
+  draw, heading, open_at, open_touch_screen, place_ends, points_of, reopen_at, sketched_lengths,
 }
 import ../rules/hair { Ends }
 import ../rules/head { Head }
@@ -96,6 +97,73 @@ test "Undo takes back Clear sketch and each slider's run, and outlasts a visit t
     tab.click("Undo")
     expect sketched_lengths(tab) == [crown] + level[1..6] + [nape]
     expect (tab.value("Crown"), tab.value("Nape")) == ("{crown}", "{nape}")
+  }
+
+  expect tab.is_disabled("Undo")
+}
+
+type Move =
+  | stroke
+  | drag_dot
+  | tap
+  | tap_away
+  | interrupted_stroke
+  | slide_crown
+  | slide_nape
+  | clear
+  | visit
+  | undo
+
+fn make(move: Move, tab: BrowserTab, edit rng: Rng) {
+  y = F64(rng.between(100, 260))
+  match move {
+    :stroke => draw(tab, [point(30.0, y), point(110.0, y)], false)
+    :drag_dot => draw(tab, [points_of(tab, ".sketch .hem")[5], point(83.0, y)], false)
+    :tap => draw(tab, [point(116.0, y)], false)
+    :tap_away => draw(tab, [point(300.0, y)], false)
+    :interrupted_stroke => {
+      tab.finger_down(css(".stage"), 30.0, y)
+      tab.finger_move(css(".stage"), 180.0, y)
+      tab.cancel_touch()
+    }
+
+    // With only two places each, a slider often comes back to where its run began.
+    :slide_crown => tab.type("Crown", "{[260, 200][rng.below(2)]}")
+    :slide_nape => tab.type("Nape", "{[69, 100][rng.below(2)]}")
+    :clear => if tab.is_enabled("Clear sketch") { tab.click("Clear sketch") }
+    :visit => for step in ["Progress", "Drill", "Place the ends with sliders"] { tab.click(step) }
+    :undo => if tab.is_enabled("Undo") { tab.click("Undo") }
+  }
+}
+
+test "whatever is done to a sketch, Undo goes back through each one that the page showed" {
+  set_time_limit(120s)
+  var rng = random.new(each(0..4))
+  tab = open_tab("/")
+  tab.click("Place the ends with sliders")
+
+  // The sketch after each step, and the slider that made the last one, if it's still running.
+  var shown: List<List<Int>> = [sketched_lengths(tab)], run: Move? = none
+  for _ in 0..40 {
+    move = Move.all[rng.below(Move.all.size)]
+    make(move, tab, edit rng)
+    now = sketched_lengths(tab)
+    if move == :undo {
+      shown.truncate(max(shown.size - 1, 1))
+      run = none
+    } else if now != shown.last() {
+      if run == move { _ = shown.pop() }
+      is_step = now != shown.last()
+      if is_step { shown.push(now) }
+      run = if is_step and move is :slide_crown | :slide_nape { move } else { none }
+    }
+
+    expect now == shown.last() and tab.is_disabled("Undo") == (shown.size == 1)
+  }
+
+  for earlier in reverse shown[..shown.size - 1] {
+    tab.click("Undo")
+    expect sketched_lengths(tab) == earlier
   }
 
   expect tab.is_disabled("Undo")
