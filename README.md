@@ -5,8 +5,9 @@ that section will hang once it's lifted, cut and let go. It learns which holding
 misjudge, and brings those back.
 
 - **Drill** has two kinds of exercise. Sketch where the ends will fall, by dragging the dots,
-  drawing across them or using the sliders. Or choose the lift that leaves a pictured shape. The cut
-  then plays out, and you can lift the cut hair again to see why it fell as it did.
+  drawing across them or using the sliders, and undo any step. Or choose the lift that leaves a
+  pictured shape. The cut then plays out, and you can lift the cut hair again to see why it fell as
+  it did.
 - **Free cut** gives you the hold, the lift, the cutting line, the length and the head, with nothing
   to get right. Cuts build on each other, and can be undone. A teacher can turn the shape into a
   question, and hand the page to an apprentice.
@@ -63,6 +64,7 @@ On any return, a cut that was on show plays again.
 | Every target shape comes from a cut that the controls allow. | A target is what its cut leaves of uncut hair. Some lift that its hold allows leaves it exactly, and passes. | That the sliders reach every cut, and that a sketch can be set to every target. |
 | Any cut that lands close enough passes. | An answer passes exactly when every strand is within 1.5 cm of the target, or 2 cm for a sketch. The figures by strand are all within that limit exactly when it passes. | Each figure's size, and whether it says long or short. |
 | A line drawn through the true ends passes. | Only that a sketch is never longer than the uncut hair, and that its guide can't be moved. | That it passes from either end, on the drill's cuts, even if it begins on a dot. |
+| Undo brings back the sketch exactly as it was. | A stroke, a run of one slider or Clear sketch adds one step if it changed an end, and none if it didn't. Undo restores all seven ends from before the last step, and keeps the earlier steps. | That each control makes its step, that a slider's run goes on and ends when it should, and how long the steps last. |
 | A miss is put down to a slip that fits it. | A miss gets a slip exactly when one that the drill tries accounts for half of the error, and the one that's named does. A Parallel miss is never put down to the hold, nor a Traveling one to the line. | The shape that each slip would leave. Which is named when several fit, though their ranking is proved. |
 | A mistake about the lift, the line, the head or the hold brings a pair of exercises that change only that. | Such a miss earns a pair, and nothing else does. The two differ in that factor alone, and keep the rest of the missed head and cut. The first is never the missed cut on the same head, and the second comes right after it. A pair on the hold is Parallel and then Traveling. | That the two differ enough to matter. Copying the first never passes the second on the lift or the line, but can on the head or the hold (see Limits). |
 | A pair isn't lost. | It waits until it's shown, or until a later miss on the same factor takes its place. No answer moves it back, and the one at the front follows each fresh exercise. | That a mistake brings a pair on its factor within twelve exercises, whatever else is missed. |
@@ -118,6 +120,10 @@ fails, the drill starts afresh.
 - **A stroke that begins on a dot** moves only that dot, until it has reached all seven strands. From
   then on it's a line. It reaches a strand by coming within 7 mm, and nearer than to any other. If
   it first slid the dot along its own strand, that strand is marked where the stroke left it.
+- **A step for Undo** is a stroke, a drag or a tap in the picture, a run of moves of one slider, or
+  Clear sketch. Something that changed no end isn't one, and nor is a run that ends where it began.
+  A run lasts until another step or an Undo. The steps last as long as the sketch does, and Free
+  cut's Undo is separate.
 - **An angle** belongs to one hold. Parallel has five, and Traveling has 45° (lifts to 65°), 90° (70°
   to 110°) and 135° (from 115°). Each is judged by its last four tries, leaving out misses on the
   line, the head or the hold. A miss that nothing explains counts against it. It's misjudged if half
@@ -144,6 +150,10 @@ fails, the drill starts afresh.
   a third of the misses that are purely of lift get another factor's pair, and don't count against
   the angle. On a square line that's held parallel, it's about one in forty. None was, on the
   drill's Traveling cuts.
+- **A line just beside a steep outline can miss,** since that outline runs along the strands. Two
+  millimeters to one side can mark a strand 5 cm from its end.
+- **A swipe on the picture doesn't scroll.** It can't be told from a stroke, so it draws, and Undo
+  takes it back.
 - **A sketch that tilts a square line** is mostly put down to the lift.
 - **A pair on the head keeps the missed cut,** even where the two heads hang alike. On nearly half of
   the drill's Parallel cuts, tracing the first half passes the second, though the lengths mostly
@@ -165,6 +175,7 @@ In site/src, rules/ has the geometry, the judging and the course, with no vars o
 draws the side view, screens/ has the three screens and Free cut's question, and saved.stet keeps the
 course.
 
-It uses Stet's look, tabs, dialog, icons, data table and undo. It leaves out the zoomable frame,
-since a drag on the picture has to sketch and not pan. It has no toasts or tooltips, since feedback
-should stay until it's been read, and no shortcuts, since each screen has only a few controls.
+It uses Stet's look, tabs, dialog, icons, data table and, in Free cut, undo. A sketch keeps its own
+steps in a plain list, which its claims can see into. The page leaves out the zoomable frame, since a drag
+on the picture has to sketch and not pan. It has no toasts or tooltips, since feedback should stay
+until it's been read, and no shortcuts, since each screen has only a few controls.

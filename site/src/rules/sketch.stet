@@ -1,4 +1,4 @@
-// An apprentice's guess at where each strand will end, and the gestures that change it.
+// An apprentice's guess at where each strand will end, the gestures that change it, and Undo.
 import ./cut { Cut }
 import ./exercise { Exercise }
 import ./hair { Ends }
@@ -24,33 +24,82 @@ data Mark { length: Length, distance: F64, is_following: Bool }
 // began.
 data Stroke { held: Strand?, marks: [Mark?; strand_count], before: Ends, trace: List<Point> }
 
-// `longest` is the uncut hair. A sketch is held to it, since no cut could leave more.
+// `longest` is the uncut hair, and `blank` is how the sketch starts. `steps` has the ends as they
+// were before each finished step, oldest first. `sliding` is the slider whose run is the last step,
+// while that can still go on.
 pub type Sketch {
   pub readonly head: Head,
   pub readonly longest: Ends,
   pub readonly ends: Ends,
+  blank: Ends,
+  steps: List<Ends> = [],
+  sliding: Strand? = none,
   stroke: Stroke? = none,
 }
   claim @longest == hair.uncut(@head).ends
-  claim every strand in 0..strand_count { @ends[strand] <= @longest[strand] }
-  claim if @stroke is some(stroke) {
-    stroke.before[guide] == @ends[guide]
-      and every strand in 0..strand_count { stroke.before[strand] <= @longest[strand] }
-  }
+  claim fits(@blank, @blank, @longest) and fits(@ends, @blank, @longest)
+  claim every before in @steps { fits(before, @blank, @longest) }
+  claim if @stroke is some(stroke) { fits(stroke.before, @blank, @longest) }
+  claim @sliding is none or not @steps.is_empty()
+
+// The guide is given, and no cut could leave more than the uncut hair.
+spec fn fits(ends: Ends, blank: Ends, longest: Ends) -> Bool {
+  ends[guide] == blank[guide] and every strand in 0..strand_count { ends[strand] <= longest[strand] }
+}
+
+// What Undo would go back through, oldest first. That includes a stroke that's under way.
+spec fn history(sketch: Sketch) -> [Ends] {
+  with_step(sketch.steps, sketch.stroke?.before else sketch.ends, sketch.ends)
+}
+
+// Something that changed no end isn't a step.
+spec fn with_step(steps: [Ends], before: Ends, after: Ends) -> [Ends] {
+  if after == before { steps } else { steps + [before] }
+}
 
 // A sketch starts as a level line through the end of the guide, which is given.
 pub fn Sketch.new(exercise: Exercise) -> Sketch {
-  Sketch {
-    head: exercise.head,
-    longest: hair.uncut(exercise.head).ends,
-    ends: hair.after_cut(exercise.head, Cut {
-      lift: 0,
-      guide_cm: exercise.cut.guide_cm,
-      hold: :parallel,
-    }).ends,
-  }
+  claim history(result).is_empty()
+
+  level = Cut { lift: 0, guide_cm: exercise.cut.guide_cm, hold: :parallel }
+  blank = hair.after_cut(exercise.head, level).ends
+  Sketch { head: exercise.head, longest: hair.uncut(exercise.head).ends, ends: blank, blank }
 }
 
+pub fn Sketch.is_blank(self) -> Bool { @ends == @blank }
+
+pub fn Sketch.can_undo(self) -> Bool {
+  claim if @stroke is none { result == not history(self).is_empty() }
+
+  not @steps.is_empty()
+}
+
+pub fn Sketch.undo(edit self) {
+  spec earlier = history(old self)
+  claim if earlier.is_empty() {
+    @ends == old @ends and history(self).is_empty()
+  } else {
+    history(self) + [@ends] == earlier
+  }
+
+  claim @sliding is none
+
+  @release()
+  @sliding = none
+  if @steps.pop() is some(before) { @ends = before }
+}
+
+pub fn Sketch.clear(edit self) {
+  claim @ends == old @blank
+  claim history(self) == with_step(history(old self), old @ends, @ends)
+
+  @release()
+  before = @ends
+  @ends = @blank
+  @record_step(before)
+}
+
+// One move of a strand's slider. A run of them is one step.
 pub fn Sketch.set_end(edit self, strand: Strand, length: Int) {
   claim @ends[guide] == old @ends[guide]
   claim strand == guide or @ends[strand] <= @longest[strand]
@@ -60,15 +109,32 @@ pub fn Sketch.set_end(edit self, strand: Strand, length: Int) {
 
   claim every other in 0..strand_count { other == strand or @ends[other] == old @ends[other] }
 
-  if strand != guide {
-    @ends[strand] = min(max(length, shortest_end), @longest[strand])
+  spec earlier = history(old self)
+  claim history(self) == if old @sliding == strand and earlier == old @steps {
+    with_step(earlier[..earlier.size - 1], earlier[earlier.size - 1], @ends)
+  } else {
+    with_step(earlier, old @ends, @ends)
   }
+
+  @release()
+  var before = @ends
+  if @sliding == strand {
+    @sliding = none
+    before = @steps.pop() else panic("a run is a step")
+  }
+
+  @move_end(strand, length)
+  @record_step(before)
+  if @ends != before { @sliding = strand }
 }
 
 // `grip` is how near a strand's end a press has to be to pick it up.
 pub fn Sketch.press(edit self, at: Point, grip: F64) {
   claim @ends[guide] == old @ends[guide]
+  claim history(self) == with_step(history(old self), old @ends, @ends)
+  claim @stroke?.before == old @ends
 
+  @release()
   held = @end_near(at, grip)
   @stroke = Stroke { held, marks: [none; strand_count], before: @ends, trace: [at] }
   @drag(at)
@@ -77,14 +143,18 @@ pub fn Sketch.press(edit self, at: Point, grip: F64) {
 pub fn Sketch.drag(edit self, to: Point) {
   claim @ends[guide] == old @ends[guide]
 
+  // However far a stroke goes, it's one step.
+  claim @steps == old @steps and @stroke?.before == (old @stroke)?.before
+  claim if old @stroke is none { @ends == old @ends }
+
   var stroke = @stroke.take() else return
   lanes = List.filled_by(strand_count, strand => @lane(strand))
   stroke.draw(lanes, to)
   if stroke.held is some(strand) {
-    @set_end(strand, spot_on(lanes[strand], strand, to).length)
+    @move_end(strand, spot_on(lanes[strand], strand, to).length)
   } else {
     for strand in 0..strand_count {
-      if stroke.marks[strand] is some(mark) { @set_end(strand, mark.length) }
+      if stroke.marks[strand] is some(mark) { @move_end(strand, mark.length) }
     }
   }
 
@@ -92,14 +162,15 @@ pub fn Sketch.drag(edit self, to: Point) {
 }
 
 pub fn Sketch.release(edit self) {
-  claim @ends == old @ends
+  claim @ends == old @ends and history(self) == history(old self) and @stroke is none
 
-  @stroke = none
+  if @stroke.take() is some(stroke) { @record_step(stroke.before) }
 }
 
 // Takes back a gesture that the apprentice didn't get to finish.
 pub fn Sketch.interrupt(edit self) {
   claim @ends[guide] == old @ends[guide]
+  claim history(self) == old @steps and @ends == ((old @stroke)?.before else old @ends)
 
   if @stroke.take() is some(stroke) { @ends = stroke.before }
 }
@@ -107,6 +178,20 @@ pub fn Sketch.interrupt(edit self) {
 // The line that the pencil is drawing now, if it's drawing.
 pub fn Sketch.trace(self) -> List<Point> {
   if @stroke is some(stroke) and stroke.held is none { stroke.trace } else { [] }
+}
+
+fn Sketch.move_end(edit self, strand: Strand, length: Int) {
+  if strand != guide {
+    @ends[strand] = min(max(length, shortest_end), @longest[strand])
+  }
+}
+
+fn Sketch.record_step(edit self, before: Ends) {
+  proved require fits(before, @blank, @longest)
+
+  if @ends == before { return }
+  @steps.push(before)
+  @sliding = none
 }
 
 fn Sketch.end_near(self, at: Point, grip: F64) -> Strand? {

@@ -164,3 +164,25 @@ test "an interrupted stroke leaves no marks, and later moves do nothing" {
   sketch.drag(point(20.0, 100.0))
   expect sketch == fresh()
 }
+
+test "Undo in the middle of a stroke takes back that stroke, and ends it" {
+  var sketch = fresh()
+  sketch.set_end(0, 200)
+  before = sketch.ends
+  sketch.press(point(20.0, 200.0), 6.0)
+  sketch.drag(point(200.0, 200.0))
+  sketch.undo()
+  sketch.drag(point(20.0, 100.0))
+  expect sketch.ends == before and sketch.can_undo()
+}
+
+test "no step is forgotten, however many there are" {
+  var sketch = fresh()
+  for step in 0..5000 { sketch.set_end(step % 2, 100 + step % 3) }
+  for _ in 0..5000 {
+    expect sketch.can_undo()
+    sketch.undo()
+  }
+
+  expect sketch == fresh()
+}

@@ -27,8 +27,6 @@ pub live current: Draft = match @edited {
   else => @blank
 }
 
-pub live is_blank = @current.answer() == @blank.answer()
-
 pub fn change(make_change: fn(edit Draft)) {
   var draft = @current
   make_change(edit draft)

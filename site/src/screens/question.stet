@@ -45,7 +45,20 @@ pub view SketchControls(on.submit) {
 
   <div class="row">
     <CutButton on.submit={on.submit()}/>
-    <button class="ghost" disabled={draft.is_blank} on.click={draft.clear()}>"Clear sketch"</button>
+    <button
+      class="ghost"
+      disabled={@sketch.is_blank()}
+      on.click={draft.change(it => it.sketch.clear())}
+    >
+      "Clear sketch"
+    </button>
+    <button
+      class="ghost"
+      disabled={not @sketch.can_undo()}
+      on.click={draft.change(it => it.sketch.undo())}
+    >
+      "Undo"
+    </button>
   </div>
   <details>
     <summary>"Place the ends with sliders"</summary>

@@ -77,7 +77,7 @@ test "on a phone, Undo brings back a finished sketch that a swipe has spoiled" {
   tab.tap("Cut and drop")
   expect heading(tab) == passed
 
-  // The exercise in between is a choice of lift, and missing it brings a pair of those.
+  // Some choices of lift come before the next sketch.
   tab.click("Next exercise")
   while heading(tab) != "Where will it fall?" { tab.click(css(".desk .primary")) }
   expect tab.is_disabled("Undo")
@@ -100,6 +100,17 @@ test "Undo takes back Clear sketch and each slider's run, and outlasts a visit t
   }
 
   expect tab.is_disabled("Undo")
+}
+
+test "Free cut's Undo is separate" {
+  tab = open_tab("/")
+  place_ends(tab, right_at_90)
+  tab.click("Free cut")
+  expect tab.is_disabled("Undo")
+  for step in ["Cut and drop", "Undo", "Cut and drop", "Drill", "Undo"] { tab.click(step) }
+  expect sketched_lengths(tab) == right_at_90[..6] + [69]
+  tab.click("Free cut")
+  expect tab.texts(css(".lengths b"))[0] == "18.5 cm" and tab.is_enabled("Undo")
 }
 
 type Move =
