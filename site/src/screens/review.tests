@@ -163,6 +163,31 @@ test "a pass is given the lesson of its own angle, or of its line if that's tilt
   expect says(tab, "{cut.lift}° is the very lift that made the picture. {lesson}")
 }
 
+test "the parallel 90° lesson says that the lengths differ, and why" {
+  exercise = Exercise { task: :sketch, head: :round, cut: Cut { lift: 75, guide_cm: 13 } }
+  tab = sketched(open_at(exercise), [204, 172, 146, 130, 126, 133, 148])
+  expect tab.texts(css(".brief h2 + p")) == [
+    "Every end of your sketch is exact. "
+      + "Near level, the lengths differ, because the head curves away from the straight line.",
+  ]
+}
+
+test "the traveling 90° lesson says so when the nape is too short to be cut" {
+  (lift, guide_cm, of_nape) =
+    each((110, 20, " At 110°, the nape is too short to be cut."), (90, 15, ""))
+  tab = open_tab("/")
+  for step in ["Free cut", "Traveling"] { tab.click(step) }
+  tab.type("Guide length", "{guide_cm}")
+  tab.type("Lift", "{lift}")
+  for step in ["Cut and drop", "Ask for this shape"] { tab.click(step) }
+  tab.type("Lift", "{lift}")
+  tab.click("Cut and drop")
+  expect tab.texts(css(".brief h2 + p")) == [
+    "{lift}° is the very lift that made the picture. "
+      + "Near square to the scalp, each strand is cut to about its neighbor's length.{of_nape}",
+  ]
+}
+
 test "a strand that's exactly 2 cm out isn't marked, and one that's 2.1 cm out is" {
   tab = sketched(open_tab("/"), [205, 144] + right_at_90[2..])
   wait(3s)
