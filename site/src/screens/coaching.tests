@@ -156,22 +156,42 @@ test "each traveling angle's lesson is true of every cut that the drill sets at 
   }
 }
 
+// Each thing that a lesson might say of the lengths, and whether it's so of this cut.
+fn statements(exercise: Exercise, said: Str) -> List<(Text, Bool)> {
+  ends = exercise.target().ends
+  leads = List.filled_by(6, upper => ends[upper] - ends[upper + 1])
+  range = ends.sorted()[6] - ends.sorted()[0]
+  are_cut = if said.contains(short_nape) { leads[..5] } else { leads[..] }
+  [
+    ("similar lengths", range <= 20),
+    ("the lengths differ", range > 10),
+    ("about its neighbor's length", are_cut.all(lead => lead.abs() <= 15)),
+    ("longer than the one below", leads.all(lead => lead > 0)),
+    ("upper strands are cut shortest", ends[..3].min() == ends.min()),
+    ("crown is cut shortest", ends.min() == ends[0]),
+    ("nape doesn't reach", is_nape_whole(exercise)),
+    (short_nape, is_nape_whole(exercise)),
+  ]
+}
+
+const short_nape = "the nape is too short to be cut"
+
+fn is_nape_whole(exercise: Exercise) -> Bool {
+  exercise.target().ends[6] == uncut(exercise.head).ends[6]
+}
+
 // Free cut can ask for the lifts at an angle's edges, and for guides that the drill never sets.
 test "what a lesson says of the lengths is true of every square cut that can be asked for" {
   set_time_limit(120s)
   head = each(Head.flat, Head.average, Head.round)
   for exercise in sketches_on(head, each(12..=20)).filter(it => it.cut.tilt == 0) {
-    ends = exercise.target().ends
-    leads = List.filled_by(6, upper => ends[upper] - ends[upper + 1])
+    said = explanation(record.judge(exercise, :sketched(exercise.target().ends)))
+    made = statements(exercise, said).filter(it => said.contains(it.0))
+    expect made.filter(it => not it.1) == []
 
-    // The nape is 19.7 cm uncut, so with a 20 cm guide the scissors may not reach it.
-    is_nape_whole = ends[6] == uncut(head).ends[6]
-    expect match band_of(exercise.cut) {
-      :high | :toward_crown => ends[..3].min() == ends.min()
-      :up => ends.min() == ends[0] and is_nape_whole
-      :toward_nape => leads.all(lead => lead > 0)
-      :uniform => leads[..(if is_nape_whole { 5 } else { 6 })].all(lead => lead.abs() <= 15)
-      :down | :low | :level => true
-    }
+    // The two lowest lessons say nothing of lengths. No other may be reworded out of this test.
+    band = band_of(exercise.cut)
+    expect made.is_empty() == (band is :down | :low)
+    if band.middle == 90 { expect said.contains(short_nape) == is_nape_whole(exercise) }
   }
 }
