@@ -134,6 +134,8 @@ fails, the drill starts afresh.
   those.
 - **Tilted lines** come in after three passes, the flat and round heads after six, and the Traveling
   angles after nine. A pair on the head can bring the other heads sooner.
+- **A pass gets a lesson,** on its angle, or on its line if that's tilted. For a chosen lift, it's
+  about the picture's cut. The two 90° lessons say so where that cut leaves the nape as it was.
 - **The Lift box** shows both the lift that was chosen and the picture's, once they're known to
   differ.
 - **The scissors** keep clear of the head. On a Parallel cut they run from the crown to the nape, or
@@ -162,9 +164,6 @@ fails, the drill starts afresh.
   pair on the hold passes the second. On the other heads it never does.
 - **A traveling guide leaves much the same lengths on every head,** so a Traveling pair on the head
   differs mainly in how they hang.
-- **An angle's lesson is about the strands that are cut.** Asked from Free cut, Traveling at 105° or
-  110° with a 20 cm guide is said to cut each strand to about its neighbor's length. The nape is too
-  short to reach there, and stays about 2 cm shorter.
 - **Only the course is kept.** A reload loses an answer that hasn't been handed in, and the free cut
   with its question. A browser that's killed can lose the last minute's answers, and a save that
   can't be read starts the drill afresh without a word.

@@ -2,10 +2,12 @@
 import ../rules/cut { Cut, Hold, Lift }
 import ../rules/diagnosis { Misreading }
 import ../rules/exercise { Answer, Exercise, widest_gap }
-import ../rules/hair { Hair, after_cut }
+import ../rules/hair { Hair, after_cut, uncut }
 import ../rules/head { Head, strand_count }
 import ../rules/record { Attempt, Verdict, band_of }
 import ./words { centimeters }
+
+const nape = strand_count - 1
 
 pub table headline(verdict: Verdict) -> Str {
   :passed                  => "That's where it falls"
@@ -40,7 +42,15 @@ table how_to_measure(hold: Hold) -> Str {
 // Each angle's lesson is about a square line.
 fn takeaway(exercise: Exercise) -> Text {
   cut = exercise.cut
-  if cut.tilt == 0 { words.lesson(band_of(cut)) } else { tilt_effect(exercise.head, cut) }
+  if cut.tilt != 0 { return tilt_effect(exercise.head, cut) }
+
+  // The 90° lessons are about every strand, so a nape that's left as it was is an exception.
+  band = band_of(cut)
+  if band.middle == 90 and exercise.target().ends[nape] == uncut(exercise.head).ends[nape] {
+    "{words.lesson(band)} At {cut.lift}°, the nape is too short to be cut."
+  } else {
+    words.lesson(band)
+  }
 }
 
 fn pass_summary(attempt: Attempt) -> Text {
@@ -110,7 +120,6 @@ fn hold_effect(head: Head, cut: Cut) -> Text {
 }
 
 fn change(from: Hair, to: Hair) -> Text {
-  nape = strand_count - 1
   "the crown {compared(from.ends[0], to.ends[0])} "
     + "and the nape {compared(from.ends[nape], to.ends[nape])}"
 }

@@ -74,7 +74,7 @@ pub fn angle_name(band: Band) -> Text { "{hold_name(band.hold)} {band.middle}°"
 pub table lesson(band: Band) -> Str {
   :down         => "With little or no lift, the hair stays about where it was cut."
   :low          => "A low lift stacks the ends close together, which builds weight."
-  :level        => "Near level, the strands are cut to similar lengths, so each ends above the next."
+  :level        => "Near level, the lengths differ, because the head curves away from the straight line."
   :high         => "Above level, the upper strands are cut shortest, which takes the weight out."
   :up           => "Overhead, the crown is cut shortest, and the nape doesn't reach the line at all."
   :toward_nape  => "Leaning toward the nape, each strand is cut longer than the one below it."
