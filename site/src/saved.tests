@@ -2,7 +2,9 @@ import json
 import test_tabs { BrowserTab, css, open_tab }
 import ./reading { drawn_lengths, heading, place_ends }
 import ./rules/cut { Cut }
+import ./rules/exercise { Exercise }
 import ./rules/hair
+import ./rules/record
 
 with test_tabs
 
@@ -127,4 +129,27 @@ test "a course that was saved before there were holds opens with nothing lost, a
   tab.click("Cut and drop")
   tab.click("Practice the lift")
   expect stored(tab).step.exercise().cut == Cut { lift: 120, guide_cm: 14 }
+}
+
+fn picture_at(lift: cut.Lift) -> Exercise {
+  Exercise { task: :choose_lift, head: :average, cut: Cut { lift } }
+}
+
+test "a pair that's already saved keeps its order, even if copying passes its first half" {
+  tab = open_tab("/")
+  (missed, first, second) = (picture_at(165), picture_at(180), picture_at(120))
+  tab.store(
+    :local,
+    "course",
+    json.fill(
+      `{"step": {"single": ?}, "attempt": ?, "owed": [{"factor": "lift", "first": ?, "second": ?}]}`,
+      missed,
+      record.judge(missed, :lifted(135)),
+      first,
+      second,
+    ),
+  )
+  tab.reload()
+  tab.click("Practice the lift")
+  expect stored(tab).step.exercise() == first
 }

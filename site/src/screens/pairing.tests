@@ -145,3 +145,40 @@ test "90° for a traveling 135° shows both lifts, and brings traveling 75° and
     expect facts(tab) == ["{lift}°", "Traveling", "Square", "Average", "15 cm"]
   }
 }
+
+test "after a 165° picture, the pair opens where 165° misses, and 180° comes second" {
+  tab = open_at(Exercise { task: :choose_lift, head: :average, cut: Cut { lift: 165 } })
+  tab.type("Lift", "135")
+  tab.click("Cut and drop")
+  for (button, lift, verdict) in [
+    ("Practice the lift", 120, "Look again at the lift"),
+    ("Second of the pair", 180, "That's where it falls"),
+  ] {
+    tab.click(button)
+    tab.type("Lift", "165")
+    tab.click("Cut and drop")
+    expect facts(tab)[0] == "Yours 165°, picture's {lift}°" and heading(tab) == verdict
+  }
+}
+
+test "after 45° for a 90° picture, the pair is 135° and then 75°" {
+  tab = open_at(Exercise { task: :choose_lift, head: :average, cut: Cut { lift: 90 } })
+  tab.type("Lift", "45")
+  tab.click("Cut and drop")
+  for (button, lift) in [("Practice the lift", 135), ("Second of the pair", 75)] {
+    tab.click(button)
+    tab.type("Lift", "{lift}")
+    tab.click("Cut and drop")
+    expect facts(tab)[0] == "{lift}°"
+  }
+}
+
+test "after a sketch of traveling 120°, the pair is traveling 75° and then 135°" {
+  tab = open_at(traveling_at(:sketch, 120))
+  hand_in(tab, [150; 7])
+  tab.click("Practice the lift")
+  expect facts(tab)[..2] == ["75°", "Traveling"]
+  pass(tab)
+  tab.click("Second of the pair")
+  expect facts(tab)[..2] == ["135°", "Traveling"]
+}
