@@ -25,6 +25,17 @@ pub fn Exercise.target(self) -> Hair {
   hair.after_cut(@head, @cut)
 }
 
+// The right answer, which the result shows.
+pub fn Exercise.solution(self) -> Answer {
+  claim (result is :sketched(_)) == (@task == :sketch)
+  claim @offsets(result).all(offset => offset == 0) and @cut_made(result) == @cut
+
+  match @task {
+    :sketch => :sketched(@target().ends)
+    :choose_lift => :lifted(@cut.lift)
+  }
+}
+
 // The cut that's made once the answer is in. The lift is all that an apprentice chooses.
 pub fn Exercise.cut_made(self, answer: Answer) -> Cut {
   match answer {

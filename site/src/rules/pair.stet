@@ -35,11 +35,16 @@ pub fn after_miss(missed: Exercise, factor: Factor) -> Pair {
   claim agree_apart_from(factor, missed, result.second)
   claim result.first.task == (if factor == :lift { missed.task } else { :sketch })
 
-  // The first half can't be answered by copying the result that was just shown.
+  // The first half is never the cut that was just shown.
   claim result.first.head != missed.head or result.first.cut != missed.cut
 
+  // Nor can a pair on the lift be begun by copying that answer, unless it would pass both halves.
   spec one = result.first
   spec other = result.second
+  claim if factor == :lift and one.is_passed_by(missed.solution()) {
+    other.is_passed_by(missed.solution())
+  }
+
   claim match factor {
     :lift => (one.cut.lift - other.cut.lift).abs() == 60
       and min(one.cut.lift, other.cut.lift) <= missed.cut.lift <= max(one.cut.lift, other.cut.lift)

@@ -44,7 +44,8 @@ pub type Sketch {
 
 // The guide is given, and no cut could leave more than the uncut hair.
 spec fn fits(ends: Ends, blank: Ends, longest: Ends) -> Bool {
-  ends[guide] == blank[guide] and every strand in 0..strand_count { ends[strand] <= longest[strand] }
+  ends[guide] == blank[guide]
+    and every strand in 0..strand_count { ends[strand] <= longest[strand] }
 }
 
 // What Undo would go back through, oldest first. That includes a stroke that's under way.
@@ -110,11 +111,12 @@ pub fn Sketch.set_end(edit self, strand: Strand, length: Int) {
   claim every other in 0..strand_count { other == strand or @ends[other] == old @ends[other] }
 
   spec earlier = history(old self)
-  claim history(self) == if old @sliding == strand and earlier == old @steps {
-    with_step(earlier[..earlier.size - 1], earlier[earlier.size - 1], @ends)
-  } else {
-    with_step(earlier, old @ends, @ends)
-  }
+  claim history(self)
+    == if old @sliding == strand and earlier == old @steps {
+      with_step(earlier[..earlier.size - 1], earlier[earlier.size - 1], @ends)
+    } else {
+      with_step(earlier, old @ends, @ends)
+    }
 
   @release()
   var before = @ends
@@ -224,7 +226,8 @@ fn Stroke.draw(edit self, lanes: [List<Point>], to: Point) {
     // the point that's furthest from the root.
     if last is some(mark) and mark.is_following and spot.length < mark.length { continue }
 
-    // But a dot that's slid along its own strand, before any other is reached, goes where it's slid.
+    // But a dot that's slid along its own strand, before any other is reached, goes where it's
+    // slid.
     is_sliding = @held == spot.strand and @strands_reached() <= 1
     is_following = spot.distance <= on_strand and not is_sliding
     @marks[spot.strand] = Mark { length: spot.length, distance: spot.distance, is_following }
