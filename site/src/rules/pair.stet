@@ -45,6 +45,11 @@ pub fn after_miss(missed: Exercise, factor: Factor) -> Pair {
     other.is_passed_by(missed.solution())
   }
 
+  // Those are the only reasons for the lower lift to come first.
+  claim if factor == :lift and one.cut.lift < other.cut.lift and other != missed {
+    other.is_passed_by(missed.solution()) and not one.is_passed_by(missed.solution())
+  }
+
   claim match factor {
     :lift => (one.cut.lift - other.cut.lift).abs() == 60
       and min(one.cut.lift, other.cut.lift) <= missed.cut.lift <= max(one.cut.lift, other.cut.lift)
@@ -66,8 +71,12 @@ pub fn after_miss(missed: Exercise, factor: Factor) -> Pair {
     :hold => (Exercise { ..sketch, cut: Cut { ..missed.cut, hold: :parallel } }, sketch)
   }
 
-  // The cut that was missed has only just been shown, so it never comes first.
-  if first.head == missed.head and first.cut == missed.cut {
+  // The cut that was missed has only just been shown, so it never comes first. Nor does a lift that
+  // its answer would pass, unless it would pass the other too.
+  shown = missed.solution()
+  is_repeat = first.head == missed.head and first.cut == missed.cut
+  if is_repeat
+      or (factor == :lift and first.is_passed_by(shown) and not second.is_passed_by(shown)) {
     return Pair { factor, first: second, second: first }
   }
 
