@@ -68,6 +68,19 @@ pub fn open_touch_screen(width: Int, height: Int) -> BrowserTab {
   tab
 }
 
+// Touches a point of the window, whatever is there.
+pub fn tap_at(tab: BrowserTab, at: Point) {
+  page = tab.bounding_box(css("html"))
+  tab.finger_down(css("html"), at.x - page.x, at.y - page.y)
+  tab.finger_up()
+}
+
+// A point in the window, this far along the middle of an element.
+pub fn along(tab: BrowserTab, target: Str, share: F64) -> Point {
+  box = tab.bounding_box(target)
+  point(box.x + box.width * share, box.y + box.height / 2.0)
+}
+
 // One stroke in the picture, through points that are in the picture's millimeters.
 pub fn draw(tab: BrowserTab, points: [Point], by_finger: Bool) {
   stage = css(".stage")

@@ -1,10 +1,14 @@
 import test_tabs { BrowserTab, css, open_tab, wait }
 import ../picture/outline { tips }
-import ../reading { drawn_lengths, drawn_tip, heading, open_at, place_ends, points_of, range_of }
+import ../reading {
+  along, drawn_lengths, drawn_tip, heading, open_at, open_touch_screen, place_ends, points_of,
+  range_of, tap_at,
+}
 import ../rules/cut { Cut }
 import ../rules/hair { Ends }
 import ../rules/head { Head }
 import ../rules/path { gravity }
+import ../rules/plane { point }
 
 with test_tabs
 
@@ -237,6 +241,27 @@ test "a double click neither moves a control nor skips the result" {
 
   tab.double_click(back_label)
   expect tab.texts(css(".slider b")) == readings and tab.is_visible("Lift it again")
+}
+
+test "a double tap on Back changes nothing, and a tap a second later does" {
+  set_time_limit(120s)
+  (width, height) = each((1024, 768), (1180, 820))
+  tab = open_touch_screen(width, height)
+  tab.set_frame_rate(10)
+  tab.click("Free cut")
+  cut_at(tab, 90)
+  tab.click(ask_label)
+  if each(false, true) { tab.click("Cut and drop") }
+  wait(1s)
+  at = along(tab, back_label, 0.5)
+  tap_at(tab, at)
+  wait(150ms)
+  tap_at(tab, at)
+  expect tab.texts(css(".slider b")) == ["90°", "Square", "15 cm"]
+  expect tab.name_of(css(".stage")) == "The section, cut and dropped"
+  wait(1s)
+  tap_at(tab, point(at.x, along(tab, "Guide length", 0.5).y))
+  expect tab.value("Guide length") != "15"
 }
 
 test "a slider still takes clicks that begin on it" {
