@@ -1,5 +1,7 @@
 import test_tabs { BrowserTab, css, open_tab, wait }
-import ./reading { heading, open_at, open_touch_screen, points_of, traveling_at }
+import ./reading {
+  heading, middle_of, open_at, open_touch_screen, points_of, press_at, traveling_at,
+}
 import ./rules/exercise { Task }
 
 with test_tabs
@@ -51,6 +53,34 @@ test "a stroke that's left behind on another screen leaves no pencil line" {
   tab.pointer_up()
   tab.click("Drill")
   expect tab.attribute(css(".trace"), "points") == ""
+}
+
+// Presses a button twice, and expects the second press to change nothing.
+fn press_twice(tab: BrowserTab, button: Str, by_finger: Bool) {
+  tab.focus(button)
+  at = middle_of(tab, button)
+  press_at(tab, at, by_finger)
+  after_one = tab.screen()
+  wait(150ms)
+  press_at(tab, at, by_finger)
+  expect (button, tab.screen()) == (button, after_one)
+  wait(1s)
+}
+
+// What comes under the second press depends on the window. It may be a slider, or the picture.
+test "a double press does no more than one, on any button that gives way to something else" {
+  set_time_limit(120s)
+  (width, height) = each((1024, 768), (390, 844), (360, 640))
+  by_finger = each(true, false)
+  tab = open_touch_screen(width, height)
+  tab.set_frame_rate(4)
+  for button in ["Cut and drop", "Practice the lift", "Cut and drop", "Second of the pair"] {
+    press_twice(tab, button, by_finger)
+  }
+
+  for step in ["Free cut", "Cut and drop"] { tab.click(step) }
+  (ask, back) = ("Ask for this shape", "Back to Free cut")
+  for button in [ask, back, ask, "Cut and drop", back] { press_twice(tab, button, by_finger) }
 }
 
 test "the primer is open for the first exercise only" {

@@ -68,30 +68,28 @@ pub fn open_touch_screen(width: Int, height: Int) -> BrowserTab {
   tab
 }
 
-// Touches a point of the window, whatever is there.
-pub fn tap_at(tab: BrowserTab, at: Point) {
+// Taps or clicks a point of the window, whatever is there.
+pub fn press_at(tab: BrowserTab, at: Point, by_finger: Bool) {
   page = tab.bounding_box(css("html"))
-  tab.finger_down(css("html"), at.x - page.x, at.y - page.y)
-  tab.finger_up()
+  draw(tab, [at - point(page.x, page.y)], by_finger, within: css("html"))
 }
 
-// A point in the window, this far along the middle of an element.
-pub fn along(tab: BrowserTab, target: Str, share: F64) -> Point {
+// Where in the window an element's middle is.
+pub fn middle_of(tab: BrowserTab, target: Str) -> Point {
   box = tab.bounding_box(target)
-  point(box.x + box.width * share, box.y + box.height / 2.0)
+  point(box.x + box.width / 2.0, box.y + box.height / 2.0)
 }
 
-// One stroke in the picture, through points that are in the picture's millimeters.
-pub fn draw(tab: BrowserTab, points: [Point], by_finger: Bool) {
-  stage = css(".stage")
+// One stroke. In the picture, its points are in millimeters.
+pub fn draw(tab: BrowserTab, points: [Point], by_finger: Bool, within: Str = css(".stage")) {
   if by_finger {
-    tab.finger_down(stage, points[0].x, points[0].y)
-    for at in points[1..] { tab.finger_move(stage, at.x, at.y) }
+    tab.finger_down(within, points[0].x, points[0].y)
+    for at in points[1..] { tab.finger_move(within, at.x, at.y) }
     tab.finger_up()
   } else {
-    tab.point_at(stage, points[0].x, points[0].y)
+    tab.point_at(within, points[0].x, points[0].y)
     tab.pointer_down()
-    for at in points[1..] { tab.point_at(stage, at.x, at.y) }
+    for at in points[1..] { tab.point_at(within, at.x, at.y) }
     tab.pointer_up()
   }
 }

@@ -1,8 +1,8 @@
 import test_tabs { BrowserTab, css, open_tab, wait }
 import ../picture/outline { tips }
 import ../reading {
-  along, drawn_lengths, drawn_tip, heading, open_at, open_touch_screen, place_ends, points_of,
-  range_of, tap_at,
+  drawn_lengths, drawn_tip, heading, middle_of, open_at, open_touch_screen, place_ends, points_of,
+  press_at, range_of,
 }
 import ../rules/cut { Cut }
 import ../rules/hair { Ends }
@@ -253,14 +253,14 @@ test "a double tap on Back changes nothing, and a tap a second later does" {
   tab.click(ask_label)
   if each(false, true) { tab.click("Cut and drop") }
   wait(1s)
-  at = along(tab, back_label, 0.5)
-  tap_at(tab, at)
+  at = middle_of(tab, back_label)
+  press_at(tab, at, true)
   wait(150ms)
-  tap_at(tab, at)
+  press_at(tab, at, true)
   expect tab.texts(css(".slider b")) == ["90°", "Square", "15 cm"]
   expect tab.name_of(css(".stage")) == "The section, cut and dropped"
   wait(1s)
-  tap_at(tab, point(at.x, along(tab, "Guide length", 0.5).y))
+  press_at(tab, point(at.x, middle_of(tab, "Guide length").y), true)
   expect tab.value("Guide length") != "15"
 }
 
