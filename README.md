@@ -139,6 +139,9 @@ fails, the drill starts afresh.
   angles after nine. A pair on the head can bring the other heads sooner.
 - **A pass gets a lesson,** on its angle, or on its line if that's tilted. For a chosen lift, it's
   about the picture's cut. The two 90° lessons say so where that cut leaves the nape as it was.
+- **A double tap or click** on a button that gives way to something else counts once. For half a
+  second, nothing takes a press within 40 pixels of the first. Presses elsewhere, and keys, still
+  count.
 - **The Lift box** shows both the lift that was chosen and the picture's, once they're known to
   differ.
 - **The scissors** keep clear of the head. On a Parallel cut they run from the crown to the nape, or

@@ -39,6 +39,17 @@ html, body { background: var(--paper) }
 h1 { margin: 0; font-size: 1.6rem; font-style: italic; font-weight: 600 }
 h2 { font-family: var(--font-heading); font-size: 1.75rem; line-height: 1.15 }
 
+/* It's wide enough for a second tap that's a fingertip away from the first. */
+.shield {
+  position: fixed;
+  z-index: 2;
+  width: 80px;
+  height: 80px;
+  translate: -50% -50%;
+  touch-action: none;
+  user-select: none;
+}
+
 /* A bench has the picture on one side, and its brief and controls on the other. */
 
 .bench {

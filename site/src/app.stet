@@ -5,6 +5,7 @@ import widgets/tabs
 import ./saved
 import ./screens/drill { Drill }
 import ./screens/progress { AngleStrip, Progress }
+import ./screens/shield { Shield }
 import ./screens/studio { Studio }
 
 // No handler starts the course over unless the apprentice has just said yes.
@@ -42,5 +43,6 @@ view Page() {
         }
       </tabs.Panel>
     </main>
+    <Shield/>
   </div>
 }

@@ -10,6 +10,7 @@ import ./legend { Legend }
 import ./primer { Primer }
 import ./question { LiftControls, LiftPicture }
 import ./review { Review }
+import ./shield
 import ./words
 
 pub var asked: Exercise? = none
@@ -70,7 +71,15 @@ pub view Aside(exercise: Exercise) {
           on.lift={@lift = value}
           on.submit={submit(exercise)}
         >
-          <button class="ghost" on.click={go_back()}>{back_label}</button>
+          <button
+            class="ghost"
+            on.click={
+              shield.raise(event)
+              go_back()
+            }
+          >
+            {back_label}
+          </button>
         </LiftControls>
         <Primer is_open={false}/>
       </div>

@@ -8,7 +8,7 @@ import ../rules/cut { Cut }
 import ../rules/hair { Ends }
 import ../rules/head { Head }
 import ../rules/path { gravity }
-import ../rules/plane { point }
+import ../rules/plane { Point, point }
 
 with test_tabs
 
@@ -243,24 +243,59 @@ test "a double click neither moves a control nor skips the result" {
   expect tab.texts(css(".slider b")) == readings and tab.is_visible("Lift it again")
 }
 
-test "a double tap on Back changes nothing, and a tap a second later does" {
-  set_time_limit(120s)
-  (width, height) = each((1024, 768), (1180, 820))
-  tab = open_touch_screen(width, height)
+// Asks for a cut at 90°, and returns where the Back button is.
+fn ask_for_90(tab: BrowserTab, is_answered: Bool) -> Point {
   tab.set_frame_rate(10)
   tab.click("Free cut")
   cut_at(tab, 90)
   tab.click(ask_label)
-  if each(false, true) { tab.click("Cut and drop") }
+  if is_answered { tab.click("Cut and drop") }
   wait(1s)
-  at = middle_of(tab, back_label)
+  middle_of(tab, back_label)
+}
+
+fn expect_as_cut(tab: BrowserTab) {
+  expect tab.texts(css(".slider b")) == ["90°", "Square", "15 cm"]
+  expect tab.name_of(css(".stage")) == "The section, cut and dropped"
+}
+
+test "a double tap on Back changes nothing, and a tap a second later does" {
+  set_time_limit(120s)
+  (width, height) = each((1024, 768), (1180, 820))
+  tab = open_touch_screen(width, height)
+  at = ask_for_90(tab, each(false, true))
   press_at(tab, at, true)
   wait(150ms)
   press_at(tab, at, true)
-  expect tab.texts(css(".slider b")) == ["90°", "Square", "15 cm"]
-  expect tab.name_of(css(".stage")) == "The section, cut and dropped"
+  expect_as_cut(tab)
+  expect tab.is_focused(ask_label)
   wait(1s)
   press_at(tab, point(at.x, middle_of(tab, "Guide length").y), true)
+  expect tab.value("Guide length") != "15"
+}
+
+test "nor does a second tap that's a little to one side, and is slow to lift" {
+  tab = open_touch_screen(1024, 768)
+  at = ask_for_90(tab, false)
+  press_at(tab, at, true)
+  wait(450ms)
+  tab.finger_down(css("html"), at.x + 25.0, at.y)
+  wait(100ms)
+  tab.finger_up()
+  expect_as_cut(tab)
+}
+
+test "a tap elsewhere counts at once, and so does any tap after Back is pressed by a key" {
+  tab = open_touch_screen(1024, 768)
+  at = ask_for_90(tab, false)
+  if each(false, true) {
+    tab.press_in(back_label, "enter")
+    press_at(tab, at, true)
+  } else {
+    press_at(tab, at, true)
+    press_at(tab, at + point(100.0, 0.0), true)
+  }
+
   expect tab.value("Guide length") != "15"
 }
 

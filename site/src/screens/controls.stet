@@ -65,8 +65,7 @@ pub view Slider(
       value={position}
       disabled={is_locked}
       on.mousedown={
-        // The rest of a double click on "Back to Free cut" lands on the slider that takes its
-        // place.
+        // A mouse can be set to take a slow double click, whose second half outlasts the shield.
         if event.click_count > 1 and not @was_pressed {
           event.prevent_default()
         } else {

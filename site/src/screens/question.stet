@@ -14,6 +14,7 @@ import ../rules/sketch { shortest_end }
 import ./controls { LiftSlider, Slider }
 import ./draft
 import ./pairing { EarlierOutline }
+import ./shield
 import ./words
 
 pub view SketchPicture(exercise: Exercise) {
@@ -110,7 +111,13 @@ pub view LiftControls(exercise: Exercise, lift: Lift, on.lift: Lift, on.submit, 
 
 // This is never disabled, since the level line that a sketch starts as can be the right answer.
 view CutButton(on.submit) {
-  <button class="primary" on.click={on.submit()}>
+  <button
+    class="primary"
+    on.click={
+      shield.raise(event)
+      on.submit()
+    }
+  >
     <Icon name={icons.scissors}/>
     "Cut and drop"
   </button>

@@ -13,6 +13,7 @@ import ../rules/path { gravity }
 import ../rules/record { Attempt }
 import ./controls { Slider }
 import ./legend { Legend }
+import ./shield
 import ./words
 
 // `children` go at the top of the desk, and `note` at the bottom.
@@ -34,7 +35,13 @@ pub view Review(
   <div class="desk">
     children()
     <div class="row">
-      <button class="primary" on.click={on.next()}>
+      <button
+        class="primary"
+        on.click={
+          shield.raise(event)
+          on.next()
+        }
+      >
         {next_label}
         <Icon name={next_icon}/>
       </button>

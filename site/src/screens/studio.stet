@@ -14,6 +14,7 @@ import ../rules/plane { Point }
 import ./aside { Aside }
 import ./controls { GuideSlider, LiftSlider, TiltSlider }
 import ./legend { Legend }
+import ./shield
 import ./words
 
 var work = FreeCut(:average)
@@ -185,7 +186,10 @@ view AskButton() {
       id="ask-button"
       disabled={@question is none}
       aria-describedby="ask-note"
-      on.click={aside.ask(@question else return)}
+      on.click={
+        shield.raise(event)
+        aside.ask(@question else return)
+      }
     >
       "Ask for this shape"
     </button>
