@@ -67,7 +67,7 @@ On any return, a cut that was on show plays again.
 | Undo brings back the sketch exactly as it was. | A stroke, a run of one slider or Clear sketch adds one step if it changed an end, and none if it didn't. Undo restores all seven ends from before the last step, and keeps the earlier steps. | That each control makes its step, that a slider's run goes on and ends when it should, and how long the steps last. |
 | A miss is put down to a slip that fits it. | A miss gets a slip exactly when one that the drill tries accounts for half of the error, and the one that's named does. A Parallel miss is never put down to the hold, nor a Traveling one to the line. | The shape that each slip would leave. Which is named when several fit, though their ranking is proved. |
 | A mistake about the lift, the line, the head or the hold brings a pair of exercises that change only that. | Such a miss earns a pair, and nothing else does. The two differ in that factor alone, and keep the rest of the missed head and cut. The first is never the missed cut on the same head, and the second comes right after it. A pair on the hold is Parallel and then Traveling. | That the two differ enough to matter. Copying the first never passes the second on the lift or the line, but can on the head or the hold (see Limits). |
-| A pair on the lift can't be begun by copying. | The missed exercise's answer never passes the first half, unless it would pass both. The higher lift comes first, unless it's the missed cut, or that answer would pass it alone. | That a pair which was already saved keeps its order. |
+| A pair on the lift can't be begun by copying. | The missed exercise's right answer never passes the first half, unless it would pass both. The higher lift comes first, unless it's the missed cut, or that answer would pass it alone. | That the page shows the halves in that order, and that a pair which was already saved keeps its own. |
 | A pair isn't lost. | It waits until it's shown, or until a later miss on the same factor takes its place. No answer moves it back, and the one at the front follows each fresh exercise. | That a mistake brings a pair on its factor within twelve exercises, whatever else is missed. |
 | It learns which angles are misjudged. | Each angle's tries, grade and lean are as "An angle" says below. A try counts only toward an angle of its own hold. An angle is never called misjudged without a miss that counts against it, nor steady just after one. | That misjudged angles come up most often, and that a whole course finds an apprentice's weak angle. |
 | One factor comes in at a time. | No fresh exercise has a tilted line before three passes, another head before six, or a traveling guide before nine. | That they do come in then. |
@@ -112,17 +112,18 @@ fails, the drill starts afresh.
   goes before the lift if it accounts for nine tenths.
 - **A pair** on the line, the head or the hold is always sketched. One on the hold is Parallel and
   then Traveling. The others keep the missed hold, and one on the lift is 60° apart within that
-  hold's range. Its halves change places if the missed exercise's answer would pass the first and
-  not the second. That answer is the picture's lift, or a sketch's true ends. The order is settled
-  when the pair is earned, and is saved with it. A pair that's earned inside another waits until
-  after a fresh exercise. Pairs take turns, and the factor that has waited longest goes first, so a
-  mistake may wait twelve exercises for its pair. A later miss on the same factor replaces the
+  hold's range. Its halves change places if the missed exercise's right answer would pass the first
+  and not the second. That answer is the picture's lift, or a sketch's true ends. The order is
+  settled when the pair is earned, and is saved with it. A pair that's earned inside another waits
+  until after a fresh exercise. Pairs take turns, and the factor that has waited longest goes first,
+  so a mistake may wait twelve exercises for its pair. A later miss on the same factor replaces the
   waiting pair, so two misses can share one.
 - **A drawn line** marks each strand where it crosses. If it runs along a strand, the point furthest
   from the root counts, and if it leaves and comes back, the later crossing does.
-- **A stroke that begins on a dot** moves only that dot, until it has reached all seven strands. From
-  then on it's a line. It reaches a strand by coming within 7 mm, and nearer than to any other. If
-  it first slid the dot along its own strand, that strand is marked where the stroke left it.
+- **A stroke that begins on a dot** moves only that dot, until it has reached all seven strands.
+  From then on it's a line. It reaches a strand by coming within 7 mm, and nearer than to any other.
+  If it first slid the dot along its own strand, that strand is marked where the stroke last touched
+  it.
 - **A step for Undo** is a stroke, a drag or a tap in the picture, a run of moves of one slider, or
   Clear sketch. Something that changed no end isn't one, and nor is a run that ends where it began.
   A run lasts until another step or an Undo. The steps last as long as the sketch does, and Free
@@ -184,6 +185,6 @@ draws the side view, screens/ has the three screens and Free cut's question, and
 course.
 
 It uses Stet's look, tabs, dialog, icons, data table and, in Free cut, undo. A sketch keeps its own
-steps in a plain list, which its claims can see into. The page leaves out the zoomable frame, since a drag
-on the picture has to sketch and not pan. It has no toasts or tooltips, since feedback should stay
-until it's been read, and no shortcuts, since each screen has only a few controls.
+steps in a plain list, which its claims can see into. The page leaves out the zoomable frame, since
+a drag on the picture has to sketch and not pan. It has no toasts or tooltips, since feedback should
+stay until it's been read, and no shortcuts, since each screen has only a few controls.
