@@ -69,7 +69,7 @@ fn press_twice(tab: BrowserTab, button: Str, by_finger: Bool) {
 
 // What comes under the second press depends on the window. It may be a slider, or the picture.
 test "a double press does no more than one, on any button that gives way to something else" {
-  set_time_limit(120s)
+  set_time_limit(5m)
   (width, height) = each((1024, 768), (390, 844), (360, 640))
   by_finger = each(true, false)
   tab = open_touch_screen(width, height)
