@@ -114,3 +114,8 @@ pub fn heading(tab: BrowserTab) -> Text { tab.texts(css("h2")).join(" | ") }
 pub fn range_of(tab: BrowserTab, label: Str) -> List<Text> {
   ["min", "max", "step"].map(name => tab.attribute(label, name) else panic("no {name}"))
 }
+
+// Moves the mouse to a place that's measured in millimeters from the average head's guide root.
+pub fn point_from_root(tab: BrowserTab, behind: F64, above: F64) {
+  tab.point_at(css(".stage"), 91.9 + behind, -6.0 - above)
+}

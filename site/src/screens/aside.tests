@@ -305,3 +305,12 @@ test "a slider still takes clicks that begin on it" {
   if each(false, true) { tab.double_click("Guide length") } else { tab.click("Guide length") }
   expect tab.value("Guide length") == "16"
 }
+
+test "the primer is closed in a question from Free cut, though the drill's first exercise has it open" {
+  tab = open_tab("/")
+  expect tab.texts(css(".primer[open] summary")) == ["How to read the picture"]
+  tab.click("Free cut")
+  cut_at(tab, 90)
+  tab.click(ask_label)
+  expect tab.texts(css(".primer:not([open]) summary")) == ["How to read the picture"]
+}

@@ -1,7 +1,7 @@
 import test_tabs { BrowserTab, css, open_tab, wait }
 import ../reading {
-  drawn_lengths, drawn_tip, heading, open_at, parse_points, place_ends, points_of, range_of,
-  traveling_at,
+  drawn_lengths, drawn_tip, heading, open_at, parse_points, place_ends, points_of, point_from_root,
+  range_of, traveling_at,
 }
 import ../rules/cut { Cut }
 import ../rules/head { Head }
@@ -248,4 +248,21 @@ test "a traveling lift is chosen from 45° to 135°, and passes within 1.5 cm" {
   tab.type("Lift", "{lift}")
   tab.click("Cut and drop")
   expect heading(tab) == verdict and tab.texts(css(".offsets b"))[0] == crown
+}
+
+test "a press in the picture chooses a lift, and a drag changes it, in the drill and from Free cut" {
+  tab = open_at(Exercise { task: :choose_lift, head: :average, cut: Cut { lift: 120 } })
+  if each(false, true) {
+    tab.click("Free cut")
+    tab.type("Lift", "120")
+    for step in ["Cut and drop", "Ask for this shape"] { tab.click(step) }
+    wait(1s)
+  }
+
+  expect heading(tab) == "Which lift leaves this shape?"
+  point_from_root(tab, 150.0, 0.0)
+  tab.pointer_down()
+  expect tab.value("Lift") == "90" and tab.texts(css(".slider b")) == ["90°"]
+  point_from_root(tab, 120.0, 120.0)
+  expect tab.value("Lift") == "135" and tab.texts(css(".slider b")) == ["135°"]
 }

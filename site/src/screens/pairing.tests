@@ -182,3 +182,40 @@ test "after a sketch of traveling 120°, the pair is traveling 75° and then 135
   tab.click("Second of the pair")
   expect facts(tab)[..2] == ["135°", "Traveling"]
 }
+
+// Chooses 135° for a 165° picture, and goes on to the pair, which is 120° and then 180°.
+fn open_pair_after_165() -> BrowserTab {
+  tab = open_at(Exercise { task: :choose_lift, head: :average, cut: Cut { lift: 165 } })
+  tab.type("Lift", "135")
+  for step in ["Cut and drop", "Practice the lift"] { tab.click(step) }
+  tab
+}
+
+test "a pair of lifts to choose says why it came, and outlines its first half only in the second" {
+  tab = open_pair_after_165()
+  expect tab.texts(css(".pair-note")) == [
+    "This is a cut that you missed, with only the lift changed. "
+      + "It changes once more in the next exercise.",
+  ]
+  expect tab.count(css(".earlier")) == 0
+  expect tab.texts(css(".legend span")) == ["The shape to cut", "A mark every 5 cm"]
+  first = points_of(tab, ".target .hem")
+
+  tab.type("Lift", "120")
+  tab.click("Cut and drop")
+  expect facts(tab)[0] == "120°"
+  tab.click("Second of the pair")
+  expect points_of(tab, ".earlier .hem") == first and points_of(tab, ".target .hem") != first
+  expect tab.texts(css(".legend span"))
+    == ["The shape to cut", "First of the pair", "A mark every 5 cm"]
+}
+
+test "an end that neither half of a pair cuts is said to be where it was" {
+  tab = open_pair_after_165()
+  tab.type("Lift", "120")
+  for step in ["Cut and drop", "Second of the pair"] { tab.click(step) }
+  tab.type("Lift", "180")
+  tab.click("Cut and drop")
+  expect tab.texts(css(".pair-note p"))
+    == ["Changing only the lift leaves the crown's end 6.4 cm higher and the nape's where it was."]
+}

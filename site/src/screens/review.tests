@@ -1,6 +1,7 @@
 import test_tabs { BrowserTab, css, open_tab, wait }
 import ../reading {
-  drawn_headings, drawn_lengths, drawn_tip, heading, open_at, place_ends, points_of, traveling_at,
+  drawn_headings, drawn_lengths, drawn_tip, heading, open_at, place_ends, point_from_root,
+  points_of, traveling_at,
 }
 import ../rules/cut { Cut }
 import ../rules/diagnosis
@@ -231,4 +232,19 @@ test "hair that was cut traveling is lifted again as it was held, and can be dro
   tab.type("Lift the cut hair again", "40")
   expect drawn_headings(tab) == dropped and dropped != held
   expect tab.texts(css(".slider b")) == ["Dropped"] and tab.count(css(".reading")) == 0
+}
+
+test "a press in the picture lifts the cut hair again, and the line shows only at the lift handed in" {
+  tab = open_at(Exercise { task: :choose_lift, head: :average, cut: Cut { lift: 120 } })
+  tab.set_frame_rate(4)
+  tab.type("Lift", "135")
+  tab.click("Cut and drop")
+  wait(1s)
+  for (above, lift, lines) in [(-120.0, 45, 0), (120.0, 135, 1)] {
+    point_from_root(tab, 120.0, above)
+    tab.pointer_down()
+    tab.pointer_up()
+    expect tab.value("Lift the cut hair again") == "{lift}"
+    expect tab.texts(css(".slider b")) == ["{lift}°"] and tab.count(css(".cutting-line")) == lines
+  }
 }

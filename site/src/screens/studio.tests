@@ -204,3 +204,17 @@ test "the scissors visit a traveling guide's strands in cutting order, and none 
   expect visited == [3, 2, 1, 0, 4, 5, 6]
   expect List.filled_by(7, strand => drawn_tip(tab, strand)) == promised
 }
+
+test "Lift it again holds the cut hair as it was held, with nothing more to cut" {
+  tab = open_studio()
+  tab.click("Cut and drop")
+  expect tab.count(css(".legend")) == 0
+  tab.click("Lift it again")
+  expect tab.name_of(css(".stage")) == "The section, held parallel at 90°"
+  expect drawn_headings(tab) == [90; 7]
+    and drawn_lengths(tab) == [185, 165, 154, 150, 152, 159, 174]
+  expect listed(tab)
+    == ["18.5 cm", "16.5 cm", "15.4 cm", "15.0 cm", "15.2 cm", "15.9 cm", "17.4 cm"]
+  expect tab.texts(css(".legend span")) == ["Where it would fall", "A mark every 5 cm"]
+  expect tab.is_disabled("Cut and drop") and tab.is_enabled("Ask for this shape")
+}
