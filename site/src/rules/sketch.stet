@@ -3,26 +3,11 @@ import ./cut { Cut }
 import ./exercise { Exercise }
 import ./hair { Ends }
 import ./head { Head, Strand, guide, strand_count }
-import ./path { Length, gravity, max_length, nearest_length }
 import ./plane { Point }
-
-// A pencil marks a strand that it passes within this many millimeters of.
-const pencil_reach = 7.0
-
-// A pencil that's this near is right on the strand, so it marks it again in the same stroke.
-const on_strand = 1.0
+import ./stroke { Stroke }
 
 // No cut leaves a strand shorter than this.
 pub const shortest_end = 5
-
-// Where the pencil came nearest to a strand, and how near that was. `is_following` says that it has
-// been right on the strand, and hasn't gone out of reach of it since.
-data Mark { length: Length, distance: F64, is_following: Bool }
-
-// A stroke is a line, which moves each end to its mark. But one that begins on a dot drags just
-// that `held` end, until it has reached every strand. `before` has the ends as they were when it
-// began.
-data Stroke { held: Strand?, marks: [Mark?; strand_count], before: Ends, trace: List<Point> }
 
 // `longest` is the uncut hair, and `blank` is how the sketch starts. `steps` has the ends as they
 // were before each finished step, oldest first. `sliding` is the slider whose run is the last step,
@@ -137,8 +122,7 @@ pub fn Sketch.press(edit self, at: Point, grip: F64) {
   claim @stroke?.before == old @ends
 
   @release()
-  held = @end_near(at, grip)
-  @stroke = Stroke { held, marks: [none; strand_count], before: @ends, trace: [at] }
+  @stroke = Stroke(@head, @ends, at, grip)
   @drag(at)
 }
 
@@ -150,14 +134,9 @@ pub fn Sketch.drag(edit self, to: Point) {
   claim if old @stroke is none { @ends == old @ends }
 
   var stroke = @stroke.take() else return
-  lanes = List.filled_by(strand_count, strand => @lane(strand))
-  stroke.draw(lanes, to)
-  if stroke.held is some(strand) {
-    @move_end(strand, spot_on(lanes[strand], strand, to).length)
-  } else {
-    for strand in 0..strand_count {
-      if stroke.marks[strand] is some(mark) { @move_end(strand, mark.length) }
-    }
+  stroke.draw(to)
+  for strand in 0..strand_count {
+    if stroke.end_of(strand) is some(length) { @move_end(strand, length) }
   }
 
   @stroke = stroke
@@ -178,9 +157,7 @@ pub fn Sketch.interrupt(edit self) {
 }
 
 // The line that the pencil is drawing now, if it's drawing.
-pub fn Sketch.trace(self) -> List<Point> {
-  if @stroke is some(stroke) and stroke.held is none { stroke.trace } else { [] }
-}
+pub fn Sketch.trace(self) -> List<Point> { @stroke?.trace() else [] }
 
 fn Sketch.move_end(edit self, strand: Strand, length: Int) {
   if strand != guide {
@@ -194,72 +171,4 @@ fn Sketch.record_step(edit self, before: Ends) {
   if @ends == before { return }
   @steps.push(before)
   @sliding = none
-}
-
-fn Sketch.end_near(self, at: Point, grip: F64) -> Strand? {
-  distances = List.filled_by(strand_count, strand => {
-    (strand, (path.lay(@head, strand, @ends[strand], gravity).tip() - at).length())
-  })
-
-  (strand, distance) = try distances.min_by(it => it.1)
-  if strand != guide and distance <= grip { strand } else { none }
-}
-
-// A fast pointer is only heard from now and then, so this visits every millimeter between reports.
-fn Stroke.draw(edit self, lanes: [List<Point>], to: Point) {
-  from = @trace.last() else to
-  steps = (to - from).length().ceil().to_int_clamped(1, 1000)
-  for step in 1..=steps {
-    at = from.mix(to, F64(step) / F64(steps))
-    spots = List.filled_by(strand_count, strand => spot_on(lanes[strand], strand, at))
-    for strand, other in spots {
-      if other.distance > pencil_reach and edit @marks[strand] is some(mark) {
-        mark.is_following = false
-      }
-    }
-
-    spot = spots.min_by(it => it.distance) else panic("a section has strands")
-    last = @marks[spot.strand]
-    if spot.distance > max(last?.distance else pencil_reach, on_strand) { continue }
-
-    // The outline of a steep cut runs along a strand, and the hair ends where they part, which is
-    // the point that's furthest from the root.
-    if last is some(mark) and mark.is_following and spot.length < mark.length { continue }
-
-    // But a dot that's slid along its own strand, before any other is reached, goes where it's
-    // slid.
-    is_sliding = @held == spot.strand and @strands_reached() <= 1
-    is_following = spot.distance <= on_strand and not is_sliding
-    @marks[spot.strand] = Mark { length: spot.length, distance: spot.distance, is_following }
-  }
-
-  @trace.push(to)
-  if @strands_reached() == strand_count { @held = none }
-}
-
-fn Stroke.strands_reached(self) -> Int { @marks.count(mark => mark is not none) }
-
-// The way that a strand would fall if it were as long as can be, so that a line that's drawn below
-// the uncut hair still counts.
-fn Sketch.lane(self, strand: Strand) -> List<Point> {
-  path.lay(@head, strand, max_length, gravity).points()
-}
-
-// The place on a strand that's nearest to the pointer.
-data Spot { strand: Strand, length: Length, distance: F64 }
-
-fn spot_on(lane: [Point], strand: Strand, at: Point) -> Spot {
-  var best = Spot { strand, length: 0, distance: F64.infinity() }, walked = 0.0
-  for i in 1..lane.size {
-    link = lane[i] - lane[i - 1]
-    share = ((at - lane[i - 1]).dot(link) / link.length_squared()).clamp(0.0, 1.0)
-    distance = (lane[i - 1] + link * share - at).length()
-    if distance < best.distance {
-      best = Spot { strand, length: nearest_length(walked + share * link.length()), distance }
-    }
-
-    walked += link.length()
-  }
-
-  best
 }

@@ -1,4 +1,5 @@
 import ./every_cut { drill_sketches }
+import ./path { gravity }
 import ./plane { point }
 
 // On the average head, the nape strand hangs straight down at x = 68.4 from y = 73, and the one
