@@ -60,7 +60,7 @@ test "every target can be sketched exactly" {
   for exercise in sketches_on(each(Head.flat, Head.average, Head.round), each(12..=20)) {
     target = exercise.target().ends
     var sketch = Sketch(exercise)
-    for strand, length in target { sketch.set_end(strand, length) }
+    for strand, length in target { sketch.move_slider(strand, length) }
     expect sketch.ends == target
   }
 }

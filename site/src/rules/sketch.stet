@@ -1,31 +1,30 @@
-// An apprentice's guess at where each strand will end, the gestures that change it, and Undo.
+// An apprentice's guess at where each strand will end, and the ways to change it. stroke.stet works
+// out where the pencil puts the ends, and undo_steps.stet what counts as a step.
 import ./cut { Cut }
 import ./exercise { Exercise }
 import ./hair { Ends }
 import ./head { Head, Strand, guide, strand_count }
 import ./plane { Point }
 import ./stroke { Stroke }
+import ./undo_steps { UndoSteps }
 
 // No cut leaves a strand shorter than this.
 pub const shortest_end = 5
 
-// `longest` is the uncut hair, and `blank` is how the sketch starts. `steps` has the ends as they
-// were before each finished step, oldest first. `sliding` is the slider whose run is the last step,
-// while that can still go on.
+// `longest` is the uncut hair, and `blank` is how the sketch starts. `stroke` is the one that's
+// under way, which joins `steps` when it's released.
 pub type Sketch {
   pub readonly head: Head,
   pub readonly longest: Ends,
   pub readonly ends: Ends,
   blank: Ends,
-  steps: List<Ends> = [],
-  sliding: Strand? = none,
+  steps: UndoSteps = UndoSteps(),
   stroke: Stroke? = none,
 }
   claim @longest == hair.uncut(@head).ends
   claim fits(@blank, @blank, @longest) and fits(@ends, @blank, @longest)
-  claim every before in @steps { fits(before, @blank, @longest) }
+  claim every before in @steps.befores { fits(before, @blank, @longest) }
   claim if @stroke is some(stroke) { fits(stroke.before, @blank, @longest) }
-  claim @sliding is none or not @steps.is_empty()
 
 // The guide is given, and no cut could leave more than the uncut hair.
 spec fn fits(ends: Ends, blank: Ends, longest: Ends) -> Bool {
@@ -35,7 +34,7 @@ spec fn fits(ends: Ends, blank: Ends, longest: Ends) -> Bool {
 
 // What Undo would go back through, oldest first. That includes a stroke that's under way.
 spec fn history(sketch: Sketch) -> [Ends] {
-  with_step(sketch.steps, sketch.stroke?.before else sketch.ends, sketch.ends)
+  with_step(sketch.steps.befores, sketch.stroke?.before else sketch.ends, sketch.ends)
 }
 
 // Something that changed no end isn't a step.
@@ -57,7 +56,7 @@ pub fn Sketch.is_blank(self) -> Bool { @ends == @blank }
 pub fn Sketch.can_undo(self) -> Bool {
   claim if @stroke is none { result == not history(self).is_empty() }
 
-  not @steps.is_empty()
+  not @steps.befores.is_empty()
 }
 
 pub fn Sketch.undo(edit self) {
@@ -68,10 +67,9 @@ pub fn Sketch.undo(edit self) {
     history(self) + [@ends] == earlier
   }
 
-  claim @sliding is none
+  claim @steps.running_slider is none
 
   @release()
-  @sliding = none
   if @steps.pop() is some(before) { @ends = before }
 }
 
@@ -80,13 +78,12 @@ pub fn Sketch.clear(edit self) {
   claim history(self) == with_step(history(old self), old @ends, @ends)
 
   @release()
-  before = @ends
+  @steps.record(@ends, @blank)
   @ends = @blank
-  @record_step(before)
 }
 
 // One move of a strand's slider. A run of them is one step.
-pub fn Sketch.set_end(edit self, strand: Strand, length: Int) {
+pub fn Sketch.move_slider(edit self, strand: Strand, length: Int) {
   claim @ends[guide] == old @ends[guide]
   claim strand == guide or @ends[strand] <= @longest[strand]
   claim if strand != guide and shortest_end <= length <= @longest[strand] {
@@ -97,22 +94,16 @@ pub fn Sketch.set_end(edit self, strand: Strand, length: Int) {
 
   spec earlier = history(old self)
   claim history(self)
-    == if old @sliding == strand and earlier == old @steps {
+    == if old @steps.running_slider == strand and earlier == old @steps.befores {
       with_step(earlier[..earlier.size - 1], earlier[earlier.size - 1], @ends)
     } else {
       with_step(earlier, old @ends, @ends)
     }
 
   @release()
-  var before = @ends
-  if @sliding == strand {
-    @sliding = none
-    before = @steps.pop() else panic("a run is a step")
-  }
-
+  before = @ends
   @move_end(strand, length)
-  @record_step(before)
-  if @ends != before { @sliding = strand }
+  @steps.record_slider_move(strand, before, @ends)
 }
 
 // `grip` is how near a strand's end a press has to be to pick it up.
@@ -145,13 +136,13 @@ pub fn Sketch.drag(edit self, to: Point) {
 pub fn Sketch.release(edit self) {
   claim @ends == old @ends and history(self) == history(old self) and @stroke is none
 
-  if @stroke.take() is some(stroke) { @record_step(stroke.before) }
+  if @stroke.take() is some(stroke) { @steps.record(stroke.before, @ends) }
 }
 
 // Takes back a gesture that the apprentice didn't get to finish.
 pub fn Sketch.interrupt(edit self) {
   claim @ends[guide] == old @ends[guide]
-  claim history(self) == old @steps and @ends == ((old @stroke)?.before else old @ends)
+  claim history(self) == old @steps.befores and @ends == ((old @stroke)?.before else old @ends)
 
   if @stroke.take() is some(stroke) { @ends = stroke.before }
 }
@@ -159,16 +150,9 @@ pub fn Sketch.interrupt(edit self) {
 // The line that the pencil is drawing now, if it's drawing.
 pub fn Sketch.trace(self) -> List<Point> { @stroke?.trace() else [] }
 
+// The guide is given, and any other end stays between the scalp and the uncut hair.
 fn Sketch.move_end(edit self, strand: Strand, length: Int) {
   if strand != guide {
     @ends[strand] = min(max(length, shortest_end), @longest[strand])
   }
-}
-
-fn Sketch.record_step(edit self, before: Ends) {
-  proved require fits(before, @blank, @longest)
-
-  if @ends == before { return }
-  @steps.push(before)
-  @sliding = none
 }

@@ -121,7 +121,7 @@ test "a sketch can be set exactly to any target, at every lift and tilt" {
       exercise = Exercise { task: :sketch, head, cut: Cut { lift, tilt, guide_cm: 12 } }
       target = exercise.target().ends
       var sketch = Sketch(exercise)
-      for strand, length in target { sketch.set_end(strand, length) }
+      for strand, length in target { sketch.move_slider(strand, length) }
       expect sketch.ends == target
     }
   }
@@ -168,7 +168,7 @@ test "an interrupted stroke leaves no marks, and later moves do nothing" {
 
 test "Undo in the middle of a stroke takes back that stroke, and ends it" {
   var sketch = fresh()
-  sketch.set_end(0, 200)
+  sketch.move_slider(0, 200)
   before = sketch.ends
   sketch.press(point(20.0, 200.0), 6.0)
   sketch.drag(point(200.0, 200.0))
@@ -179,7 +179,7 @@ test "Undo in the middle of a stroke takes back that stroke, and ends it" {
 
 test "no step is forgotten, however many there are" {
   var sketch = fresh()
-  for step in 0..5000 { sketch.set_end(step % 2, 100 + step % 3) }
+  for step in 0..5000 { sketch.move_slider(step % 2, 100 + step % 3) }
   for _ in 0..5000 {
     expect sketch.can_undo()
     sketch.undo()

@@ -72,7 +72,7 @@ pub view SketchControls(on.submit) {
           position={length}
           low={shortest_end}
           high={@sketch.longest[strand]}
-          on.slide={draft.change(it => it.sketch.set_end(strand, value))}
+          on.slide={draft.change(it => it.sketch.move_slider(strand, value))}
         />
       }
     </div>
