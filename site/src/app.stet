@@ -3,9 +3,9 @@
 import widgets/dialog
 import widgets/tabs
 import ./saved
+import ./screens/double_press { Shield }
 import ./screens/drill { Drill }
 import ./screens/progress { AngleStrip, Progress }
-import ./screens/shield { Shield }
 import ./screens/studio { Studio }
 
 // No handler starts the course over unless the apprentice has just said yes.

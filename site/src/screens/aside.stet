@@ -1,17 +1,20 @@
 // A question that's asked from Free cut. It outlasts a visit to another screen, and is never saved.
-import icons
+import icons { Icon }
 import ../rules/cut { Lift }
 import ../rules/exercise { Exercise }
 import ../rules/picker { starting_lift }
 import ../rules/record { Attempt, judge }
 import ./brief { Brief, Facts }
+import ./double_press { ShieldedButton }
 import ./draft
 import ./legend { Legend }
 import ./primer { Primer }
 import ./question { LiftControls, LiftPicture }
 import ./review { Review }
-import ./shield
 import ./words
+
+// Free cut's button that asks, which gets the focus back afterward.
+pub const ask_button_id = "ask-button"
 
 pub var asked: Exercise? = none
 var lift: Lift = 0
@@ -27,7 +30,6 @@ pub fn ask(exercise: Exercise) {
   // There's no number to vary the start by. Fifteen is shared evenly by either hold's starts.
   @lift = starting_lift(exercise, Random.below(15))
   @attempt = none
-  Window.focus("brief-heading")
 }
 
 fn submit(exercise: Exercise) {
@@ -36,27 +38,17 @@ fn submit(exercise: Exercise) {
   claim draft.change never called and draft.clear never called
 
   @attempt = judge(exercise, :lifted(@lift))
-  Window.focus("brief-heading")
 }
-
-fn go_back() {
-  @asked = none
-  Window.focus("ask-button")
-}
-
-const back_label = "Back to Free cut"
 
 pub view Aside(exercise: Exercise) {
   <div class="bench">
     <Brief title="An aside · It counts toward nothing" exercise={exercise} attempt={@attempt}/>
     if @attempt is some(attempt) {
-      <Review
-        attempt={attempt}
-        next_label={back_label}
-        next_icon={icons.corner_up_left}
-        on.next={go_back()}
-      >
+      <Review attempt={attempt}>
         <Facts exercise={exercise} held_at={@lift}/>
+        view next() {
+          <BackButton class="primary"><Icon name={icons.corner_up_left}/></BackButton>
+        }
       </Review>
     } else {
       <figure class="easel">
@@ -71,18 +63,17 @@ pub view Aside(exercise: Exercise) {
           on.lift={@lift = value}
           on.submit={submit(exercise)}
         >
-          <button
-            class="ghost"
-            on.click={
-              shield.raise(event)
-              go_back()
-            }
-          >
-            {back_label}
-          </button>
+          <BackButton class="ghost"/>
         </LiftControls>
         <Primer is_open={false}/>
       </div>
     }
   </div>
+}
+
+view BackButton(children: view(), ...ShieldedButton) {
+  <ShieldedButton focus={ask_button_id} on.press={@asked = none} ...>
+    "Back to Free cut"
+    children()
+  </ShieldedButton>
 }

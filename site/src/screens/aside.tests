@@ -13,6 +13,7 @@ import ../rules/plane { Point, point }
 with test_tabs
 
 const ask_label = "Ask for this shape"
+const back_label = "Back to Free cut"
 const passed = "That's where it falls"
 const missed_lift = "Look again at the lift"
 

@@ -6,6 +6,8 @@ import ../rules/record { Attempt }
 import ./coaching
 import ./words
 
+pub const heading_id = "brief-heading"
+
 table question(task: Task) -> Str {
   :sketch      => "Where will it fall?"
   :choose_lift => "Which lift leaves this shape?"
@@ -28,7 +30,7 @@ pub view Brief(title: Str, exercise: Exercise, attempt: Attempt?) {
   <div class="brief">
     <p class="eyebrow">{title}</p>
     <h2
-      id="brief-heading"
+      id={heading_id}
       tabindex="-1"
       class.passed={@verdict == :passed}
       class.missed={(@verdict else :passed) != :passed}

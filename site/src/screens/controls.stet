@@ -2,6 +2,7 @@
 import ../rules/cut {
   GuideLength, Hold, Lift, Tilt, degree_step, longest_guide, max_tilt, shortest_guide,
 }
+import ./double_press { ShieldedInput }
 import ./words
 
 pub view LiftSlider(hold: Hold, lift: Lift, on.slide: Lift) {
@@ -50,12 +51,10 @@ pub view Slider(
   is_locked: Bool = false,
   on.slide: Int,
 ) {
-  var was_pressed = false
-
   <label class="slider">
     <span>{label}</span>
     <b aria-hidden="true">{reading}</b>
-    <input
+    <ShieldedInput
       type="range"
       aria-label={label}
       aria-valuetext={reading}
@@ -64,14 +63,6 @@ pub view Slider(
       step={step}
       value={position}
       disabled={is_locked}
-      on.mousedown={
-        // A mouse can be set to take a slow double click, whose second half outlasts the shield.
-        if event.click_count > 1 and not @was_pressed {
-          event.prevent_default()
-        } else {
-          @was_pressed = true
-        }
-      }
       on.input={on.slide(value)}
     />
   </label>

@@ -1,7 +1,9 @@
 // The drill: one exercise, before and after its answer.
+import icons { Icon }
 import ../rules/exercise { Exercise }
 import ../saved
 import ./brief { Brief, Facts }
+import ./double_press { ShieldedButton }
 import ./draft
 import ./legend { Legend }
 import ./pairing { EarlierOutline, PairNote }
@@ -9,17 +11,6 @@ import ./primer { Primer }
 import ./question { LiftControls, LiftPicture, SketchControls, SketchPicture }
 import ./review { Review }
 import ./words
-
-// The button that was pressed goes away, so the focus moves to the heading that says what's new.
-fn submit() {
-  draft.submit()
-  Window.focus("brief-heading")
-}
-
-fn advance() {
-  saved.advance()
-  Window.focus("brief-heading")
-}
 
 pub view Drill() {
   live exercise = saved.current.step.exercise()
@@ -31,17 +22,18 @@ pub view Drill() {
       attempt={saved.current.attempt}
     />
     if saved.current.attempt is some(attempt) {
-      <Review
-        key={saved.current.number}
-        attempt={attempt}
-        next_label={pairing.next_label(saved.current)}
-        on.next={advance()}
-      >
+      <Review key={saved.current.number} attempt={attempt}>
         <Facts
           exercise={@exercise}
           held_at={@exercise.cut_made(attempt.answer).lift}
           changed={pairing.factor}
         />
+        view next() {
+          <ShieldedButton class="primary" on.press={saved.advance()}>
+            {pairing.next_label(saved.current)}
+            <Icon name={icons.arrow_right}/>
+          </ShieldedButton>
+        }
         view note() { <PairNote/> }
       </Review>
     } else {
@@ -71,13 +63,13 @@ view Question(exercise: Exercise) {
       changed={pairing.factor}
     />
     match exercise.task {
-      :sketch => <SketchControls on.submit={submit()}/>
+      :sketch => <SketchControls on.submit={draft.submit()}/>
       :choose_lift => {
         <LiftControls
           exercise={exercise}
           lift={@lift}
           on.lift={draft.change(it => it.lift = value)}
-          on.submit={submit()}
+          on.submit={draft.submit()}
         />
       }
     }

@@ -12,9 +12,9 @@ import ../rules/head { guide }
 import ../rules/plane { Point }
 import ../rules/sketch { shortest_end }
 import ./controls { LiftSlider, Slider }
+import ./double_press { ShieldedButton }
 import ./draft
 import ./pairing { EarlierOutline }
-import ./shield
 import ./words
 
 pub view SketchPicture(exercise: Exercise) {
@@ -111,14 +111,8 @@ pub view LiftControls(exercise: Exercise, lift: Lift, on.lift: Lift, on.submit, 
 
 // This is never disabled, since the level line that a sketch starts as can be the right answer.
 view CutButton(on.submit) {
-  <button
-    class="primary"
-    on.click={
-      shield.raise(event)
-      on.submit()
-    }
-  >
+  <ShieldedButton class="primary" on.press={on.submit()}>
     <Icon name={icons.scissors}/>
     "Cut and drop"
-  </button>
+  </ShieldedButton>
 }

@@ -1,6 +1,5 @@
 // An exercise that has been answered: the cut plays out, and then it can be lifted again to see
 // why.
-import icons { Icon }
 import ../picture/fall { Fall }
 import ../picture/gaps { Gaps }
 import ../picture/hold { Dial, lift_toward }
@@ -13,18 +12,11 @@ import ../rules/path { gravity }
 import ../rules/record { Attempt }
 import ./controls { Slider }
 import ./legend { Legend }
-import ./shield
 import ./words
 
-// `children` go at the top of the desk, and `note` at the bottom.
-pub view Review(
-  attempt: Attempt,
-  next_label: Str,
-  next_icon: icons.Drawing = icons.arrow_right,
-  on.next,
-  children: view(),
-  note: view(),
-) {
+// `children` go at the top of the desk, and `note` at the bottom. `next` is the button that moves
+// on.
+pub view Review(attempt: Attempt, children: view(), next: view(), note: view()) {
   var lifted_to: Lift? = none
   var replays = 0
 
@@ -35,16 +27,7 @@ pub view Review(
   <div class="desk">
     children()
     <div class="row">
-      <button
-        class="primary"
-        on.click={
-          shield.raise(event)
-          on.next()
-        }
-      >
-        {next_label}
-        <Icon name={next_icon}/>
-      </button>
+      next()
       <button
         class="ghost"
         on.click={

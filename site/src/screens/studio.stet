@@ -13,8 +13,8 @@ import ../rules/path
 import ../rules/plane { Point }
 import ./aside { Aside }
 import ./controls { GuideSlider, LiftSlider, TiltSlider }
+import ./double_press { ShieldedButton }
 import ./legend { Legend }
-import ./shield
 import ./words
 
 var work = FreeCut(:average)
@@ -182,17 +182,14 @@ view AskButton() {
   live question = @work.question()
 
   <div class="ask">
-    <button
-      id="ask-button"
+    <ShieldedButton
+      id={aside.ask_button_id}
       disabled={@question is none}
       aria-describedby="ask-note"
-      on.click={
-        shield.raise(event)
-        aside.ask(@question else return)
-      }
+      on.press={aside.ask(@question else return)}
     >
       "Ask for this shape"
-    </button>
+    </ShieldedButton>
     <p id="ask-note" class="muted">
       if @work.last_cut is none {
         "The hair is uncut, so there's no shape to ask for."
