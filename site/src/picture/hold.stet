@@ -2,7 +2,7 @@
 import ../rules/cut { Cut, Hold, Lift, degree_step }
 import ../rules/hair { Hair }
 import ../rules/head { Head, guide, strand_count }
-import ../rules/plane { Point, direction, heading_of, point }
+import ../rules/plane { direction }
 import ./locks { Locks, Offcut }
 import ./scissors { CuttingLine }
 import ./svg
@@ -24,7 +24,7 @@ fn tick_length(degrees: Int) -> F64 {
 }
 
 // The heading that the protractor reads 0° at: the natural fall, or the scalp at the guide's root.
-fn zero_of(head: Head, hold: Hold) -> F64 {
+pub fn zero_of(head: Head, hold: Hold) -> F64 {
   if hold == :traveling { head.baseline(guide) } else { 0.0 }
 }
 
@@ -59,10 +59,4 @@ view ScalpAngle(zero: F64, lift: Lift) {
     <path d="M0 0 L{svg.pair(@along * 26.0)} A26 26 0 0 0 {svg.pair(@out * 26.0)} Z"/>
     <polyline points={svg.points([@along * -48.0, @along * 48.0])}/>
   </g>
-}
-
-// The lift that points from the guide's root toward a place on the stage.
-pub fn lift_toward(head: Head, hold: Hold, at: Point) -> Lift {
-  offset = at - head.root(guide)
-  hold.nearest_lift(heading_of(point(max(offset.x, 0.0), offset.y)) - zero_of(head, hold))
 }

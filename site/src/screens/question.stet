@@ -1,6 +1,7 @@
 // An exercise that's waiting for its answer.
 import icons { Icon }
-import ../picture/hold { Dial, HeldSection, lift_toward }
+import ../picture/aiming { AimingStage }
+import ../picture/hold { Dial, HeldSection }
 import ../picture/outline { Outline }
 import ../picture/pad { Pad }
 import ../picture/photo { Photo }
@@ -9,7 +10,6 @@ import ../rules/cut { Cut, Lift }
 import ../rules/exercise { Exercise }
 import ../rules/hair
 import ../rules/head { guide }
-import ../rules/plane { Point }
 import ../rules/sketch { shortest_end }
 import ./controls { LiftSlider, Slider }
 import ./double_press { ShieldedButton }
@@ -81,20 +81,17 @@ pub view SketchControls(on.submit) {
 
 // `children` are drawn under the target.
 pub view LiftPicture(exercise: Exercise, lift: Lift, on.lift: Lift, children: view()) {
-  fn aim(at: Point) { on.lift(lift_toward(exercise.head, exercise.cut.hold, at)) }
-
-  <Stage
+  <AimingStage
     label="A section {words.holding(exercise.cut.hold, lift)}, with the outline of the shape to cut"
     head={exercise.head}
-    is_interactive={true}
-    on.press={aim(value)}
-    on.drag={aim(value)}
+    hold={exercise.cut.hold}
+    on.aim={on.lift(value)}
   >
     <HeldSection hair={hair.uncut(exercise.head)} cut={Cut { ..exercise.cut, lift }}/>
     children()
     <Outline kind="target" head={exercise.head} ends={exercise.target().ends}/>
     <Dial head={exercise.head} hold={exercise.cut.hold} lift={lift}/>
-  </Stage>
+  </AimingStage>
 }
 
 // `children` go beside the button.

@@ -7,7 +7,7 @@ import ../reading {
 import ../rules/hair { Ends }
 import ../rules/head { Head }
 import ../rules/path { gravity }
-import ../rules/plane { point }
+import ../rules/plane { Point, point }
 
 with test_tabs
 

@@ -1,11 +1,11 @@
 // An exercise that has been answered: the cut plays out, and then it can be lifted again to see
 // why.
+import ../picture/aiming { AimingStage }
 import ../picture/fall { Fall }
 import ../picture/gaps { Gaps }
-import ../picture/hold { Dial, lift_toward }
+import ../picture/hold { Dial }
 import ../picture/locks { Locks }
 import ../picture/scissors { CuttingLine }
-import ../picture/stage { Stage }
 import ../rules/cut { Hold, Lift, degree_step }
 import ../rules/hair
 import ../rules/path { gravity }
@@ -72,12 +72,11 @@ view Picture(attempt: Attempt, lifted_to: Lift?, on.lift: Lift) {
   live expected = @exercise.expected(attempt.answer)
   live tolerance = @exercise.task.tolerance
 
-  <Stage
+  <AimingStage
     label="The hair as it was cut, with dots where you expected it to end"
     head={@exercise.head}
-    is_interactive={true}
-    on.press={on.lift(lift_toward(@exercise.head, @cut.hold, value))}
-    on.drag={on.lift(lift_toward(@exercise.head, @cut.hold, value))}
+    hold={@cut.hold}
+    on.aim={on.lift(value)}
   >
     if lifted_to is some(lift) {
       is_held = @cut.hold.allows(lift)
@@ -93,7 +92,7 @@ view Picture(attempt: Attempt, lifted_to: Lift?, on.lift: Lift) {
         <Gaps hair={@outcome} expected={@expected} tolerance={@tolerance} pull={gravity}/>
       </Fall>
     }
-  </Stage>
+  </AimingStage>
 }
 
 // How many millimeters a bar can show, either way.

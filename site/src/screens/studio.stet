@@ -1,16 +1,15 @@
 // The free cut: every control, and nothing to get right.
 import icons { Icon }
 import extra/undo
+import ../picture/aiming { AimingStage }
 import ../picture/fall { Fall }
-import ../picture/hold { Dial, HeldSection, lift_toward }
+import ../picture/hold { Dial, HeldSection }
 import ../picture/outline { Outline }
-import ../picture/stage { Stage }
 import ../rules/cut { Cut, Hold }
 import ../rules/free_cut { FreeCut }
 import ../rules/hair { Hair }
 import ../rules/head { Head }
 import ../rules/path
-import ../rules/plane { Point }
 import ./aside { Aside }
 import ./controls { GuideSlider, LiftSlider, TiltSlider }
 import ./double_press { ShieldedButton }
@@ -95,16 +94,11 @@ view Picture() {
     "cut and dropped"
   }
 
-  fn aim(at: Point) {
-    hold(Cut { ..@plan, lift: lift_toward(@section.head, @plan.hold, at) })
-  }
-
-  <Stage
+  <AimingStage
     label="The section, {@state}"
     head={@section.head}
-    is_interactive={true}
-    on.press={aim(value)}
-    on.drag={aim(value)}
+    hold={@plan.hold}
+    on.aim={hold(Cut { ..@plan, lift: value })}
   >
     if @before_cut is some(before) {
       <Fall before={before} cut={@plan}></Fall>
@@ -113,7 +107,7 @@ view Picture() {
       <Outline kind="preview" head={@section.head} ends={@preview.ends}/>
       <Dial head={@section.head} hold={@plan.hold} lift={@plan.lift}/>
     }
-  </Stage>
+  </AimingStage>
 }
 
 view HoldPicker() {
