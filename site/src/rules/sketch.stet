@@ -51,6 +51,28 @@ pub fn Sketch.new(exercise: Exercise) -> Sketch {
   Sketch { head: exercise.head, longest: hair.uncut(exercise.head).ends, ends: blank, blank }
 }
 
+// What the apprentice can do to a sketch, in the picture or by its controls.
+pub type Gesture =
+  | press(at: Point, grip: F64)
+  | drag(to: Point)
+  | release
+  | interrupt
+  | move_slider(strand: Strand, length: Int)
+  | clear
+  | undo
+
+pub fn Sketch.apply(edit self, gesture: Gesture) {
+  match gesture {
+    :press(at, grip) => @press(at, grip)
+    :drag(to) => @drag(to)
+    :release => @release()
+    :interrupt => @interrupt()
+    :move_slider(strand, length) => @move_slider(strand, length)
+    :clear => @clear()
+    :undo => @undo()
+  }
+}
+
 pub fn Sketch.is_blank(self) -> Bool { @ends == @blank }
 
 pub fn Sketch.can_undo(self) -> Bool {
@@ -139,7 +161,7 @@ pub fn Sketch.release(edit self) {
   if @stroke.take() is some(stroke) { @steps.record(stroke.before, @ends) }
 }
 
-// Takes back a gesture that the apprentice didn't get to finish.
+// Takes back a stroke that the apprentice didn't get to finish.
 pub fn Sketch.interrupt(edit self) {
   claim @ends[guide] == old @ends[guide]
   claim history(self) == old @steps.befores and @ends == ((old @stroke)?.before else old @ends)

@@ -4,14 +4,11 @@ import ../rules/cut { Lift }
 import ../rules/exercise { Exercise }
 import ../rules/picker { starting_lift }
 import ../rules/record { Attempt, judge }
-import ./brief { Brief, Facts }
+import ./brief { Brief }
 import ./double_press { ShieldedButton }
 import ./draft
-import ./legend { Legend }
-import ./primer { Primer }
-import ./question { LiftControls, LiftPicture }
+import ./question { Question }
 import ./review { Review }
-import ./words
 
 // Free cut's button that asks, which gets the focus back afterward.
 pub const ask_button_id = "ask-button"
@@ -45,28 +42,17 @@ pub view Aside(exercise: Exercise) {
     <Brief title="An aside · It counts toward nothing" exercise={exercise} attempt={@attempt}/>
     if @attempt is some(attempt) {
       <Review attempt={attempt}>
-        <Facts exercise={exercise} held_at={@lift}/>
-        view next() {
-          <BackButton class="primary"><Icon name={icons.corner_up_left}/></BackButton>
-        }
+        <BackButton class="primary"><Icon name={icons.corner_up_left}/></BackButton>
       </Review>
     } else {
-      <figure class="easel">
-        <LiftPicture exercise={exercise} lift={@lift} on.lift={@lift = value}/>
-        <Legend dots={words.dots_name(exercise.task)}/>
-      </figure>
-      <div class="desk">
-        <Facts exercise={exercise} held_at={none}/>
-        <LiftControls
-          exercise={exercise}
-          lift={@lift}
-          on.lift={@lift = value}
-          on.submit={submit(exercise)}
-        >
-          <BackButton class="ghost"/>
-        </LiftControls>
-        <Primer is_open={false}/>
-      </div>
+      <Question
+        exercise={exercise}
+        guess={:choosing(@lift)}
+        on.lift={@lift = value}
+        on.submit={submit(exercise)}
+      >
+        <BackButton class="ghost"/>
+      </Question>
     }
   </div>
 }

@@ -1,21 +1,12 @@
-// The answer that's being worked on. It outlasts a visit to another screen, but not its exercise.
-import ../rules/cut { Lift }
-import ../rules/exercise { Answer, Exercise }
-import ../rules/picker { starting_lift }
-import ../rules/sketch { Sketch }
+// The drill's unfinished answer. It outlasts a visit to another screen, but not its exercise.
+import ../rules/exercise { Exercise }
+import ../rules/guess { Guess }
 import ../saved
 
-pub data Draft { number: Int, exercise: Exercise, sketch: Sketch, lift: Lift }
-
-fn Draft.answer(self) -> Answer {
-  match @exercise.task {
-    :sketch => :sketched(@sketch.ends)
-    :choose_lift => :lifted(@lift)
-  }
-}
+pub data Draft { number: Int, exercise: Exercise, guess: Guess }
 
 fn blank_for(number: Int, exercise: Exercise) -> Draft {
-  Draft { number, exercise, sketch: Sketch(exercise), lift: starting_lift(exercise, number) }
+  Draft { number, exercise, guess: Guess(exercise, number) }
 }
 
 var edited: Draft? = none
@@ -27,15 +18,15 @@ pub live current: Draft = match @edited {
   else => @blank
 }
 
-pub fn change(make_change: fn(edit Draft)) {
+pub fn change(make_change: fn(edit Guess)) {
   var draft = @current
-  make_change(edit draft)
+  make_change(edit draft.guess)
   @edited = draft
 }
 
 pub fn clear() { @edited = none }
 
 pub fn submit() {
-  saved.submit(@current.answer())
+  saved.submit(@current.guess.answer())
   clear()
 }

@@ -5,6 +5,7 @@ import ../reading {
 }
 import ../rules/cut { Cut }
 import ../rules/head { Head }
+import ../rules/exercise { Exercise }
 
 with test_tabs
 
@@ -43,6 +44,7 @@ test "a line that's drawn along the true ends passes" {
 
 test "a cut that does fall level passes with the sketch untouched" {
   tab = open_at(Exercise { task: :sketch, head: :average, cut: Cut { lift: 15, tilt: 15 } })
+
   tab.click("Cut and drop")
   expect heading(tab) == "That's where it falls"
 }

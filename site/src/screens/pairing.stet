@@ -1,5 +1,4 @@
 // How a pair is shown: what changes between its halves, and what that does to the fall.
-import ../picture/outline { Outline }
 import ../picture/photo { Photo }
 import ../rules/course { Course }
 import ../rules/diagnosis { Factor }
@@ -29,12 +28,6 @@ pub fn title(course: Course) -> Text {
 pub fn next_label(course: Course) -> Text {
   if course.next_pair() is some(pair) { return "Practice {factor_name(pair.factor)}" }
   if course.step is :first_of(_) { "Second of the pair" } else { "Next exercise" }
-}
-
-pub view EarlierOutline() {
-  if @earlier is some(first) {
-    <Outline kind="earlier" head={first.head} ends={first.target().ends} shows_strands={false}/>
-  }
 }
 
 pub view PairNote() {

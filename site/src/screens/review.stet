@@ -7,16 +7,18 @@ import ../picture/hold { Dial }
 import ../picture/locks { Locks }
 import ../picture/scissors { CuttingLine }
 import ../rules/cut { Hold, Lift, degree_step }
+import ../rules/diagnosis { Factor }
 import ../rules/hair
 import ../rules/path { gravity }
 import ../rules/record { Attempt }
+import ./brief { Facts }
 import ./controls { Slider }
 import ./legend { Legend }
 import ./words
 
-// `children` go at the top of the desk, and `note` at the bottom. `next` is the button that moves
-// on.
-pub view Review(attempt: Attempt, children: view(), next: view(), note: view()) {
+// In a pair, `changed` is its factor. `children` are the button that moves on, and `note` goes at
+// the bottom of the desk.
+pub view Review(attempt: Attempt, changed: Factor? = none, children: view(), note: view()) {
   var lifted_to: Lift? = none
   var replays = 0
 
@@ -25,9 +27,13 @@ pub view Review(attempt: Attempt, children: view(), next: view(), note: view()) 
     <Legend dots={words.dots_name(attempt.exercise.task)}/>
   </figure>
   <div class="desk">
-    children()
+    <Facts
+      exercise={attempt.exercise}
+      held_at={attempt.exercise.cut_made(attempt.answer).lift}
+      changed={changed}
+    />
     <div class="row">
-      next()
+      children()
       <button
         class="ghost"
         on.click={

@@ -8,6 +8,7 @@ import ../rules/hair { Ends }
 import ../rules/head { Head }
 import ../rules/path { gravity }
 import ../rules/plane { Point, point }
+import ../rules/cut { Cut }
 
 with test_tabs
 
