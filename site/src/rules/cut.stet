@@ -15,9 +15,14 @@ pub type Lift = Int where 0 <= it <= max_lift and it % degree_step == 0
 
 // A parallel section is all held one way, and its lift is measured up from the natural fall. With a
 // traveling guide, each strand is held with its neighbor, and lift is measured from the scalp.
-pub table Hold | lowest: Lift | highest: Lift {
-  parallel     | 0            | 180
-  traveling    | 45           | 135
+pub table Hold | lowest: Lift | highest: Lift | can_tilt: Bool {
+  parallel     | 0            | 180           | true
+  traveling    | 45           | 135           | false
+}
+
+// The rest of the code goes by that table, so this checks it against the rule's own numbers.
+claim every cut: Cut {
+  cut.hold == :parallel or (45 <= cut.lift <= 135 and cut.tilt == 0)
 }
 
 pub Hold is Json
@@ -44,7 +49,7 @@ pub type Tilt = Int where -max_tilt <= it <= max_tilt and it % degree_step == 0
 pub type GuideLength = Int where shortest_guide <= it <= longest_guide
 
 pub data Cut { lift: Lift, tilt: Tilt = 0, guide_cm: GuideLength = 15, hold: Hold = :parallel }
-  where hold == :parallel or (45 <= lift <= 135 and tilt == 0)
+  where hold.allows(lift) and (hold.can_tilt or tilt == 0)
 
 pub Cut is Json
 
@@ -56,7 +61,7 @@ pub fn Cut.with_hold(self, hold: Hold) -> Cut {
     if hold.allows(lift) { (result.lift - @lift).abs() <= (lift - @lift).abs() }
   }
 
-  tilt = if hold == :traveling { 0 } else { @tilt }
+  tilt = if hold.can_tilt { @tilt } else { 0 }
   Cut { ..self, hold, tilt, lift: @lift.clamp(hold.lowest, hold.highest) }
 }
 

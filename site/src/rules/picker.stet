@@ -35,7 +35,7 @@ pub fn pick(record: Record, edit rng: Rng) -> Exercise {
   weights = bands.map(band => weight(record.standing(band).grade()))
   band = bands[rng.weighted(weights) else panic("every band has a weight")]
   lifts = [band.middle - 15, band.middle, band.middle + 15].filter(lift => band.hold.allows(lift))
-  is_square = band.hold == :traveling or record.passed < passes_before_tilts
+  is_square = not band.hold.can_tilt or record.passed < passes_before_tilts
   tilts: List<Tilt> = if is_square { [0] } else { [-30, 0, 0, 30] }
   heads: List<Head> = if record.passed < passes_before_heads { [:average] } else { Head.all }
 

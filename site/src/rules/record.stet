@@ -37,15 +37,16 @@ pub type Verdict = passed | misread(Misreading) | unexplained
 pub Verdict is Json
 
 pub data Attempt { exercise: Exercise, answer: Answer, verdict: Verdict }
-  where exercise.cut.hold == :parallel or suit_traveling(answer, verdict)
+  where is_allowed_by(exercise.cut.hold, answer, verdict)
 
 pub Attempt is Json
 
-// Whether the cut that was made, and the one that was pictured, are ones that the controls allow.
-fn suit_traveling(answer: Answer, verdict: Verdict) -> Bool {
-  answer is :sketched(_) | :lifted(45..=135) and match verdict {
-    :misread(:other_lift(lift)) => 45 <= lift <= 135
-    :misread(:other_line(_)) => false
+// Whether the cut that was made, and the one that was pictured, are ones that the hold allows.
+fn is_allowed_by(hold: Hold, answer: Answer, verdict: Verdict) -> Bool {
+  if answer is :lifted(chosen) and not hold.allows(chosen) { return false }
+  match verdict {
+    :misread(:other_lift(pictured)) => hold.allows(pictured)
+    :misread(:other_line(_)) => hold.can_tilt
     else => true
   }
 }

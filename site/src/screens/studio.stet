@@ -75,7 +75,7 @@ pub view Studio() {
       />
       <TiltSlider
         tilt={@plan.tilt}
-        is_locked={@plan.hold == :traveling}
+        is_locked={not @plan.hold.can_tilt}
         on.slide={hold(Cut { ..@plan, tilt: value })}
       />
       <GuideSlider guide_cm={@plan.guide_cm} on.slide={hold(Cut { ..@plan, guide_cm: value })}/>
