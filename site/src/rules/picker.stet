@@ -1,6 +1,6 @@
 // Picks fresh exercises, and comes back most often to the angles that an apprentice misjudges.
 import random { Rng }
-import ./cut { Cut, Lift, Tilt }
+import ./cut { Cut, Hold, Lift, Tilt }
 import ./exercise { Exercise, Task }
 import ./head { Head }
 import ./record { Band, Grade, Record }
@@ -59,21 +59,25 @@ fn task_for(band: Band, record: Record) -> Task {
 
 fn one_of<T: Copy>(choices: [T], edit rng: Rng) -> T { choices[rng.below(choices.size)] }
 
-// Where the lift control starts. It's never near the answer, and varies so as not to hint at it.
+// The lift control starts at every this many degrees of its hold's range, and at least this far
+// from the answer.
+const start_gap = 45
+
+pub fn start_count(hold: Hold) -> Int { (hold.highest - hold.lowest) / start_gap + 1 }
+
+// Where the lift control starts. It's never near the answer, and varies so as not to hint at it:
+// `number` takes the hold's starts in turn.
 pub fn starting_lift(exercise: Exercise, number: Int) -> Lift {
   claim (result - exercise.cut.lift).abs() >= 45 and exercise.cut.hold.allows(result)
 
-  cut = exercise.cut
-  start = if cut.hold == :traveling {
-    45 + 45 * number.floor_mod(3)
-  } else {
-    45 * number.floor_mod(5)
+  (hold, answer) = (exercise.cut.hold, exercise.cut.lift)
+  in_turn = hold.lowest + start_gap * number.floor_mod(start_count(hold))
+
+  // A start that's too near moves a right angle away, or else to the end of the range that's clear.
+  moved = if in_turn < 90 { in_turn + 90 } else { in_turn - 90 }
+  for start in [in_turn, moved, hold.lowest] {
+    if hold.allows(start) and (start - answer).abs() >= start_gap { return start }
   }
 
-  if (start - cut.lift).abs() >= 45 { return start }
-  if cut.hold == :traveling {
-    return if cut.lift < 90 { 135 } else { 45 }
-  }
-
-  if start < 90 { start + 90 } else { start - 90 }
+  hold.highest
 }

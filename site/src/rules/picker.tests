@@ -101,3 +101,15 @@ test "a traveling angle is picked by the same weights as a parallel one" {
     and 125 < counts[6] < 190
     and 215 < counts[7] < 290
 }
+
+test "the lift control takes its hold's starts in turn, and moves one that's too near the answer" {
+  (cut, starts): (Cut, List<Int>) = each(
+    (Cut { lift: 0 }, [90, 45, 90, 135, 180, 90]),
+    (Cut { lift: 120 }, [0, 45, 0, 45, 180, 0]),
+    (Cut { lift: 85, hold: :traveling }, [135, 135, 135, 135, 135, 135]),
+    (Cut { lift: 90, hold: :traveling }, [45, 45, 135, 45, 45, 135]),
+    (Cut { lift: 135, hold: :traveling }, [45, 90, 45, 45, 90, 45]),
+  )
+  exercise = Exercise { task: :choose_lift, head: :average, cut }
+  expect List.filled_by(6, number => starting_lift(exercise, number)) == starts
+}

@@ -25,8 +25,18 @@ pub fn band_of(cut: Cut) -> Band {
     band.hold != cut.hold or (cut.lift - result.middle).abs() <= (cut.lift - band.middle).abs()
   }
 
-  nearest = (cut.lift + 22) / 45
-  Band.all[if cut.hold == :parallel { nearest } else { Int(Band.toward_nape) + nearest - 1 }]
+  Band.all.first_where(band => band.is_nearest_to(cut)) else panic("every cut is near some band")
+}
+
+// A hold's bands are this many degrees apart, so the nearest is within half of that.
+const band_gap = 45
+
+fn Band.is_nearest_to(self, cut: Cut) -> Bool {
+  @hold == cut.hold and 2 * (cut.lift - @middle).abs() < band_gap
+}
+
+claim every cut: Cut {
+  any band: Band { band.is_nearest_to(cut) }
 }
 
 spec fn is_within(band: Band, cut: Cut) -> Bool {
@@ -163,7 +173,7 @@ pub fn Record.standing(self, band: Band) -> Standing {
     result.drift == leans.sum() / leans.size
   }
 
-  all = @attempts.filter(it => band_of(it.exercise.cut) == band and it.tests_lift())
+  all = @attempts.filter(it => band.is_nearest_to(it.exercise.cut) and it.tests_lift())
   latest = all[max(0, all.size - tries_judged)..]
   drifts = latest.filter_map(attempt => attempt.drift())
   Standing {

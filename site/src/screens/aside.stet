@@ -2,7 +2,7 @@
 import icons { Icon }
 import ../rules/cut { Lift }
 import ../rules/exercise { Exercise }
-import ../rules/picker { starting_lift }
+import ../rules/picker { start_count, starting_lift }
 import ../rules/record { Attempt, judge }
 import ./brief { Brief }
 import ./double_press { ShieldedButton }
@@ -24,8 +24,8 @@ pub fn ask(exercise: Exercise) {
 
   @asked = exercise
 
-  // There's no number to vary the start by. Fifteen is shared evenly by either hold's starts.
-  @lift = starting_lift(exercise, Random.below(15))
+  // There's no number to vary the start by, so any of the hold's starts is as likely.
+  @lift = starting_lift(exercise, Random.below(start_count(exercise.cut.hold)))
   @attempt = none
 }
 
