@@ -1,15 +1,13 @@
 import test_tabs { BrowserTab, css, open_tab, wait }
-import ./reading {
-  heading, middle_of, open_at, open_touch_screen, points_of, press_at, traveling_at,
-}
+import ./driving { open_at, open_small_phone, open_touch_screen, press_at }
+import ./reading { heading, middle_of, points_of }
 import ./rules/exercise { Task }
+import ./rules/samples { traveling_at }
 
 with test_tabs
 
-fn open_phone() -> BrowserTab { open_touch_screen(360, 740) }
-
 test "every screen fits a phone" {
-  tab = open_phone()
+  tab = open_small_phone()
   for step in ["Place the ends with sliders", "Cut and drop", "Free cut", "Progress"] {
     tab.click(step)
     expect not tab.overflows_horizontally(css("html"))
@@ -17,7 +15,7 @@ test "every screen fits a phone" {
 }
 
 test "so does a question from Free cut, before and after its answer" {
-  tab = open_phone()
+  tab = open_small_phone()
   for step in ["Free cut", "Cut and drop", "Ask for this shape", "Cut and drop"] {
     tab.click(step)
     expect not tab.overflows_horizontally(css("html"))
@@ -25,7 +23,7 @@ test "so does a question from Free cut, before and after its answer" {
 }
 
 test "on a phone, Progress names the hold of each ring and list of angles" {
-  tab = open_phone()
+  tab = open_small_phone()
   tab.click("Progress")
   for place in [".ring-name", ".hold-angles h3"] {
     for name in ["Parallel", "Traveling"] {
@@ -36,7 +34,7 @@ test "on a phone, Progress names the hold of each ring and list of angles" {
 }
 
 test "a fingertip picks up an end that it only lands near" {
-  tab = open_phone()
+  tab = open_small_phone()
   tab.finger_down(css(".stage"), 56.0, 148.0)
   tab.finger_move(css(".stage"), 56.0, 240.0)
   tab.finger_up()

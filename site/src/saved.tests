@@ -1,14 +1,13 @@
 import json
 import test_tabs { BrowserTab, css, open_tab }
-import ./reading { drawn_lengths, heading, place_ends }
+import ./driving { cut_at, hand_in }
+import ./reading { drawn_lengths, facts, heading, passed }
 import ./rules/cut { Cut }
 import ./rules/exercise { Exercise }
-import ./rules/hair
 import ./rules/record
+import ./rules/samples { parallel_at, sketched_at }
 
 with test_tabs
-
-fn sketched_at(lift: cut.Lift) -> Answer { :sketched(hair.after_cut(:average, Cut { lift }).ends) }
 
 // A new course after these answers, each followed by a press on the button that moves on.
 fn after(answers: [Answer]) -> Course {
@@ -65,7 +64,7 @@ test "when two tabs answer one exercise, the first answer stands" {
   latest = answered(Course(), sketched_at(90))
   tab = stale_tab(Course(), latest)
   tab.click("Cut and drop")
-  expect stored(tab) == latest and heading(tab) == "That's where it falls"
+  expect stored(tab) == latest and heading(tab) == passed
 }
 
 test "moving on in a stale tab doesn't skip the result of a later exercise" {
@@ -117,27 +116,22 @@ test "a course that was saved before there were holds opens with nothing lost, a
     == ["untried", "0 of 1", "1 of 2", "untried", "untried"]
   expect tab.texts(css(".angle-strip .parallel .misjudged")) == ["45° Misjudged", "90° Misjudged"]
   expect tab.count(css(".wedge.traveling.untried")) == 3
-  expect tab.texts(css(".facts dd")) == ["2", "0", "0", "0"]
+  expect facts(tab) == ["2", "0", "0", "0"]
   expect tab.texts(css("tbody tr > :nth-child(2)")) == List.filled(3, "Parallel")
 
   tab.click("Drill")
-  tab.type("Lift", "15")
-  tab.click("Cut and drop")
-  expect tab.texts(css(".facts dd")) == ["15°", "Parallel", "Square", "Average", "14 cm"]
+  cut_at(tab, 15)
+  expect facts(tab) == ["15°", "Parallel", "Square", "Average", "14 cm"]
   tab.click("Next exercise")
-  place_ends(tab, drawn_lengths(tab))
-  tab.click("Cut and drop")
+  hand_in(tab, drawn_lengths(tab))
   tab.click("Practice the lift")
   expect stored(tab).step.exercise().cut == Cut { lift: 120, guide_cm: 14 }
 }
 
-fn picture_at(lift: cut.Lift) -> Exercise {
-  Exercise { task: :choose_lift, head: :average, cut: Cut { lift } }
-}
-
 test "a pair that's already saved keeps its order, even if copying passes its first half" {
   tab = open_tab("/")
-  (missed, first, second) = (picture_at(165), picture_at(180), picture_at(120))
+  (missed, first, second) =
+    (parallel_at(:choose_lift, 165), parallel_at(:choose_lift, 180), parallel_at(:choose_lift, 120))
   tab.store(
     :local,
     "course",

@@ -1,4 +1,5 @@
-import test_tabs { css, open_tab, wait }
+import test_tabs { css, wait }
+import ../driving { open_free_cut }
 import ../reading { drawn_tip, placed_at, points_of }
 import ../rules/every_cut { parallel_sketches, traveling_sketches }
 
@@ -72,8 +73,7 @@ test "the scissors start at the crown, unless a high lift leaves them no room th
 
 test "at 180°, crown shorter, the page cuts from the nape's side, and ends at the crown"
     with test_tabs {
-  tab = open_tab("/")
-  tab.click("Free cut")
+  tab = open_free_cut()
   tab.type("Lift", "180")
   tab.type("Cutting line", "-30")
   expect placed_at(tab, ".scissors").x > drawn_tip(tab, 6).x
@@ -104,8 +104,7 @@ test "on every traveling cut, they wait in the frame, clear of the marks, the re
 
 test "held traveling at 90°, the page draws the scissors on none of the seven marks"
     with test_tabs {
-  tab = open_tab("/")
-  tab.click("Free cut")
+  tab = open_free_cut()
   tab.click("Traveling")
   transform = tab.attribute(css(".scissors"), "transform") else panic("they aren't placed")
   degrees = transform.cut_text("rotate(").1?.cut(')').0.to_float() else panic("they aren't turned")

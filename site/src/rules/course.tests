@@ -1,7 +1,7 @@
 import ./cut { Cut }
 import ./diagnosis { Factor }
-import ./hair
 import ./record { Band, band_of, judge }
+import ./samples { sketched_at, traveling_at }
 
 fn right(course: Course) -> Answer {
   exercise = course.step.exercise()
@@ -10,8 +10,6 @@ fn right(course: Course) -> Answer {
     :choose_lift => :lifted(exercise.cut.lift)
   }
 }
-
-fn sketched_at(lift: cut.Lift) -> Answer { :sketched(hair.after_cut(:average, Cut { lift }).ends) }
 
 fn play(edit course: Course, answer: Answer) {
   course.submit(answer)
@@ -142,11 +140,11 @@ fn answer_with(habit: Habit, course: Course) -> Answer {
   }
 }
 
-const traveling_90 = Exercise { ..picker.opener, cut: Cut { lift: 90, hold: :traveling } }
-
 test "the longest wait is for the rest of a pair, three more, and a fresh exercise after each" {
   var course = Course {
-    step: :first_of(pair.after_miss(Exercise { ..traveling_90, head: :flat }, :curvature)),
+    step: :first_of(
+      pair.after_miss(Exercise { ..traveling_at(:sketch, 90), head: :flat }, :curvature)
+    ),
     owed: [Factor.line, Factor.lift, Factor.curvature].map(
       it => pair.after_miss(picker.opener, it)
     ),
@@ -174,7 +172,7 @@ test "whatever is missed afterward, a mistake brings a pair on its factor within
   missed = Exercise { task: :sketch, head: :round, cut: Cut { lift: 90, tilt: 30 } }
   var course = Course {
     step: :first_of(pair.after_miss(missed, :line)),
-    owed: [pair.after_miss(traveling_90, :hold)],
+    owed: [pair.after_miss(traveling_at(:sketch, 90), :hold)],
     record: record_with_passes(each(0, 9)),
   }
 

@@ -1,5 +1,6 @@
 import ./every_cut { drill_sketches }
 import ./path
+import ./samples { parallel_at }
 
 fn sketch_of(head: Head, cut: Cut) -> Exercise { Exercise { task: :sketch, head, cut } }
 
@@ -81,7 +82,7 @@ test "a zigzag is put down to nothing" {
 }
 
 test "choosing too low a lift means that it was expected to do a higher one's work" {
-  exercise = Exercise { task: :choose_lift, head: :average, cut: Cut { lift: 120 } }
+  exercise = parallel_at(:choose_lift, 120)
   expect diagnose(exercise, :lifted(60)) == :other_lift(120)
 }
 

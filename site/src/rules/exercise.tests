@@ -1,8 +1,8 @@
-fn at_90(task: Task) -> Exercise { Exercise { task, head: :average, cut: Cut { lift: 90 } } }
+import ./samples { parallel_at, traveling_at }
 
 // The target's ends are [185, 165, 154, 150, 152, 159, 174].
 test "a sketch passes if every end is within 2 cm, and fails if just one isn't" {
-  exercise = at_90(:sketch)
+  exercise = parallel_at(:sketch, 90)
   expect exercise.is_passed_by(:sketched([205, 145, 174, 150, 132, 179, 154]))
   expect not exercise.is_passed_by(:sketched([206, 165, 154, 150, 152, 159, 174]))
   expect not exercise.is_passed_by(:sketched([185, 165, 154, 150, 152, 159, 153]))
@@ -10,16 +10,12 @@ test "a sketch passes if every end is within 2 cm, and fails if just one isn't" 
 
 test "a lift other than the target's own passes if it lands close enough" {
   lifts = List.filled_by(37, step => step * 5)
-  passing = lifts.filter(lift => at_90(:choose_lift).is_passed_by(:lifted(lift)))
+  passing = lifts.filter(lift => parallel_at(:choose_lift, 90).is_passed_by(:lifted(lift)))
   expect passing == [80, 85, 90, 95, 100]
 }
 
 test "with a traveling guide, 80° and 100° pass for 90°, with the crown exactly 1.5 cm out" {
-  exercise = Exercise {
-    task: :choose_lift,
-    head: :average,
-    cut: Cut { lift: 90, hold: :traveling },
-  }
+  exercise = traveling_at(:choose_lift, 90)
 
   lifts = List.filled_by(19, step => 45 + step * 5)
   expect lifts.filter(lift => exercise.is_passed_by(:lifted(lift))) == [80, 85, 90, 95, 100]

@@ -1,4 +1,5 @@
 import ./head { Head }
+import ./samples { traveling_at }
 
 fn missed_at(lift: Lift, tilt: cut.Tilt = 0) -> Exercise {
   Exercise { task: :choose_lift, head: :average, cut: Cut { lift, tilt, guide_cm: 14 } }
@@ -12,7 +13,7 @@ expect lifts(after_miss(missed_at(180), :lift)) == (120, 180)
 
 test "a traveling pair on the lift stays traveling, and within 45° to 135°" {
   (lift, halves) = each((45, (105, 45)), (75, (120, 60)), (120, (135, 75)), (135, (75, 135)))
-  missed = Exercise { task: :choose_lift, head: :average, cut: Cut { lift, hold: :traveling } }
+  missed = traveling_at(:choose_lift, lift)
   pair = after_miss(missed, :lift)
   expect lifts(pair) == halves and pair.first.cut.hold == :traveling
 }

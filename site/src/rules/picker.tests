@@ -1,4 +1,5 @@
 import ./record { band_of, bands_of, judge }
+import ./samples { parallel_at, traveling_at }
 
 fn picks(record: Record) -> List<Exercise> {
   var rng = random.new(7), picked = List<Exercise>()
@@ -10,7 +11,7 @@ fn picks(record: Record) -> List<Exercise> {
 fn record_missing(missed: Lift?) -> Record {
   var record = Record()
   for lift in [0, 0, 45, 45, 90, 90, 135, 135, 180, 180] {
-    exercise = Exercise { task: :choose_lift, head: :average, cut: Cut { lift } }
+    exercise = parallel_at(:choose_lift, lift)
     record.add(judge(exercise, :lifted(if lift == missed { (lift + 90) % 180 } else { lift })))
   }
 
@@ -60,9 +61,7 @@ test "tilted lines come in at the third pass and other heads at the sixth, and m
 test "an untried angle comes up more than one that's settling, and that more than a steady one" {
   var record = Record()
   for lift in [0, 0, 45, 135, 135, 180, 180] {
-    record.add(
-      judge(Exercise { task: :choose_lift, head: :average, cut: Cut { lift } }, :lifted(lift))
-    )
+    record.add(judge(parallel_at(:choose_lift, lift), :lifted(lift)))
   }
 
   // The weights are 1, 3, 5, 1 and 1, so 600 picks should give about 55, 164, 273, 55 and 55.
@@ -90,7 +89,7 @@ test "no exercise is traveling at eight passes, and at nine every kind is, on a 
 test "a traveling angle is picked by the same weights as a parallel one" {
   var record = record_missing(none)
   for (lift, chosen) in [(45, 45), (45, 45), (135, 90)] {
-    exercise = Exercise { task: :choose_lift, head: :average, cut: Cut { lift, hold: :traveling } }
+    exercise = traveling_at(:choose_lift, lift)
     record.add(judge(exercise, :lifted(chosen)))
   }
 

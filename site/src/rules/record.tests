@@ -1,5 +1,6 @@
 import ./cut { Cut }
 import ./hair
+import ./samples { parallel_at, traveling_at }
 
 // A sketch of a cut at `lift`, drawn as if it were `pictured`.
 fn sketch(lift: Lift, pictured: Cut, tilt: cut.Tilt = 0) -> Attempt {
@@ -28,7 +29,7 @@ test "misses count against their own angle, with the way that they lean" {
 }
 
 test "lifting too high for a shape is the same mistake as sketching too few layers" {
-  exercise = Exercise { task: :choose_lift, head: :average, cut: Cut { lift: 45 } }
+  exercise = parallel_at(:choose_lift, 45)
   record = record_of([judge(exercise, :lifted(90))])
   expect record.standing(:low) == Standing { tries: 1, misses: 1, drift: -45 }
 }
@@ -58,7 +59,7 @@ test "only the latest hundred attempts are kept, but all are counted" {
 
 // The record takes a verdict as it's given, so these tests choose theirs.
 fn judged(lift: Lift, verdict: Verdict) -> Attempt {
-  exercise = Exercise { task: :sketch, head: :average, cut: Cut { lift } }
+  exercise = parallel_at(:sketch, lift)
   Attempt { exercise, answer: :sketched([150; 7]), verdict }
 }
 
@@ -86,7 +87,7 @@ test "the lean is that of the last four tries only" {
 }
 
 test "a chosen lift is a try at the picture's angle, and not at the one that was chosen" {
-  exercise = Exercise { task: :choose_lift, head: :average, cut: Cut { lift: 135 } }
+  exercise = parallel_at(:choose_lift, 135)
   record = record_of([judge(exercise, :lifted(45))])
   expect Band.all.map(band => record.standing(band).tries) == [0, 0, 0, 1, 0, 0, 0, 0]
 }
@@ -101,12 +102,9 @@ test "each miss is counted under its own factor" {
   expect Factor.all.map(factor => record.misses_on(factor)) == [1, 2, 3, 0]
 }
 
-fn traveling(lift: Lift) -> Exercise {
-  Exercise { task: :sketch, head: :average, cut: Cut { lift, hold: :traveling } }
-}
-
 test "a miss on the hold is counted, and isn't a try at any angle" {
-  record = record_of([judge(traveling(90), :sketched([185, 165, 154, 150, 152, 159, 174]))])
+  record =
+    record_of([judge(traveling_at(:sketch, 90), :sketched([185, 165, 154, 150, 152, 159, 174]))])
   expect Factor.all.map(factor => record.misses_on(factor)) == [0, 0, 0, 1]
   expect Band.all.all(band => record.standing(band).tries == 0)
 }
@@ -119,7 +117,7 @@ test "a saved traveling attempt isn't read back with a lift or a line that its h
     (`{"lifted": 45}`, `{"misread": {"other_line": 30}}`, false),
   ] {
     saved = `{"exercise": `
-      + json.encode(traveling(90))
+      + json.encode(traveling_at(:sketch, 90))
       + `, "answer": `
       + answer
       + `, "verdict": `
@@ -130,12 +128,17 @@ test "a saved traveling attempt isn't read back with a lift or a line that its h
 }
 
 test "a traveling try belongs to 45° up to 65°, to 90° from 70° to 110°, and to 135° from 115°" {
-  expect [45, 65, 70, 110, 115, 135].map(lift => band_of(traveling(lift).cut).middle)
+  expect [45, 65, 70, 110, 115, 135].map(lift => band_of(traveling_at(:sketch, lift).cut).middle)
     == [45, 45, 90, 90, 135, 135]
 }
 
 test "tries with one hold neither count for the other's angle nor push its tries out" {
-  miss = Attempt { exercise: traveling(135), answer: :sketched([150; 7]), verdict: :unexplained }
+  miss = Attempt {
+    exercise: traveling_at(:sketch, 135),
+    answer: :sketched([150; 7]),
+    verdict: :unexplained,
+  }
+
   expect record_of([miss]).standing(:high).grade() == :untried
 
   record = record_of([miss] + List.filled(4, judged(135, :passed)))

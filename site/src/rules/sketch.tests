@@ -1,12 +1,11 @@
 import ./every_cut { drill_sketches }
 import ./path { gravity }
 import ./plane { point }
+import ./samples { parallel_at }
 
 // On the average head, the nape strand hangs straight down at x = 68.4 from y = 73, and the one
 // above it at x = 82.7 from y = 50. The level line that a sketch starts as is at y = 142.
-fn fresh() -> Sketch {
-  Sketch(Exercise { task: :sketch, head: :average, cut: Cut { lift: 90 } })
-}
+fn fresh() -> Sketch { Sketch(parallel_at(:sketch, 90)) }
 
 fn traced(sketch: Sketch, points: [Point], grip: F64 = 6.0) -> Sketch {
   var drawn = sketch

@@ -3,14 +3,17 @@ import ./hair { Ends, after_cut, uncut }
 import ./head { strand_count }
 import ./plane { direction, heading_of }
 
-fn traveling_at(lift: Lift, guide_cm: cut.GuideLength = 15) -> Cut {
+fn traveling_cut(lift: Lift, guide_cm: cut.GuideLength = 15) -> Cut {
   Cut { lift, guide_cm, hold: :traveling }
 }
 
-expect after_cut(:average, traveling_at(90)).ends == [150; 7]
-expect after_cut(:round, traveling_at(90, guide_cm: 20)).ends == [200, 200, 200, 200, 200, 200, 197]
-expect after_cut(:average, traveling_at(45)).ends == [213, 192, 171, 150, 129, 109, 90]
-expect after_cut(:average, traveling_at(135)).ends == [87, 108, 129, 150, 171, 191, 197]
+expect after_cut(:average, traveling_cut(90)).ends == [150; 7]
+
+expect after_cut(:round, traveling_cut(90, guide_cm: 20)).ends
+  == [200, 200, 200, 200, 200, 200, 197]
+
+expect after_cut(:average, traveling_cut(45)).ends == [213, 192, 171, 150, 129, 109, 90]
+expect after_cut(:average, traveling_cut(135)).ends == [87, 108, 129, 150, 171, 191, 197]
 
 test "90° leaves every strand at the guide's length, on every head, unless it was shorter" {
   (head, guide_cm) = (each(Head.flat, Head.average, Head.round), each(12..=20))
@@ -19,7 +22,7 @@ test "90° leaves every strand at the guide's length, on every head, unless it w
     after_cut(head, Cut { lift: 0 }),
     after_cut(head, Cut { lift: 180 }),
   ] {
-    after = before.trimmed(traveling_at(90, guide_cm: guide_cm))
+    after = before.trimmed(traveling_cut(90, guide_cm: guide_cm))
     for strand, was in before.ends { expect after.ends[strand] == min(was, guide_cm * 10) }
   }
 }
@@ -27,7 +30,7 @@ test "90° leaves every strand at the guide's length, on every head, unless it w
 test "a strand that's too short is left alone, and those beyond it are cut as if it had reached" {
   short_guide = after_cut(:average, Cut { lift: 90, guide_cm: 12 })
   expect short_guide.ends == [155, 135, 124, 120, 122, 129, 144]
-  expect short_guide.trimmed(traveling_at(90, guide_cm: 14)).ends
+  expect short_guide.trimmed(traveling_cut(90, guide_cm: 14)).ends
     == [140, 135, 124, 120, 122, 129, 140]
 }
 

@@ -1,35 +1,20 @@
 import test_tabs { BrowserTab, css, open_tab, wait }
+import ../driving { cut_at, open_at, open_free_cut, open_touch_screen, place_ends, press_at }
 import ../picture/outline { tips }
 import ../reading {
-  drawn_lengths, drawn_tip, heading, middle_of, open_at, open_touch_screen, place_ends, points_of,
-  press_at, range_of,
+  drawn_lengths, drawn_tip, facts, heading, middle_of, passed, points_of, range_of,
 }
-import ../rules/cut { Cut }
 import ../rules/hair { Ends }
 import ../rules/head { Head }
 import ../rules/path { gravity }
 import ../rules/plane { Point, point }
+import ../rules/samples { parallel_at, right_at_0, right_at_45, right_at_90 }
 
 with test_tabs
 
 const ask_label = "Ask for this shape"
 const back_label = "Back to Free cut"
-const passed = "That's where it falls"
 const missed_lift = "Look again at the lift"
-
-fn open_studio() -> BrowserTab {
-  tab = open_tab("/")
-  tab.click("Free cut")
-  tab
-}
-
-// This makes a cut in Free cut, or answers its question.
-fn cut_at(tab: BrowserTab, degrees: Int) {
-  tab.type("Lift", "{degrees}")
-  tab.click("Cut and drop")
-}
-
-fn boxes(tab: BrowserTab) -> List<Text> { tab.texts(css(".facts dd")) }
 
 fn expect_dots(tab: BrowserTab, head: Head, ends: Ends) {
   dots = points_of(tab, ".target .hem")
@@ -38,13 +23,13 @@ fn expect_dots(tab: BrowserTab, head: Head, ends: Ends) {
 
 test "a cut at 45° is asked for with its lift hidden, and is judged as in the drill" {
   (chosen, verdict) = each((30, missed_lift), (35, passed), (55, passed), (60, missed_lift))
-  tab = open_studio()
+  tab = open_free_cut()
   cut_at(tab, 45)
   tab.click(ask_label)
   expect heading(tab) == "Which lift leaves this shape?" and tab.is_focused(css("h2"))
   expect tab.texts(css(".eyebrow")) == ["An aside · It counts toward nothing"]
-  expect_dots(tab, :average, [232, 201, 173, 150, 131, 117, 111])
-  expect boxes(tab) == ["?", "Parallel", "Square", "Average", "15 cm"]
+  expect_dots(tab, :average, right_at_45)
+  expect facts(tab) == ["?", "Parallel", "Square", "Average", "15 cm"]
   expect not tab.has_text(css("main"), "45°")
   cut_at(tab, chosen)
   expect heading(tab) == verdict and tab.is_focused(css("h2"))
@@ -52,7 +37,7 @@ test "a cut at 45° is asked for with its lift hidden, and is judged as in the d
 }
 
 test "the dots are where Free cut drew the ends, and the apprentice cuts uncut hair" {
-  tab = open_studio()
+  tab = open_free_cut()
   tab.set_frame_rate(4)
   cut_at(tab, 90)
   wait(3s)
@@ -61,19 +46,19 @@ test "the dots are where Free cut drew the ends, and the apprentice cuts uncut h
   expect points_of(tab, ".target .hem") == shown
   cut_at(tab, 0)
   wait(3s)
-  expect drawn_lengths(tab) == [260, 219, 183, 150, 120, 92, 69]
+  expect drawn_lengths(tab) == right_at_0
   expect points_of(tab, ".expected .hem") == shown
 }
 
 test "a traveling cut on the round head can be asked for before any passes" {
   (chosen, verdict) = each((130, passed), (110, missed_lift))
-  tab = open_studio()
+  tab = open_free_cut()
   tab.click("Round")
   tab.click("Traveling")
   tab.type("Guide length", "18")
   cut_at(tab, 120)
   tab.click(ask_label)
-  expect boxes(tab) == ["?", "Traveling", "Square", "Round", "18 cm"]
+  expect facts(tab) == ["?", "Traveling", "Square", "Round", "18 cm"]
   expect range_of(tab, "Lift") == ["45", "135", "5"] and tab.value("Lift") == "45"
   expect_dots(tab, :round, [130, 148, 165, 180, 195, 210, 197])
   cut_at(tab, chosen)
@@ -81,7 +66,7 @@ test "a traveling cut on the round head can be asked for before any passes" {
 }
 
 test "controls that were moved since the cut make no difference, and are as they were after Back" {
-  tab = open_studio()
+  tab = open_free_cut()
   tab.click("Flat")
   tab.type("Cutting line", "20")
   tab.type("Guide length", "13")
@@ -90,7 +75,7 @@ test "controls that were moved since the cut make no difference, and are as they
   tab.type("Guide length", "20")
   before = tab.screen()
   tab.click(ask_label)
-  expect boxes(tab) == ["?", "Parallel", "20°, crown longer", "Flat", "13 cm"]
+  expect facts(tab) == ["?", "Parallel", "20°, crown longer", "Flat", "13 cm"]
   expect_dots(tab, :flat, [161, 146, 136, 130, 125, 122, 125])
   tab.type("Lift", "15")
   if each(false, true) { tab.click("Cut and drop") }
@@ -101,23 +86,23 @@ test "controls that were moved since the cut make no difference, and are as they
 }
 
 test "Undo takes the question back to the cut before, and each asking starts unanswered" {
-  tab = open_studio()
+  tab = open_free_cut()
   for guide_cm in [18, 15] {
     tab.type("Guide length", "{guide_cm}")
     cut_at(tab, 90)
   }
 
   tab.click(ask_label)
-  expect boxes(tab)[4] == "15 cm"
-  expect_dots(tab, :average, [185, 165, 154, 150, 152, 159, 174])
+  expect facts(tab)[4] == "15 cm"
+  expect_dots(tab, :average, right_at_90)
   cut_at(tab, 90)
   for step in [back_label, "Undo", ask_label] { tab.click(step) }
-  expect boxes(tab) == ["?", "Parallel", "Square", "Average", "18 cm"]
+  expect facts(tab) == ["?", "Parallel", "Square", "Average", "18 cm"]
   expect_dots(tab, :average, [215, 195, 184, 180, 182, 189, 197])
 }
 
 test "the lift control starts at least 45° from the picture's, and not always in one place" {
-  tab = open_studio()
+  tab = open_free_cut()
   cut_at(tab, 80)
   var starts = Set<Text>()
   for _ in 0..12 {
@@ -132,7 +117,7 @@ test "the lift control starts at least 45° from the picture's, and not always i
 
 test "uncut hair can't be asked for, and a line says why" {
   why = "The hair is uncut, so there's no shape to ask for."
-  tab = open_studio()
+  tab = open_free_cut()
   expect tab.is_disabled(ask_label) and tab.is_visible(why)
   steps = [
     ("Cut and drop", false), ("Fresh hair", true), ("Undo", false), ("Round", true),
@@ -146,18 +131,18 @@ test "uncut hair can't be asked for, and a line says why" {
 
 test "nor can a shape in which an earlier cut still shows" {
   why = "An earlier cut still shows, and a question needs a shape that one cut leaves."
-  tab = open_studio()
+  tab = open_free_cut()
   cut_at(tab, 45)
   cut_at(tab, 90)
   expect tab.is_disabled(ask_label) and tab.is_visible(why)
   tab.click("Undo")
   expect not tab.is_visible(why)
   tab.click(ask_label)
-  expect_dots(tab, :average, [232, 201, 173, 150, 131, 117, 111])
+  expect_dots(tab, :average, right_at_45)
 }
 
 test "a visit to another screen keeps the question and its lift, and a reload forgets it" {
-  tab = open_studio()
+  tab = open_free_cut()
   fresh = tab.screen()
   cut_at(tab, 45)
   tab.click(ask_label)
@@ -179,7 +164,7 @@ test "a miss earns no pair, and leaves Progress and an unfinished sketch as they
   cut_at(tab, 45)
   tab.click(ask_label)
   cut_at(tab, 90)
-  expect heading(tab) == missed_lift and boxes(tab)[0] == "Yours 90°, picture's 45°"
+  expect heading(tab) == missed_lift and facts(tab)[0] == "Yours 90°, picture's 45°"
   expect tab.texts(css(".desk button")) == [back_label, "Replay"]
 
   tab.click("Progress")
@@ -188,11 +173,11 @@ test "a miss earns no pair, and leaves Progress and an unfinished sketch as they
   expect tab.texts(css(".eyebrow")) == ["Exercise 1"]
   expect points_of(tab, ".sketch .hem") == sketch and sketch[6].y == 73.0 + 150.0
   tab.click("Free cut")
-  expect heading(tab) == missed_lift and boxes(tab)[0] == "Yours 90°, picture's 45°"
+  expect heading(tab) == missed_lift and facts(tab)[0] == "Yours 90°, picture's 45°"
 }
 
 test "the drill keeps its own lift, even when it asks the very same question" {
-  tab = open_at(Exercise { task: :choose_lift, head: :average, cut: Cut { lift: 90 } })
+  tab = open_at(parallel_at(:choose_lift, 90))
   tab.type("Lift", "70")
   tab.click("Free cut")
   cut_at(tab, 90)
@@ -211,7 +196,7 @@ fn signs_of_a_pair(tab: BrowserTab) -> Int {
 
 test "a pair that the drill is in the middle of doesn't show in the question" {
   tab = open_tab("/")
-  place_ends(tab, [232, 201, 173, 150, 131, 117, 111])
+  place_ends(tab, right_at_45)
   for step in ["Cut and drop", "Practice the lift", "Cut and drop", "Second of the pair"] {
     tab.click(step)
   }
@@ -225,14 +210,14 @@ test "a pair that the drill is in the middle of doesn't show in the question" {
 
 test "a double click neither moves a control nor skips the result" {
   set_time_limit(120s)
-  tab = open_studio()
+  tab = open_free_cut()
   (width, height) = each((1280, 800), (360, 740))
   tab.resize(width, height)
   cut_at(tab, 90)
   readings = tab.texts(css(".slider b"))
   wait(1s)
   tab.double_click(ask_label)
-  expect boxes(tab)[0] == "?" and tab.value("Lift") is "0" | "45" | "135" | "180"
+  expect facts(tab)[0] == "?" and tab.value("Lift") is "0" | "45" | "135" | "180"
   wait(1s)
   if each(false, true) {
     tab.double_click("Cut and drop")
@@ -301,7 +286,7 @@ test "a tap elsewhere counts at once, and so does any tap after Back is pressed 
 }
 
 test "a slider still takes clicks that begin on it" {
-  tab = open_studio()
+  tab = open_free_cut()
   tab.resize(1280, 800)
   if each(false, true) { tab.double_click("Guide length") } else { tab.click("Guide length") }
   expect tab.value("Guide length") == "16"

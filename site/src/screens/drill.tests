@@ -1,15 +1,15 @@
 import test_tabs { BrowserTab, css, open_tab, wait }
+import ../driving { cut_at, draw, hand_in, open_at, place_ends, point_from_root }
 import ../reading {
-  drawn_lengths, drawn_tip, heading, open_at, parse_points, place_ends, points_of, point_from_root,
-  range_of, traveling_at,
+  drawn_lengths, drawn_tip, facts, heading, parse_points, passed, points_of, range_of,
 }
 import ../rules/cut { Cut }
-import ../rules/head { Head }
 import ../rules/exercise { Exercise }
+import ../rules/head { Head }
+import ../rules/plane { point }
+import ../rules/samples { parallel_at, right_at_45, right_at_90, traveling_at }
 
 with test_tabs
-
-const right_at_90 = [185, 165, 154, 150, 152, 159, 174]
 
 fn sketch_heights(tab: BrowserTab) -> List<Int> {
   points_of(tab, ".sketch .hem").map(at => at.y.round().to_int_clamped())
@@ -17,42 +17,39 @@ fn sketch_heights(tab: BrowserTab) -> List<Int> {
 
 fn is_level(heights: [Int], at: Int) -> Bool { heights.all(y => (y - at).abs() <= 1) }
 
-fn drag_through(tab: BrowserTab, points: [(F64, F64)]) {
-  tab.point_at(css(".stage"), points[0].0, points[0].1)
-  tab.pointer_down()
-  for (x, y) in points[1..] { tab.point_at(css(".stage"), x, y) }
-  tab.pointer_up()
-}
-
 test "the first exercise shows its cut, and starts the sketch as a level line" {
   tab = open_tab("/")
   expect heading(tab) == "Where will it fall?"
-  expect tab.texts(css(".facts dd")) == ["90°", "Parallel", "Square", "Average", "15 cm"]
+  expect facts(tab) == ["90°", "Parallel", "Square", "Average", "15 cm"]
   expect drawn_lengths(tab) == right_at_90
   expect is_level(sketch_heights(tab), 142) and tab.is_disabled("Clear sketch")
 }
 
 test "a line that's drawn along the true ends passes" {
   tab = open_tab("/")
-  drag_through(tab, [
-    (50.0, 250.0), (68.0, 247.0), (83.0, 209.0), (93.0, 175.0), (116.0, 113.0), (130.0, 88.0),
-    (150.0, 62.0),
-  ])
+  draw(
+    tab,
+    [
+      point(50.0, 250.0), point(68.0, 247.0), point(83.0, 209.0), point(93.0, 175.0),
+      point(116.0, 113.0), point(130.0, 88.0), point(150.0, 62.0),
+    ],
+    false,
+  )
   tab.click("Cut and drop")
-  expect heading(tab) == "That's where it falls"
+  expect heading(tab) == passed
 }
 
 test "a cut that does fall level passes with the sketch untouched" {
   tab = open_at(Exercise { task: :sketch, head: :average, cut: Cut { lift: 15, tilt: 15 } })
 
   tab.click("Cut and drop")
-  expect heading(tab) == "That's where it falls"
+  expect heading(tab) == passed
 }
 
 test "dragging one dot moves only that end, and Clear puts it back" {
   tab = open_tab("/")
   before = sketch_heights(tab)
-  drag_through(tab, [(68.0, 142.0), (100.0, 230.0)])
+  draw(tab, [point(68.0, 142.0), point(100.0, 230.0)], false)
   expect sketch_heights(tab) == before[..6] + [230]
   tab.click("Clear sketch")
   expect sketch_heights(tab) == before and tab.is_disabled("Clear sketch")
@@ -70,15 +67,14 @@ test "a second finger is ignored, and an interrupted stroke is taken back" {
 }
 
 test "a sketch that's just over 2 cm out on one strand misses" {
-  (crown, verdict) = each((205, "That's where it falls"), (206, "Not quite"))
+  (crown, verdict) = each((205, passed), (206, "Not quite"))
   tab = open_tab("/")
-  place_ends(tab, [crown] + right_at_90[1..])
-  tab.click("Cut and drop")
+  hand_in(tab, [crown] + right_at_90[1..])
   expect heading(tab) == verdict and tab.is_focused(css("h2"))
 }
 
 test "a half-made sketch outlasts a visit to the free cut, but not its exercise" {
-  tab = open_at(Exercise { task: :sketch, head: :average, cut: Cut { lift: 90 } })
+  tab = open_at(parallel_at(:sketch, 90))
   place_ends(tab, [260, 219, 183, 150, 120, 92, 69 + 50])
   tab.click("Free cut")
   tab.click("Drill")
@@ -89,8 +85,8 @@ test "a half-made sketch outlasts a visit to the free cut, but not its exercise"
 }
 
 test "the pictured shape is the target's, and its lift is kept secret" {
-  tab = open_at(Exercise { task: :choose_lift, head: :average, cut: Cut { lift: 90 } })
-  expect tab.texts(css(".facts dd"))[0] == "?" and tab.value("Lift") == "45"
+  tab = open_at(parallel_at(:choose_lift, 90))
+  expect facts(tab)[0] == "?" and tab.value("Lift") == "45"
   expect points_of(tab, ".target .hem")[6].y == 73.0 + 174.0
   expect points_of(tab, ".photo .strand-6 .body").last()?.y == 73.0 + 174.0
   tab.type("Lift", "180")
@@ -98,12 +94,8 @@ test "the pictured shape is the target's, and its lift is kept secret" {
 }
 
 test "any lift that lands close enough passes, and the hair is cut at the lift that was chosen" {
-  (lift, verdict) = each(
-    (80, "That's where it falls"),
-    (100, "That's where it falls"),
-    (75, "Look again at the lift"),
-  )
-  tab = open_at(Exercise { task: :choose_lift, head: :average, cut: Cut { lift: 90 } })
+  (lift, verdict) = each((80, passed), (100, passed), (75, "Look again at the lift"))
+  tab = open_at(parallel_at(:choose_lift, 90))
   tab.type("Lift", "{lift}")
   held = drawn_lengths(tab)
   tab.click("Cut and drop")
@@ -114,17 +106,15 @@ test "any lift that lands close enough passes, and the hair is cut at the lift t
 test "the slider reaches the lift of every target" {
   cut = Cut { lift: each(0, 15, 165, 180), tilt: 30 }
   tab = open_at(Exercise { task: :choose_lift, head: :round, cut })
-  tab.type("Lift", "{cut.lift}")
-  tab.click("Cut and drop")
-  expect heading(tab) == "That's where it falls"
+  cut_at(tab, cut.lift)
+  expect heading(tab) == passed
 }
 
 test "a miss is still a miss after a reload, and in another tab" {
   tab = open_tab("/")
   other = open_tab("/")
   place_ends(other, right_at_90)
-  place_ends(tab, [232, 201, 173, 150, 131, 117, 111])
-  tab.click("Cut and drop")
+  hand_in(tab, right_at_45)
   tab.reload()
   expect heading(tab) == "Look again at the lift" and heading(other) == "Look again at the lift"
   other.click("Practice the lift")
@@ -134,8 +124,7 @@ test "a miss is still a miss after a reload, and in another tab" {
 test "the drill goes on when nothing can be saved" {
   tab = open_tab("/")
   tab.set_storage_full(true)
-  place_ends(tab, right_at_90)
-  tab.click("Cut and drop")
+  hand_in(tab, right_at_90)
   tab.click("Next exercise")
   expect heading(tab) == "Which lift leaves this shape?"
 }
@@ -148,7 +137,7 @@ test "a damaged save starts the drill afresh" {
     `{"step": {"single": {"task": "sketch", "head": "flat", "cut": {"lift": 7}}}}`,
   )
   tab.reload()
-  expect tab.texts(css(".facts dd")) == ["90°", "Parallel", "Square", "Average", "15 cm"]
+  expect facts(tab) == ["90°", "Parallel", "Square", "Average", "15 cm"]
 }
 
 test "the lanes run down to the uncut hem, and each offcut starts at the line" {
@@ -170,7 +159,7 @@ test "the skull that's drawn is the one that the strands grow from" {
 }
 
 test "the lift slider stops at every lift that a target can have" {
-  tab = open_at(Exercise { task: :choose_lift, head: :average, cut: Cut { lift: 90 } })
+  tab = open_at(parallel_at(:choose_lift, 90))
   expect range_of(tab, "Lift") == ["0", "180", "5"]
 }
 
@@ -229,31 +218,29 @@ test "a half-made sketch is dropped when another tab brings another exercise or 
 
 test "a traveling sketch names its hold, marks each strand's cut, and passes at the guide's length" {
   tab = open_at(traveling_at(:sketch, 90))
-  expect tab.texts(css(".facts dd")) == ["90°", "Traveling", "Square", "Average", "15 cm"]
+  expect facts(tab) == ["90°", "Traveling", "Square", "Average", "15 cm"]
   expect tab.has_text(css(".brief"), "on the red marks") and tab.count(css(".cutting-line")) == 7
   expect tab.has_text(css(".primer"), "Parallel holds")
     and tab.has_text(css(".primer"), "Traveling cuts")
-  place_ends(tab, [150; 7])
-  tab.click("Cut and drop")
+  hand_in(tab, [150; 7])
   expect tab.texts(css(".offsets b")) == List.filled(7, "exact")
 }
 
 test "a traveling lift is chosen from 45° to 135°, and passes within 1.5 cm" {
   (lift, verdict, crown) = each(
     (75, "Look again at the lift", "2.4 cm long"),
-    (80, "That's where it falls", "1.5 cm long"),
-    (100, "That's where it falls", "1.5 cm short"),
+    (80, passed, "1.5 cm long"),
+    (100, passed, "1.5 cm short"),
     (105, "Look again at the lift", "2.4 cm short"),
   )
   tab = open_at(traveling_at(:choose_lift, 90))
   expect range_of(tab, "Lift") == ["45", "135", "5"] and tab.value("Lift") == "45"
-  tab.type("Lift", "{lift}")
-  tab.click("Cut and drop")
+  cut_at(tab, lift)
   expect heading(tab) == verdict and tab.texts(css(".offsets b"))[0] == crown
 }
 
 test "a press in the picture chooses a lift, and a drag changes it, in the drill and from Free cut" {
-  tab = open_at(Exercise { task: :choose_lift, head: :average, cut: Cut { lift: 120 } })
+  tab = open_at(parallel_at(:choose_lift, 120))
   if each(false, true) {
     tab.click("Free cut")
     tab.type("Lift", "120")

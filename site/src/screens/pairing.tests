@@ -1,23 +1,18 @@
 import test_tabs { BrowserTab, css, open_tab, wait }
-import ../reading { drawn_lengths, heading, open_at, place_ends, points_of, traveling_at }
+import ../driving { cut_at, hand_in, open_at }
+import ../reading { drawn_lengths, facts, heading, passed, points_of }
 import ../rules/cut { Cut }
 import ../rules/plane { Point }
+import ../rules/samples { parallel_at, right_at_45, right_at_90, traveling_at }
 
 with test_tabs
-
-fn hand_in(tab: BrowserTab, ends: [Int]) {
-  place_ends(tab, ends)
-  tab.click("Cut and drop")
-}
 
 // The held locks are drawn up to the line, so their lengths are the right answer.
 fn pass(tab: BrowserTab) { hand_in(tab, drawn_lengths(tab)) }
 
-fn facts(tab: BrowserTab) -> List<Text> { tab.texts(css(".facts dd")) }
-
 test "a mistake about the lift brings two exercises that change only the lift" {
   tab = open_tab("/")
-  hand_in(tab, [232, 201, 173, 150, 131, 117, 111])
+  hand_in(tab, right_at_45)
   tab.click("Practice the lift")
   expect tab.texts(css(".eyebrow")) == ["Exercise 2 · Pair on the lift, 1 of 2"]
   expect facts(tab) == ["135°", "Parallel", "Square", "Average", "15 cm"]
@@ -38,7 +33,7 @@ test "a mistake about the lift brings two exercises that change only the lift" {
 
 test "a mistake about the line brings two that change only the line, and says what that did" {
   tab = open_at(Exercise { task: :sketch, head: :average, cut: Cut { lift: 90, tilt: 30 } })
-  hand_in(tab, [185, 165, 154, 150, 152, 159, 174])
+  hand_in(tab, right_at_90)
   tab.click("Practice the line")
   expect facts(tab) == ["90°", "Parallel", "30°, crown shorter", "Average", "15 cm"]
   pass(tab)
@@ -67,17 +62,14 @@ test "a mistake about the head's curve brings two that change only the head" {
 }
 
 test "a pair of lifts to choose doesn't give away the second's answer" {
-  tab = open_at(Exercise { task: :choose_lift, head: :average, cut: Cut { lift: 90 } })
-  tab.type("Lift", "0")
-  tab.click("Cut and drop")
+  tab = open_at(parallel_at(:choose_lift, 90))
+  cut_at(tab, 0)
   tab.click("Practice the lift")
-  tab.type("Lift", "135")
-  tab.click("Cut and drop")
+  cut_at(tab, 135)
   tab.click("Second of the pair")
   expect heading(tab) == "Which lift leaves this shape?" and not tab.screen().contains("75°")
-  tab.type("Lift", "80")
-  tab.click("Cut and drop")
-  expect heading(tab) == "That's where it falls" and tab.screen().contains("75°")
+  cut_at(tab, 80)
+  expect heading(tab) == passed and tab.screen().contains("75°")
 }
 
 // Where the ends hang in the picture that this selector finds, from the crown to the nape.
@@ -111,7 +103,7 @@ test "the second half shows how the first really fell, and its own fall only onc
 
 test "a mistake about the hold brings a parallel sketch, and then the same cut traveling" {
   tab = open_at(traveling_at(:sketch, 90))
-  hand_in(tab, [185, 165, 154, 150, 152, 159, 174])
+  hand_in(tab, right_at_90)
   expect heading(tab) == "Look again at the hold"
   expect tab.has_text(css(".brief"), "which leaves the crown shorter and the nape shorter")
   tab.click("Practice the hold")
@@ -135,40 +127,34 @@ test "a mistake about the hold brings a parallel sketch, and then the same cut t
 
 test "90° for a traveling 135° shows both lifts, and brings traveling 75° and then 135°" {
   tab = open_at(traveling_at(:choose_lift, 135))
-  tab.type("Lift", "90")
-  tab.click("Cut and drop")
+  cut_at(tab, 90)
   expect facts(tab)[..2] == ["Yours 90°, picture's 135°", "Traveling"]
   for (button, lift) in [("Practice the lift", 75), ("Second of the pair", 135)] {
     tab.click(button)
-    tab.type("Lift", "{lift}")
-    tab.click("Cut and drop")
+    cut_at(tab, lift)
     expect facts(tab) == ["{lift}°", "Traveling", "Square", "Average", "15 cm"]
   }
 }
 
 test "after a 165° picture, the pair opens where 165° misses, and 180° comes second" {
-  tab = open_at(Exercise { task: :choose_lift, head: :average, cut: Cut { lift: 165 } })
-  tab.type("Lift", "135")
-  tab.click("Cut and drop")
+  tab = open_at(parallel_at(:choose_lift, 165))
+  cut_at(tab, 135)
   for (button, lift, verdict) in [
     ("Practice the lift", 120, "Look again at the lift"),
-    ("Second of the pair", 180, "That's where it falls"),
+    ("Second of the pair", 180, passed),
   ] {
     tab.click(button)
-    tab.type("Lift", "165")
-    tab.click("Cut and drop")
+    cut_at(tab, 165)
     expect facts(tab)[0] == "Yours 165°, picture's {lift}°" and heading(tab) == verdict
   }
 }
 
 test "after 45° for a 90° picture, the pair is 135° and then 75°" {
-  tab = open_at(Exercise { task: :choose_lift, head: :average, cut: Cut { lift: 90 } })
-  tab.type("Lift", "45")
-  tab.click("Cut and drop")
+  tab = open_at(parallel_at(:choose_lift, 90))
+  cut_at(tab, 45)
   for (button, lift) in [("Practice the lift", 135), ("Second of the pair", 75)] {
     tab.click(button)
-    tab.type("Lift", "{lift}")
-    tab.click("Cut and drop")
+    cut_at(tab, lift)
     expect facts(tab)[0] == "{lift}°"
   }
 }
@@ -185,7 +171,7 @@ test "after a sketch of traveling 120°, the pair is traveling 75° and then 135
 
 // Chooses 135° for a 165° picture, and goes on to the pair, which is 120° and then 180°.
 fn open_pair_after_165() -> BrowserTab {
-  tab = open_at(Exercise { task: :choose_lift, head: :average, cut: Cut { lift: 165 } })
+  tab = open_at(parallel_at(:choose_lift, 165))
   tab.type("Lift", "135")
   for step in ["Cut and drop", "Practice the lift"] { tab.click(step) }
   tab
@@ -201,8 +187,7 @@ test "a pair of lifts to choose says why it came, and outlines its first half on
   expect tab.texts(css(".legend span")) == ["The shape to cut", "A mark every 5 cm"]
   first = points_of(tab, ".target .hem")
 
-  tab.type("Lift", "120")
-  tab.click("Cut and drop")
+  cut_at(tab, 120)
   expect facts(tab)[0] == "120°"
   tab.click("Second of the pair")
   expect points_of(tab, ".earlier .hem") == first and points_of(tab, ".target .hem") != first
@@ -214,8 +199,7 @@ test "an end that neither half of a pair cuts is said to be where it was" {
   tab = open_pair_after_165()
   tab.type("Lift", "120")
   for step in ["Cut and drop", "Second of the pair"] { tab.click(step) }
-  tab.type("Lift", "180")
-  tab.click("Cut and drop")
+  cut_at(tab, 180)
   expect tab.texts(css(".pair-note p"))
     == ["Changing only the lift leaves the crown's end 6.4 cm higher and the nape's where it was."]
 }

@@ -1,25 +1,22 @@
 import json
 import test_tabs { BrowserTab, css, open_tab }
-import ../reading { drawn_lengths, open_at, place_ends, traveling_at }
+import ../driving { cut_at, hand_in, open_at, place_ends }
+import ../reading { drawn_lengths, facts }
 import ../rules/cut { Cut, Lift }
 import ../rules/exercise { Exercise }
 import ../rules/record { Attempt, Verdict }
+import ../rules/samples { right_at_0, right_at_45, right_at_90, traveling_at }
 
 with test_tabs
-
-fn hand_in(tab: BrowserTab, ends: [Int]) {
-  place_ends(tab, ends)
-  tab.click("Cut and drop")
-}
 
 // Sketches 90° as if it were 45°, and then passes at 135° and misses at 75° in the same way.
 fn after_three_exercises() -> BrowserTab {
   tab = open_tab("/")
-  hand_in(tab, [232, 201, 173, 150, 131, 117, 111])
+  hand_in(tab, right_at_45)
   tab.click("Practice the lift")
   hand_in(tab, drawn_lengths(tab))
   tab.click("Second of the pair")
-  hand_in(tab, [260, 219, 183, 150, 120, 92, 69])
+  hand_in(tab, right_at_0)
   tab.click("Progress")
   tab
 }
@@ -44,7 +41,7 @@ test "the angle that's misjudged is named, with the way that the misses lean" {
   expect tab.texts(css(".wedge .score"))
     == ["untried", "untried", "0 of 2", "1 of 1", "untried", "untried", "untried", "untried"]
   expect tab.texts(css(".angle-strip .misjudged")) == ["90° Misjudged"]
-  expect tab.texts(css(".facts dd")) == ["2", "0", "0", "0"]
+  expect facts(tab) == ["2", "0", "0", "0"]
 }
 
 test "the history lists each exercise, latest first" {
@@ -126,7 +123,7 @@ test "misses on the line and the head are counted, but no angle is blamed for th
   )
   expect tab.texts(css(".grade"))
     == ["Untried", "Misjudged", "Untried", "Untried", "Untried", "Untried", "Untried", "Untried"]
-  expect tab.texts(css(".facts dd")) == ["0", "1", "2", "0"]
+  expect facts(tab) == ["0", "1", "2", "0"]
   expect tab.texts(css("tbody tr > :nth-child(7)"))
     == ["Missed", "Misread the line", "Misread the head", "Misread the head"]
 }
@@ -149,8 +146,7 @@ test "the history keeps its numbers once the oldest attempts are forgotten" {
 
 test "the history gives both the picture's lift and the one that was chosen" {
   tab = open_at(Exercise { task: :choose_lift, head: :flat, cut: Cut { lift: 90, tilt: 30 } })
-  tab.type("Lift", "95")
-  tab.click("Cut and drop")
+  cut_at(tab, 95)
   tab.click("Progress")
   expect tab.texts(css("tbody tr > *"))
     == ["1", "Parallel", "90", "30°, crown longer", "Flat", "Chose 95°", "Passed"]
@@ -158,7 +154,7 @@ test "the history gives both the picture's lift and the one that was chosen" {
 
 test "starting over drops a sketch of the first exercise that another tab went on to answer" {
   tab = open_tab("/")
-  place_ends(tab, [232, 201, 173, 150, 131, 117, 111])
+  place_ends(tab, right_at_45)
   open_tab("/").click("Cut and drop")
   tab.click("Progress")
   tab.click("Start over")
@@ -169,8 +165,7 @@ test "starting over drops a sketch of the first exercise that another tab went o
 
 test "a miss at traveling 135° is held against that angle, and parallel 135° stays untried" {
   tab = open_at(traveling_at(:choose_lift, 135))
-  tab.type("Lift", "90")
-  tab.click("Cut and drop")
+  cut_at(tab, 90)
   tab.click("Progress")
   expect tab.texts(css(".brief h2")) == ["Work on Traveling 135°"]
   expect tab.texts(css(".hold-angles h3")) == ["Parallel", "Traveling"]
@@ -191,10 +186,10 @@ test "a miss at traveling 135° is held against that angle, and parallel 135° s
 
 test "a misreading of the hold is counted, and no angle gains a try" {
   tab = open_at(traveling_at(:sketch, 90))
-  hand_in(tab, [185, 165, 154, 150, 152, 159, 174])
+  hand_in(tab, right_at_90)
   tab.click("Progress")
   expect tab.texts(css(".grade")) == List.filled(8, "Untried")
   expect tab.texts(css(".facts dt"))[3] == "Misread the hold"
-  expect tab.texts(css(".facts dd")) == ["0", "0", "0", "1"]
+  expect facts(tab) == ["0", "0", "0", "1"]
   expect tab.texts(css("tbody tr > :nth-child(7)")) == ["Misread the hold"]
 }

@@ -1,21 +1,16 @@
 import test_tabs { BrowserTab, css, open_tab, wait }
-import ../reading {
-  drawn_headings, drawn_lengths, drawn_tip, heading, open_at, place_ends, point_from_root,
-  points_of, traveling_at,
-}
+import ../driving { cut_at, hand_in, open_at, place_ends, point_from_root }
+import ../reading { drawn_headings, drawn_lengths, drawn_tip, facts, heading, passed, points_of }
 import ../rules/cut { Cut }
 import ../rules/diagnosis
 import ../rules/exercise { Exercise }
+import ../rules/samples { parallel_at, right_at_45, right_at_90, traveling_at }
 
 with test_tabs
 
-const right_at_90 = [185, 165, 154, 150, 152, 159, 174]
-const right_at_45 = [232, 201, 173, 150, 131, 117, 111]
-
 fn sketched(tab: BrowserTab, ends: [Int]) -> BrowserTab {
   tab.set_frame_rate(4)
-  place_ends(tab, ends)
-  tab.click("Cut and drop")
+  hand_in(tab, ends)
   tab
 }
 
@@ -40,28 +35,25 @@ test "a sketch of 45° for a cut at 90° is named, measured and marked" {
 }
 
 test "a lift that's too low leaves the crown long, and is told to go higher" {
-  tab = open_at(Exercise { task: :choose_lift, head: :average, cut: Cut { lift: 90 } })
-  tab.type("Lift", "0")
-  tab.click("Cut and drop")
+  tab = open_at(parallel_at(:choose_lift, 90))
+  cut_at(tab, 0)
   expect says(tab, "You lifted to 0°, and the picture was cut at 90°. More lift")
   offsets = tab.texts(css(".offsets b"))
   expect (offsets[0], offsets[6]) == ("7.5 cm long", "10.5 cm short")
-  expect tab.texts(css(".facts dd"))[0] == "Yours 0°, picture's 90°"
+  expect facts(tab)[0] == "Yours 0°, picture's 90°"
 }
 
 test "the Lift box gives both lifts when they differ, whether or not the answer passed" {
   (chosen, shown) =
     each((60, "Yours 60°, picture's 135°"), (130, "Yours 130°, picture's 135°"), (135, "135°"))
-  tab = open_at(Exercise { task: :choose_lift, head: :average, cut: Cut { lift: 135 } })
-  tab.type("Lift", "{chosen}")
-  tab.click("Cut and drop")
-  expect tab.texts(css(".facts dd"))[0] == shown
+  tab = open_at(parallel_at(:choose_lift, 135))
+  cut_at(tab, chosen)
+  expect facts(tab)[0] == shown
 }
 
 test "a near lift is told that it passes, and by how much" {
-  tab = open_at(Exercise { task: :choose_lift, head: :average, cut: Cut { lift: 90 } })
-  tab.type("Lift", "95")
-  tab.click("Cut and drop")
+  tab = open_at(parallel_at(:choose_lift, 90))
+  cut_at(tab, 95)
   expect says(tab, "Every end lands within 0.7 cm, so yours passes too.")
 }
 
@@ -96,7 +88,7 @@ test "a double click neither skips the result nor the next exercise" {
   tab = open_tab("/")
   place_ends(tab, right_at_90)
   tab.double_click("Cut and drop")
-  expect heading(tab) == "That's where it falls"
+  expect heading(tab) == passed
   wait(1s)
   tab.double_click("Next exercise")
   expect tab.texts(css(".eyebrow")) == ["Exercise 2"] and tab.value("Lift") == "90"
@@ -124,15 +116,14 @@ test "someone who asks for less motion gets the fallen hair at once" {
 }
 
 test "a sketch of too much lift is told what less lift does" {
-  exercise = Exercise { task: :sketch, head: :average, cut: Cut { lift: 45 } }
+  exercise = parallel_at(:sketch, 45)
   tab = sketched(open_at(exercise), right_at_90)
   expect says(tab, "at 90°, but this was held at 45°. Less lift leaves the crown longer")
 }
 
 test "a lift that's too high is told to go lower" {
-  tab = open_at(Exercise { task: :choose_lift, head: :average, cut: Cut { lift: 45 } })
-  tab.type("Lift", "90")
-  tab.click("Cut and drop")
+  tab = open_at(parallel_at(:choose_lift, 45))
+  cut_at(tab, 90)
   expect says(tab, "You lifted to 90°, and the picture was cut at 45°. Less lift")
 }
 
@@ -159,8 +150,7 @@ test "a pass is given the lesson of its own angle, or of its line if that's tilt
     (Cut { lift: 90, tilt: -30 }, "This line leans in"),
   )
   tab = open_at(Exercise { task: :choose_lift, head: :average, cut })
-  tab.type("Lift", "{cut.lift}")
-  tab.click("Cut and drop")
+  cut_at(tab, cut.lift)
   expect says(tab, "{cut.lift}° is the very lift that made the picture. {lesson}")
 }
 
@@ -181,8 +171,7 @@ test "the traveling 90° lesson says so when the nape is too short to be cut" {
   tab.type("Guide length", "{guide_cm}")
   tab.type("Lift", "{lift}")
   for step in ["Cut and drop", "Ask for this shape"] { tab.click(step) }
-  tab.type("Lift", "{lift}")
-  tab.click("Cut and drop")
+  cut_at(tab, lift)
   expect tab.texts(css(".brief h2 + p")) == [
     "{lift}° is the very lift that made the picture. "
       + "Near square to the scalp, each strand is cut to about its neighbor's length.{of_nape}",
@@ -200,15 +189,13 @@ test "a strand that's exactly 2 cm out isn't marked, and one that's 2.1 cm out i
 // At 30° this line leaves the ends level, and at 0° it leaves the crown's well below the nape's.
 test "where less lift spreads the ends apart, nobody is told that it stacks them" {
   tab = open_at(Exercise { task: :choose_lift, head: :flat, cut: Cut { lift: 0, tilt: 30 } })
-  tab.type("Lift", "35")
-  tab.click("Cut and drop")
+  cut_at(tab, 35)
   expect says(tab, "Less lift leaves the crown longer and the nape shorter, so the layers spread")
 }
 
 test "a nape that's out of the scissors' reach at both lifts isn't said to get longer" {
-  tab = open_at(Exercise { task: :choose_lift, head: :average, cut: Cut { lift: 180 } })
-  tab.type("Lift", "135")
-  tab.click("Cut and drop")
+  tab = open_at(parallel_at(:choose_lift, 180))
+  cut_at(tab, 135)
   expect tab.texts(css(".offsets b"))[6] == "exact"
   expect says(tab, "More lift leaves the crown shorter and the nape the same")
 }
@@ -235,10 +222,9 @@ test "hair that was cut traveling is lifted again as it was held, and can be dro
 }
 
 test "a press in the picture lifts the cut hair again, and the line shows only at the lift handed in" {
-  tab = open_at(Exercise { task: :choose_lift, head: :average, cut: Cut { lift: 120 } })
+  tab = open_at(parallel_at(:choose_lift, 120))
   tab.set_frame_rate(4)
-  tab.type("Lift", "135")
-  tab.click("Cut and drop")
+  cut_at(tab, 135)
   wait(1s)
   for (above, lift, lines) in [(-120.0, 45, 0), (120.0, 135, 1)] {
     point_from_root(tab, 120.0, above)

@@ -1,24 +1,16 @@
 import random { Rng }
 import test_tabs { BrowserTab, css, open_tab }
+import ../driving { draw, open_at, open_phone, place_ends, reopen_at }
 import ../picture/outline { tips }
-import ../reading {
-  draw, heading, open_at, open_touch_screen, place_ends, points_of, reopen_at, sketched_lengths,
-}
+import ../reading { heading, passed, points_of, sketched_lengths }
+import ../rules/cut { Cut }
 import ../rules/hair { Ends }
 import ../rules/head { Head }
 import ../rules/path { gravity }
 import ../rules/plane { Point, point }
-import ../rules/cut { Cut }
+import ../rules/samples { right_at_0, right_at_90 }
 
 with test_tabs
-
-const passed = "That's where it falls"
-
-// The first exercise's sketch as it starts, and its answer.
-const level: Ends = [260, 219, 183, 150, 120, 92, 69]
-const right_at_90: Ends = [185, 165, 154, 150, 152, 159, 174]
-
-fn open_phone() -> BrowserTab { open_touch_screen(390, 844) }
 
 type Start = on_nape | on_crown | outside_crown
 
@@ -53,7 +45,7 @@ test "so does a mouse's" {
 
 test "so does one that first slides the crown's dot up to its true end" {
   tab = open_tab("/")
-  dot = tips(:average, level, gravity)[0]
+  dot = tips(:average, right_at_0, gravity)[0]
   draw(tab, [dot] + line_through(:average, right_at_90, :on_crown), false)
   tab.click("Cut and drop")
   expect heading(tab) == passed
@@ -63,12 +55,12 @@ test "a dot that's dragged over the next two strands is still all that moves" {
   by_finger = each(false, true)
   tab = if by_finger { open_phone() } else { open_tab("/") }
   draw(tab, [point(68.0, 142.0), point(96.0, 190.0), point(68.0, 230.0)], by_finger)
-  expect sketched_lengths(tab) == level[..6] + [157]
+  expect sketched_lengths(tab) == right_at_0[..6] + [157]
 }
 
 test "on a phone, Undo brings back a finished sketch that a swipe has spoiled" {
   tab = open_phone()
-  expect sketched_lengths(tab) == level and tab.is_disabled("Undo")
+  expect sketched_lengths(tab) == right_at_0 and tab.is_disabled("Undo")
   expect not tab.overflows_horizontally(css("html"))
   place_ends(tab, right_at_90)
   draw(tab, [point(127.5, 10.0), point(127.5, -200.0)], true)
@@ -96,7 +88,7 @@ test "Undo takes back Clear sketch and each slider's run, and outlasts a visit t
 
   for (crown, nape) in [(200, 100), (200, 69), (260, 69)] {
     tab.click("Undo")
-    expect sketched_lengths(tab) == [crown] + level[1..6] + [nape]
+    expect sketched_lengths(tab) == [crown] + right_at_0[1..6] + [nape]
     expect (tab.value("Crown"), tab.value("Nape")) == ("{crown}", "{nape}")
   }
 

@@ -1,24 +1,20 @@
-import test_tabs { BrowserTab, css, open_tab, wait }
+import test_tabs { BrowserTab, css, wait }
+import ../driving { cut_at, open_free_cut }
 import ../reading { drawn_headings, drawn_lengths, drawn_tip, placed_at, points_of, range_of }
 import ../rules/plane { direction }
+import ../rules/samples { right_at_90 }
 
 with test_tabs
 
-fn open_studio() -> BrowserTab {
-  tab = open_tab("/")
-  tab.click("Free cut")
-  tab
-}
-
 test "a level section is drawn out to an upright line, 15 cm behind the guide's root" {
-  tab = open_studio()
-  expect drawn_lengths(tab) == [185, 165, 154, 150, 152, 159, 174]
+  tab = open_free_cut()
+  expect drawn_lengths(tab) == right_at_90
   expect points_of(tab, ".cutting-line").all(at => at.x.is_near(241.9, 0.1))
   for strand in 0..7 { expect drawn_tip(tab, strand).x.is_near(241.9, 0.6) }
 }
 
 test "the sliders move the line" {
-  tab = open_studio()
+  tab = open_free_cut()
   tab.type("Cutting line", "-30")
   tab.type("Guide length", "12")
   expect tab.texts(css(".slider b")) == ["90°", "30°, crown shorter", "12 cm"]
@@ -26,7 +22,7 @@ test "the sliders move the line" {
 }
 
 test "dragging lifts the hair toward the pointer, and stops at straight up" {
-  tab = open_studio()
+  tab = open_free_cut()
   tab.point_at(css(".stage"), 192.0, 94.0)
   expect tab.value("Lift") == "90"
   tab.pointer_down()
@@ -40,14 +36,14 @@ test "dragging lifts the hair toward the pointer, and stops at straight up" {
 fn listed(tab: BrowserTab) -> List<Text> { tab.texts(css(".lengths b")) }
 
 test "each lock keeps its drawn length all the way down, and lands where the preview said" {
-  tab = open_studio()
+  tab = open_free_cut()
   tab.set_frame_rate(10)
   promised = points_of(tab, ".preview .hem")
   tab.click("Cut and drop")
   var crown_heights = Set<Text>()
   for _ in 0..11 {
     wait(200ms)
-    expect drawn_lengths(tab) == [185, 165, 154, 150, 152, 159, 174]
+    expect drawn_lengths(tab) == right_at_90
     crown_heights.add(drawn_tip(tab, 0).y.to_fixed(0))
   }
 
@@ -57,7 +53,7 @@ test "each lock keeps its drawn length all the way down, and lands where the pre
 }
 
 test "a second cut only takes more off, and Undo takes back one cut at a time" {
-  tab = open_studio()
+  tab = open_free_cut()
   uncut = listed(tab)
   expect uncut[6] == "19.7 cm" and tab.is_disabled("Undo") and tab.is_disabled("Fresh hair")
   tab.click("Cut and drop")
@@ -75,16 +71,16 @@ test "a second cut only takes more off, and Undo takes back one cut at a time" {
 }
 
 test "a line that no strand reaches has nothing to cut" {
-  tab = open_studio()
+  tab = open_free_cut()
   tab.click("Cut and drop")
   tab.type("Guide length", "20")
   expect tab.is_disabled("Cut and drop")
   expect tab.is_visible("No strand reaches past this line, so there's nothing to cut.")
-  expect drawn_lengths(tab) == [185, 165, 154, 150, 152, 159, 174]
+  expect drawn_lengths(tab) == right_at_90
 }
 
 test "another head starts with fresh hair, but the same head keeps its cut" {
-  tab = open_studio()
+  tab = open_free_cut()
   tab.click("Cut and drop")
   tab.click("Average")
   expect listed(tab)[0] == "18.5 cm"
@@ -93,7 +89,7 @@ test "another head starts with fresh hair, but the same head keeps its cut" {
 }
 
 test "the protractor's reading sits at the lift, and the bars are to scale" {
-  tab = open_studio()
+  tab = open_free_cut()
   tab.type("Lift", "30")
   expect tab.attribute(css(".reading"), "transform") == "translate(118.00,204.38) rotate(0.0)"
   tab.click("Cut and drop")
@@ -103,13 +99,13 @@ test "the protractor's reading sits at the lift, and the bars are to scale" {
 }
 
 test "the sliders reach every cut" {
-  tab = open_studio()
+  tab = open_free_cut()
   ranges = ["Lift", "Cutting line", "Guide length"].map(label => range_of(tab, label))
   expect ranges == [["0", "180", "5"], ["-30", "30", "5"], ["12", "20", "1"]]
 }
 
 test "a second cut never draws a strand longer than the first one left it" {
-  tab = open_studio()
+  tab = open_free_cut()
   tab.set_frame_rate(4)
   tab.click("Cut and drop")
   tab.type("Cutting line", "-30")
@@ -121,9 +117,8 @@ test "a second cut never draws a strand longer than the first one left it" {
 }
 
 test "switching the hold cuts nothing, and cuts of both holds build on each other and are undone" {
-  tab = open_studio()
-  tab.type("Lift", "0")
-  tab.click("Cut and drop")
+  tab = open_free_cut()
+  cut_at(tab, 0)
   one_length: List<Text> = [
     "26.0 cm", "21.9 cm", "18.3 cm", "15.0 cm", "12.0 cm", "9.2 cm", "6.9 cm",
   ]
@@ -145,7 +140,7 @@ test "switching the hold cuts nothing, and cuts of both holds build on each othe
 }
 
 test "switching back to Parallel keeps the lift, and unlocks the line" {
-  tab = open_studio()
+  tab = open_free_cut()
   tab.type("Lift", "180")
   tab.click("Traveling")
   tab.click("Parallel")
@@ -157,7 +152,7 @@ test "switching back to Parallel keeps the lift, and unlocks the line" {
 // On the round head, the lines between the roots run at 51°, 35°, 18°, -8°, -28° and -44°, and the
 // scalp at the guide's root at 7°.
 test "traveling strands fan out from the scalp, and the protractor reads from it" {
-  tab = open_studio()
+  tab = open_free_cut()
   tab.click("Round")
   tab.click("Traveling")
   expect drawn_headings(tab) == [141, 125, 108, 97, 82, 62, 46] and drawn_lengths(tab) == [150; 7]
@@ -168,7 +163,7 @@ test "traveling strands fan out from the scalp, and the protractor reads from it
 }
 
 test "dragging a traveling guide aims it from the scalp, and stops at 45° and 135°" {
-  tab = open_studio()
+  tab = open_free_cut()
   tab.click("Round")
   tab.click("Traveling")
   tab.point_at(css(".stage"), 313.0, -6.0)
@@ -181,7 +176,7 @@ test "dragging a traveling guide aims it from the scalp, and stops at 45° and 1
 }
 
 test "the scissors visit a traveling guide's strands in cutting order, and none changes length" {
-  tab = open_studio()
+  tab = open_free_cut()
   tab.set_frame_rate(20)
   tab.click("Traveling")
   tab.type("Lift", "45")
@@ -206,13 +201,12 @@ test "the scissors visit a traveling guide's strands in cutting order, and none 
 }
 
 test "Lift it again holds the cut hair as it was held, with nothing more to cut" {
-  tab = open_studio()
+  tab = open_free_cut()
   tab.click("Cut and drop")
   expect tab.count(css(".legend")) == 0
   tab.click("Lift it again")
   expect tab.name_of(css(".stage")) == "The section, held parallel at 90°"
-  expect drawn_headings(tab) == [90; 7]
-    and drawn_lengths(tab) == [185, 165, 154, 150, 152, 159, 174]
+  expect drawn_headings(tab) == [90; 7] and drawn_lengths(tab) == right_at_90
   expect listed(tab)
     == ["18.5 cm", "16.5 cm", "15.4 cm", "15.0 cm", "15.2 cm", "15.9 cm", "17.4 cm"]
   expect tab.texts(css(".legend span")) == ["Where it would fall", "A mark every 5 cm"]
