@@ -4,6 +4,9 @@ import test_tabs { BrowserTab, css, open_blank_tab, open_tab }
 import ./rules/exercise { Exercise }
 import ./rules/plane { Point, point }
 
+pub const ask_label = "Ask for this shape"
+pub const back_label = "Back to Free cut"
+
 // Opens the drill at an exercise of the test's choosing.
 pub fn open_at(exercise: Exercise) -> BrowserTab { reopen_at(open_tab("/"), exercise) }
 

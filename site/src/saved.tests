@@ -147,3 +147,14 @@ test "a pair that's already saved keeps its order, even if copying passes its fi
   tab.click("Practice the lift")
   expect stored(tab).step.exercise() == first
 }
+
+test "a damaged save starts the drill afresh" {
+  tab = open_tab("/")
+  tab.store(
+    :local,
+    "course",
+    `{"step": {"single": {"task": "sketch", "head": "flat", "cut": {"lift": 7}}}}`,
+  )
+  tab.reload()
+  expect facts(tab) == ["90°", "Parallel", "Square", "Average", "15 cm"]
+}

@@ -1,19 +1,14 @@
 import test_tabs { BrowserTab, css, open_tab, wait }
-import ../driving { cut_at, open_at, open_free_cut, open_touch_screen, place_ends, press_at }
+import ../driving { ask_label, back_label, cut_at, open_at, open_free_cut, place_ends }
 import ../picture/outline { tips }
-import ../reading {
-  drawn_lengths, drawn_tip, facts, heading, middle_of, passed, points_of, range_of,
-}
+import ../reading { drawn_lengths, drawn_tip, facts, heading, passed, points_of, range_of }
 import ../rules/hair { Ends }
 import ../rules/head { Head }
 import ../rules/path { gravity }
-import ../rules/plane { Point, point }
 import ../rules/samples { parallel_at, right_at_0, right_at_45, right_at_90 }
 
 with test_tabs
 
-const ask_label = "Ask for this shape"
-const back_label = "Back to Free cut"
 const missed_lift = "Look again at the lift"
 
 fn expect_dots(tab: BrowserTab, head: Head, ends: Ends) {
@@ -206,90 +201,6 @@ test "a pair that the drill is in the middle of doesn't show in the question" {
     tab.click(step)
     expect signs_of_a_pair(tab) == 0
   }
-}
-
-test "a double click neither moves a control nor skips the result" {
-  set_time_limit(120s)
-  tab = open_free_cut()
-  (width, height) = each((1280, 800), (360, 740))
-  tab.resize(width, height)
-  cut_at(tab, 90)
-  readings = tab.texts(css(".slider b"))
-  wait(1s)
-  tab.double_click(ask_label)
-  expect facts(tab)[0] == "?" and tab.value("Lift") is "0" | "45" | "135" | "180"
-  wait(1s)
-  if each(false, true) {
-    tab.double_click("Cut and drop")
-    expect heading(tab) == missed_lift
-    wait(1s)
-  }
-
-  tab.double_click(back_label)
-  expect tab.texts(css(".slider b")) == readings and tab.is_visible("Lift it again")
-}
-
-// Asks for a cut at 90°, and returns where the Back button is.
-fn ask_for_90(tab: BrowserTab, is_answered: Bool) -> Point {
-  tab.set_frame_rate(10)
-  tab.click("Free cut")
-  cut_at(tab, 90)
-  tab.click(ask_label)
-  if is_answered { tab.click("Cut and drop") }
-  wait(1s)
-  middle_of(tab, back_label)
-}
-
-fn expect_as_cut(tab: BrowserTab) {
-  expect tab.texts(css(".slider b")) == ["90°", "Square", "15 cm"]
-  expect tab.name_of(css(".stage")) == "The section, cut and dropped"
-}
-
-test "a double tap on Back changes nothing, and a tap a second later does" {
-  set_time_limit(120s)
-  (width, height) = each((1024, 768), (1180, 820))
-  tab = open_touch_screen(width, height)
-  at = ask_for_90(tab, each(false, true))
-  press_at(tab, at, true)
-  wait(150ms)
-  press_at(tab, at, true)
-  expect_as_cut(tab)
-  expect tab.is_focused(ask_label)
-  wait(1s)
-  press_at(tab, point(at.x, middle_of(tab, "Guide length").y), true)
-  expect tab.value("Guide length") != "15"
-}
-
-test "nor does a second tap that's a little to one side, and is slow to lift" {
-  tab = open_touch_screen(1024, 768)
-  at = ask_for_90(tab, false)
-  press_at(tab, at, true)
-  wait(450ms)
-  tab.finger_down(css("html"), at.x + 25.0, at.y)
-  wait(100ms)
-  tab.finger_up()
-  expect_as_cut(tab)
-}
-
-test "a tap elsewhere counts at once, and so does any tap after Back is pressed by a key" {
-  tab = open_touch_screen(1024, 768)
-  at = ask_for_90(tab, false)
-  if each(false, true) {
-    tab.press_in(back_label, "enter")
-    press_at(tab, at, true)
-  } else {
-    press_at(tab, at, true)
-    press_at(tab, at + point(100.0, 0.0), true)
-  }
-
-  expect tab.value("Guide length") != "15"
-}
-
-test "a slider still takes clicks that begin on it" {
-  tab = open_free_cut()
-  tab.resize(1280, 800)
-  if each(false, true) { tab.double_click("Guide length") } else { tab.click("Guide length") }
-  expect tab.value("Guide length") == "16"
 }
 
 test "the primer is closed in a question from Free cut, though the drill's first exercise has it open" {

@@ -1,6 +1,6 @@
 import json
 import test_tabs { BrowserTab, css, open_tab }
-import ../driving { cut_at, hand_in, open_at, place_ends }
+import ../driving { cut_at, hand_in, open_at, open_small_phone, place_ends }
 import ../reading { drawn_lengths, facts }
 import ../rules/cut { Cut, Lift }
 import ../rules/exercise { Exercise }
@@ -75,6 +75,17 @@ test "the fan runs from straight down to straight up, with each label in its own
     wedge = tab.bounding_box(css(".wedge:nth-child({number}) path"))
     expect wedge.y < label.y < wedge.y + wedge.height and label.y < below
     below = label.y
+  }
+}
+
+test "on a phone, Progress names the hold of each ring and list of angles" {
+  tab = open_small_phone()
+  tab.click("Progress")
+  for place in [".ring-name", ".hold-angles h3"] {
+    for name in ["Parallel", "Traveling"] {
+      box = tab.bounding_box(css(place, text: name))
+      expect box.height >= 13.0 and box.x >= 0.0 and box.x + box.width <= 360.0
+    }
   }
 }
 

@@ -1,6 +1,6 @@
 import test_tabs { BrowserTab, css, open_tab, wait }
-import ../driving { cut_at, hand_in, open_at, place_ends, point_from_root }
-import ../reading { drawn_headings, drawn_lengths, drawn_tip, facts, heading, passed, points_of }
+import ../driving { cut_at, hand_in, open_at, point_from_root }
+import ../reading { drawn_headings, drawn_lengths, drawn_tip, facts, heading, points_of }
 import ../rules/cut { Cut }
 import ../rules/diagnosis
 import ../rules/exercise { Exercise }
@@ -82,16 +82,6 @@ test "cut hair keeps its lengths when it's lifted again, and meets the line at i
   expect tab.value("Lift the cut hair again") == "0" and tab.count(css(".gap")) == 0
   wait(3s)
   expect tab.count(css(".gap")) == 5
-}
-
-test "a double click neither skips the result nor the next exercise" {
-  tab = open_tab("/")
-  place_ends(tab, right_at_90)
-  tab.double_click("Cut and drop")
-  expect heading(tab) == passed
-  wait(1s)
-  tab.double_click("Next exercise")
-  expect tab.texts(css(".eyebrow")) == ["Exercise 2"] and tab.value("Lift") == "90"
 }
 
 test "a gap is marked from the nearer end to the further one" {

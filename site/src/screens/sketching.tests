@@ -1,16 +1,75 @@
 import random { Rng }
 import test_tabs { BrowserTab, css, open_tab }
-import ../driving { draw, open_at, open_phone, place_ends, reopen_at }
+import ../driving { draw, hand_in, open_at, open_phone, open_small_phone, place_ends, reopen_at }
 import ../picture/outline { tips }
-import ../reading { heading, passed, points_of, sketched_lengths }
+import ../reading { drawn_lengths, facts, heading, passed, points_of, range_of, sketched_lengths }
 import ../rules/cut { Cut }
 import ../rules/hair { Ends }
 import ../rules/head { Head }
 import ../rules/path { gravity }
 import ../rules/plane { Point, point }
-import ../rules/samples { right_at_0, right_at_90 }
+import ../rules/samples { parallel_at, right_at_0, right_at_90, traveling_at }
 
 with test_tabs
+
+fn sketch_heights(tab: BrowserTab) -> List<Int> {
+  points_of(tab, ".sketch .hem").map(at => at.y.round().to_int_clamped())
+}
+
+fn is_level(heights: [Int], at: Int) -> Bool { heights.all(y => (y - at).abs() <= 1) }
+
+test "the first exercise shows its cut, and starts the sketch as a level line" {
+  tab = open_tab("/")
+  expect heading(tab) == "Where will it fall?"
+  expect facts(tab) == ["90°", "Parallel", "Square", "Average", "15 cm"]
+  expect drawn_lengths(tab) == right_at_90
+  expect is_level(sketch_heights(tab), 142) and tab.is_disabled("Clear sketch")
+}
+
+test "the lanes run down to the uncut hem, and each offcut starts at the line" {
+  tab = open_tab("/")
+  for strand, length in right_at_90 {
+    lane = points_of(tab, ".pad :nth-child({strand + 1} of .lane)")
+    expect lane[lane.size - 1].y.is_near(270.0, 0.5)
+    expect tab.attribute(css(".offcut.strand-{strand}"), "stroke-dasharray") == "0 {length} 1000"
+  }
+}
+
+test "a cut that does fall level passes with the sketch untouched" {
+  tab = open_at(Exercise { task: :sketch, head: :average, cut: Cut { lift: 15, tilt: 15 } })
+
+  tab.click("Cut and drop")
+  expect heading(tab) == passed
+}
+
+test "a sketch that's just over 2 cm out on one strand misses" {
+  (crown, verdict) = each((205, passed), (206, "Not quite"))
+  tab = open_tab("/")
+  hand_in(tab, [crown] + right_at_90[1..])
+  expect heading(tab) == verdict and tab.is_focused(css("h2"))
+}
+
+// This cut leaves the shortest crown of any, and a nape that the scissors never reach.
+test "the sliders reach both the shortest end and an uncut one" {
+  cut = Cut { lift: 180, tilt: -30, guide_cm: 12 }
+  tab = open_at(Exercise { task: :sketch, head: :round, cut })
+  ends = drawn_lengths(tab)
+  expect (ends[0], ends[6]) == (8, 197)
+  place_ends(tab, ends)
+  expect range_of(tab, "Nape") == ["5", "197", "1"]
+  tab.click("Cut and drop")
+  expect tab.texts(css(".offsets b")) == List.filled(7, "exact")
+}
+
+test "a traveling sketch names its hold, marks each strand's cut, and passes at the guide's length" {
+  tab = open_at(traveling_at(:sketch, 90))
+  expect facts(tab) == ["90°", "Traveling", "Square", "Average", "15 cm"]
+  expect tab.has_text(css(".brief"), "on the red marks") and tab.count(css(".cutting-line")) == 7
+  expect tab.has_text(css(".primer"), "Parallel holds")
+    and tab.has_text(css(".primer"), "Traveling cuts")
+  hand_in(tab, [150; 7])
+  expect tab.texts(css(".offsets b")) == List.filled(7, "exact")
+}
 
 type Start = on_nape | on_crown | outside_crown
 
@@ -21,6 +80,20 @@ fn line_through(head: Head, ends: Ends, start: Start) -> List<Point> {
     :on_crown => points
     :outside_crown => [points[0] + point(15.0, 0.0)] + points
   }
+}
+
+test "a line that's drawn along the true ends passes" {
+  tab = open_tab("/")
+  draw(
+    tab,
+    [
+      point(50.0, 250.0), point(68.0, 247.0), point(83.0, 209.0), point(93.0, 175.0),
+      point(116.0, 113.0), point(130.0, 88.0), point(150.0, 62.0),
+    ],
+    false,
+  )
+  tab.click("Cut and drop")
+  expect heading(tab) == passed
 }
 
 test "a finger's line through the true ends passes, though it begins by a dot" {
@@ -51,11 +124,77 @@ test "so does one that first slides the crown's dot up to its true end" {
   expect heading(tab) == passed
 }
 
+test "dragging one dot moves only that end, and Clear puts it back" {
+  tab = open_tab("/")
+  before = sketch_heights(tab)
+  draw(tab, [point(68.0, 142.0), point(100.0, 230.0)], false)
+  expect sketch_heights(tab) == before[..6] + [230]
+  tab.click("Clear sketch")
+  expect sketch_heights(tab) == before and tab.is_disabled("Clear sketch")
+}
+
 test "a dot that's dragged over the next two strands is still all that moves" {
   by_finger = each(false, true)
   tab = if by_finger { open_phone() } else { open_tab("/") }
   draw(tab, [point(68.0, 142.0), point(96.0, 190.0), point(68.0, 230.0)], by_finger)
   expect sketched_lengths(tab) == right_at_0[..6] + [157]
+}
+
+test "a fingertip picks up an end that it only lands near" {
+  tab = open_small_phone()
+  tab.finger_down(css(".stage"), 56.0, 148.0)
+  tab.finger_move(css(".stage"), 56.0, 240.0)
+  tab.finger_up()
+  expect points_of(tab, ".sketch .hem")[6].y.is_near(240.0, 2.0)
+}
+
+test "a second finger is ignored, and an interrupted stroke is taken back" {
+  tab = open_tab("/")
+  tab.finger_down(css(".stage"), 30.0, 220.0)
+  tab.finger_down(css(".stage"), 180.0, 100.0, finger: 2)
+  tab.finger_move(css(".stage"), 40.0, 100.0, finger: 2)
+  tab.finger_move(css(".stage"), 75.0, 220.0)
+  expect sketch_heights(tab)[6] == 220 and is_level(sketch_heights(tab)[..5], 142)
+  tab.cancel_touch()
+  expect is_level(sketch_heights(tab), 142) and tab.is_disabled("Clear sketch")
+}
+
+test "a stroke that's left behind on another screen leaves no pencil line" {
+  tab = open_tab("/")
+  tab.point_at(css(".stage"), 200.0, 200.0)
+  tab.pointer_down()
+  tab.point_at(css(".stage"), 250.0, 200.0)
+  expect tab.attribute(css(".trace"), "points") != ""
+  tab.press_in("Drill", "right")
+  tab.pointer_up()
+  tab.click("Drill")
+  expect tab.attribute(css(".trace"), "points") == ""
+}
+
+test "a half-made sketch outlasts a visit to the free cut, but not its exercise" {
+  tab = open_at(parallel_at(:sketch, 90))
+  place_ends(tab, [260, 219, 183, 150, 120, 92, 69 + 50])
+  tab.click("Free cut")
+  tab.click("Drill")
+  expect sketch_heights(tab)[6] == 192
+  tab.click("Cut and drop")
+  tab.click("Practice the lift")
+  expect tab.texts(css(".eyebrow"))[0].starts_with("Exercise 2") and tab.is_disabled("Clear sketch")
+}
+
+test "a half-made sketch is dropped when another tab brings another exercise or number" {
+  tab = open_tab("/")
+  place_ends(tab, right_at_90)
+  expect not tab.is_disabled("Clear sketch")
+  tab.store(
+    :local,
+    "course",
+    each(
+      `{"number": 2}`,
+      `{"step": {"single": {"task": "sketch", "head": "flat", "cut": {"lift": 90}}}}`,
+    ),
+  )
+  expect tab.is_disabled("Clear sketch")
 }
 
 test "on a phone, Undo brings back a finished sketch that a swipe has spoiled" {
