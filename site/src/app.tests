@@ -13,7 +13,7 @@ test "every screen fits a phone" {
   }
 }
 
-test "so does a question from Free cut, before and after its answer" {
+test "a question from Free cut fits a phone, before and after its answer" {
   tab = open_small_phone()
   for step in ["Free cut", "Cut and drop", "Ask for this shape", "Cut and drop"] {
     tab.click(step)
@@ -28,14 +28,14 @@ test "no run of clicks, typing and reloads breaks the page" {
   tab.run_random_steps(150)
 }
 
-test "nor does one that starts at a traveling exercise" {
+test "no run of random steps from a traveling exercise breaks the page" {
   set_time_limit(120s)
   tab = open_at(traveling_at(each(Task.sketch, Task.choose_lift), 135))
   tab.set_frame_rate(2)
   tab.run_random_steps(50)
 }
 
-test "nor does one that starts at a question from Free cut" {
+test "no run of random steps from Free cut's question breaks the page" {
   set_time_limit(120s)
   tab = open_tab("/")
   tab.set_frame_rate(2)

@@ -46,14 +46,14 @@ test "an answer from a stale tab isn't counted for an exercise that it never sho
   expect tab.texts(css(".eyebrow")) == ["Exercise 2 · Pair on the lift, 1 of 2"]
 }
 
-test "nor is it counted for another exercise of the same number, after starting over" {
+test "a stale tab's answer isn't counted for an exercise of the same number, after starting over" {
   latest = after([sketched_at(90)])
   tab = stale_tab(after([sketched_at(45)]), latest)
   tab.click("Cut and drop")
   expect stored(tab) == latest and heading(tab) == "Which lift leaves this shape?"
 }
 
-test "nor for a later exercise that happens to be the same cut" {
+test "a stale tab's answer isn't counted for a later exercise that happens to be the same cut" {
   latest = json.decode<Course>(`{"number": 9}`)
   tab = stale_tab(Course(), latest)
   tab.click("Cut and drop")
@@ -74,14 +74,14 @@ test "moving on in a stale tab doesn't skip the result of a later exercise" {
   expect stored(tab) == latest
 }
 
-test "nor of another exercise of the same number, after starting over" {
+test "a stale tab doesn't skip the result of an exercise of the same number, after starting over" {
   latest = answered(after([sketched_at(90)]), :lifted(0))
   tab = stale_tab(answered(after([sketched_at(45)]), sketched_at(135)), latest)
   tab.click("Second of the pair")
   expect stored(tab) == latest
 }
 
-test "nor another result of the first exercise, which is the same after starting over" {
+test "a stale tab doesn't skip another result of the first exercise, after starting over" {
   latest = answered(Course(), sketched_at(45))
   tab = stale_tab(answered(Course(), sketched_at(90)), latest)
   tab.click("Next exercise")

@@ -42,7 +42,7 @@ test "on every parallel cut, the scissors stay clear of the head, and still reac
   }
 }
 
-test "on every traveling cut, they cross each strand's end, clear of the head and in the frame" {
+test "on every traveling cut, the scissors cross each end, clear of the head and in the frame" {
   (head, parts) = (each(Head.flat, Head.average, Head.round), metal())
   for exercise in traveling_sketches(head, each(12..=20)) {
     cut = exercise.cut
@@ -89,7 +89,7 @@ fn touch_mark(parts: [Point], mark: Span) -> Bool {
   parts.any(part => along.any(at => (part - at).length() < 4.0))
 }
 
-test "on every traveling cut, they wait in the frame, clear of the marks, the reading and the head" {
+test "on every traveling cut, the scissors wait in the frame, clear of marks, reading and head" {
   head = each(Head.flat, Head.average, Head.round)
   for exercise in traveling_sketches(head, each(12..=20)) {
     marks = lines_of(head, exercise.cut)

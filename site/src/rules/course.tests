@@ -73,7 +73,7 @@ fn owing_line_and_head() -> Course {
   course
 }
 
-test "pairs on all three factors wait together, and are each shown in their turn" {
+test "pairs on the line, the head and the lift wait together, and are each shown in their turn" {
   var course = owing_line_and_head()
   expect waiting(course) == [:line, :curvature]
 

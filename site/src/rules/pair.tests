@@ -51,7 +51,7 @@ test "on one head, copying the first half's ends never passes the second" (misse
   expect gap > pair.second.task.tolerance
 }
 
-test "that holds at a low lift too, where a change of lift does least" {
+test "copying a pair's first half fails the second at a low lift, where lift does least" {
   missed = Exercise { task: :sketch, head: :flat, cut: Cut { lift: 20, tilt: 25, guide_cm: 12 } }
   pair = after_miss(missed, :lift)
   expect not pair.second.is_passed_by(:sketched(pair.first.target().ends))

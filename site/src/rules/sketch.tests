@@ -46,7 +46,7 @@ test "tracing the true outline passes, from either end" (head: Head, cut: Cut, i
   expect exercise.is_passed_by(:sketched(outline_of(exercise, is_upward)))
 }
 
-test "that holds from the nape up to a short crown, where the outline runs along the strands" {
+test "tracing the true outline passes from the nape up to a short crown, along the strands" {
   exercise = Exercise { task: :sketch, head: :average, cut: Cut { lift: 180, tilt: -30 } }
   expect exercise.is_passed_by(:sketched(outline_of(exercise, true)))
 }
@@ -63,7 +63,7 @@ test "on every sketch that the drill sets, the true outline lands within 1 cm fr
 const any_dot = 1000.0
 const no_dot = -1.0
 
-test "so it does if the line begins on a dot, at the first true end or outside it" {
+test "a true outline that picks up a dot, at its first end or outside it, lands within 1 cm" {
   set_time_limit(120s)
   (is_upward, run_up) = (each(false, true), each(0.0, 15.0))
   for set in drill_sketches(each(Head.flat, Head.average, Head.round)) {
@@ -148,7 +148,7 @@ test "a stroke that doubles back keeps its later crossing" {
   expect sketch.ends[6] == 167
 }
 
-test "so does one that leaves a strand, and comes back to it nearer the root" {
+test "a stroke that leaves a strand, and comes back nearer the root, keeps its later crossing" {
   sketch = traced(fresh(), [
     point(75.0, 240.0), point(50.0, 240.0), point(50.0, 200.0), point(75.0, 200.0),
   ])
@@ -176,7 +176,7 @@ test "Undo in the middle of a stroke takes back that stroke, and ends it" {
   expect sketch.ends == before and sketch.can_undo()
 }
 
-test "no step is forgotten, however many there are" {
+test "Undo forgets no step, however many there are" {
   var sketch = fresh()
   for step in 0..5000 { sketch.move_slider(step % 2, 100 + step % 3) }
   for _ in 0..5000 {

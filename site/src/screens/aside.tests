@@ -124,7 +124,7 @@ test "uncut hair can't be asked for, and a line says why" {
   }
 }
 
-test "nor can a shape in which an earlier cut still shows" {
+test "a shape in which an earlier cut still shows can't be asked for, and a line says why" {
   why = "An earlier cut still shows, and a question needs a shape that one cut leaves."
   tab = open_free_cut()
   cut_at(tab, 45)

@@ -38,7 +38,7 @@ test "a double press does no more than one, on any button that gives way to some
   }
 }
 
-test "a double click neither skips the result nor the next exercise" {
+test "in the drill, a double click skips neither the result nor the next exercise" {
   tab = open_tab("/")
   place_ends(tab, right_at_90)
   tab.double_click("Cut and drop")
@@ -48,7 +48,7 @@ test "a double click neither skips the result nor the next exercise" {
   expect tab.texts(css(".eyebrow")) == ["Exercise 2"] and tab.value("Lift") == "90"
 }
 
-test "a double click neither moves a control nor skips the result" {
+test "in a question from Free cut, a double click neither moves a control nor skips the result" {
   set_time_limit(120s)
   tab = open_free_cut()
   (width, height) = each((1280, 800), (360, 740))
@@ -100,7 +100,7 @@ test "a double tap on Back changes nothing, and a tap a second later does" {
   expect tab.value("Guide length") != "15"
 }
 
-test "nor does a second tap that's a little to one side, and is slow to lift" {
+test "a second tap on Back changes nothing, though it's a little to one side and slow to lift" {
   tab = open_touch_screen(1024, 768)
   at = ask_for_90(tab, false)
   press_at(tab, at, true)
@@ -111,7 +111,7 @@ test "nor does a second tap that's a little to one side, and is slow to lift" {
   expect_as_cut(tab)
 }
 
-test "a tap elsewhere counts at once, and so does any tap after Back is pressed by a key" {
+test "after Back, a tap elsewhere counts at once, and so does any tap if Back was pressed by a key" {
   tab = open_touch_screen(1024, 768)
   at = ask_for_90(tab, false)
   if each(false, true) {

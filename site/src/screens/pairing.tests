@@ -31,7 +31,7 @@ test "a mistake about the lift brings two exercises that change only the lift" {
   expect tab.texts(css(".eyebrow")) == ["Exercise 4"] and tab.count(css(".changed")) == 0
 }
 
-test "a mistake about the line brings two that change only the line, and says what that did" {
+test "a mistake about the line brings a pair that changes only the line, and says what that did" {
   tab = open_at(Exercise { task: :sketch, head: :average, cut: Cut { lift: 90, tilt: 30 } })
   hand_in(tab, right_at_90)
   tab.click("Practice the line")
@@ -50,7 +50,7 @@ test "a mistake about the line brings two that change only the line, and says wh
   )
 }
 
-test "a mistake about the head's curve brings two that change only the head" {
+test "a mistake about the head's curve brings a pair that changes only the head" {
   tab = open_at(Exercise { task: :sketch, head: :round, cut: Cut { lift: 90 } })
   hand_in(tab, [265, 205, 168, 150, 154, 168, 190])
   tab.click("Practice the head")

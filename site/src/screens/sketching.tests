@@ -108,7 +108,7 @@ test "a finger's line through the true ends passes, though it begins by a dot" {
   expect heading(tab) == passed
 }
 
-test "so does a mouse's" {
+test "a mouse's line through the true ends passes, though it begins by a dot" {
   cut = Cut { lift: 30, tilt: 30, guide_cm: 13 }
   tab = open_at(Exercise { task: :sketch, head: :flat, cut })
   draw(tab, line_through(:flat, [226, 195, 163, 130, 97, 65, 39], :on_crown), false)
@@ -116,7 +116,7 @@ test "so does a mouse's" {
   expect heading(tab) == passed
 }
 
-test "so does one that first slides the crown's dot up to its true end" {
+test "a line passes that first drags the crown's dot up to its true end" {
   tab = open_tab("/")
   dot = tips(:average, right_at_0, gravity)[0]
   draw(tab, [dot] + line_through(:average, right_at_90, :on_crown), false)
@@ -171,7 +171,7 @@ test "a stroke that's left behind on another screen leaves no pencil line" {
   expect tab.attribute(css(".trace"), "points") == ""
 }
 
-test "a half-made sketch outlasts a visit to the free cut, but not its exercise" {
+test "a half-made sketch outlasts a visit to Free cut, but not its exercise" {
   tab = open_at(parallel_at(:sketch, 90))
   place_ends(tab, [260, 219, 183, 150, 120, 92, 69 + 50])
   tab.click("Free cut")
@@ -234,7 +234,7 @@ test "Undo takes back Clear sketch and each slider's run, and outlasts a visit t
   expect tab.is_disabled("Undo")
 }
 
-test "Free cut's Undo is separate" {
+test "a sketch's Undo is separate from Free cut's" {
   tab = open_tab("/")
   place_ends(tab, right_at_90)
   tab.click("Free cut")
