@@ -94,13 +94,26 @@ test "in every pair on the lift or the line, the first half's ends don't pass th
   }
 }
 
-test "in every pair on the head, some strand's length or outline differs by over 1.5 cm" {
+// A level cutting line leaves both heads the same lengths, and then it's the drape that differs.
+fn are_alike(halves: pair.Pair) -> Bool {
+  (first, second) = (halves.first.target(), halves.second.target())
+  redrawn = diagnosis.pictured(second.head, halves.second.cut, :other_head(first.head))
+  widest_gap(first.ends, second.ends) <= 15 and widest_gap(redrawn, second.ends) <= 15
+}
+
+// After a miss on the flat head, the round one comes first. In that order, these two differ by
+// exactly 1.5 cm. The drill sets neither, since its guides are 13 to 16 cm.
+const alike_on_flat: List<Cut> = [
+  Cut { lift: 130, tilt: -30, guide_cm: 12 },
+  Cut { lift: 135, tilt: -30, guide_cm: 12 },
+]
+
+test "in every pair on the head but two, some strand's length or outline differs by over 1.5 cm" {
   set_time_limit(120s)
-  for missed in sketches_on(:average, each(12..=20)) {
-    halves = pair.after_miss(missed, :curvature)
-    (first, second) = (halves.first.target(), halves.second.target())
-    redrawn = diagnosis.pictured(second.head, missed.cut, :other_head(first.head))
-    expect widest_gap(first.ends, second.ends) > 15 or widest_gap(redrawn, second.ends) > 15
+  (head, guide_cm) = (each(Head.flat, Head.average, Head.round), each(12..=20))
+  for missed in sketches_on(head, guide_cm) {
+    is_exception = head == :flat and alike_on_flat.has(missed.cut)
+    expect are_alike(pair.after_miss(missed, :curvature)) == is_exception
   }
 }
 

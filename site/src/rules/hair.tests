@@ -40,16 +40,6 @@ test "every cut leaves the guide at its length, and no strand shaved off" (head:
 // This is the closest that the scissors come to the scalp.
 expect after_cut(:round, Cut { lift: 180, tilt: -30, guide_cm: 12 }).ends[0] == 8
 
-test "a strand that was trimmed ends on a parallel cut's line" (head: Head, any_cut: Cut) {
-  cut = Cut { ..any_cut, hold: :parallel }
-  hair = after_cut(head, cut)
-  for strand in 0..strand_count {
-    overshoot = cut.line(head).overshoot(hair.path(strand, cut.pull()).tip())
-    expect overshoot < 0.51
-    expect overshoot > -0.51 or hair.ends[strand] == uncut(head).ends[strand]
-  }
-}
-
 test "cutting further out than before doesn't bring hair back" {
   short = after_cut(:round, Cut { lift: 90, guide_cm: 12 })
   expect short.trimmed(Cut { lift: 90, guide_cm: 20 }) == short

@@ -57,17 +57,6 @@ test "copying a pair's first half fails the second at a low lift, where lift doe
   expect not pair.second.is_passed_by(:sketched(pair.first.target().ends))
 }
 
-// A level cutting line leaves both heads the same lengths, and then it's the drape that differs.
-test "on two heads, some strand differs plainly in its length or in how high it hangs" (
-  missed: Exercise,
-) {
-  pair = after_miss(missed, :curvature)
-  (first, second) = (pair.first.target(), pair.second.target())
-  redrawn = diagnosis.pictured(second.head, pair.second.cut, :other_head(first.head))
-  expect exercise.widest_gap(first.ends, second.ends) > 15
-    or exercise.widest_gap(redrawn, second.ends) > 15
-}
-
 test "a saved pair that differs in two things isn't read back" {
   saved = json.encode(after_miss(missed_at(90), :curvature))
   expect json.try_decode<Pair>(saved) is not none

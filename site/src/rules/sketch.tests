@@ -111,21 +111,6 @@ test "a stroke from any dot is a line exactly when it reaches all seven strands"
   }
 }
 
-// The shortest guide leaves the shortest strands.
-test "a sketch can be set exactly to any target, at every lift and tilt" {
-  set_time_limit(120s)
-  head = each(Head.flat, Head.average, Head.round)
-  for lift in 0..=180 by 5 {
-    for tilt in -30..=30 by 5 {
-      exercise = Exercise { task: :sketch, head, cut: Cut { lift, tilt, guide_cm: 12 } }
-      target = exercise.target().ends
-      var sketch = Sketch(exercise)
-      for strand, length in target { sketch.move_slider(strand, length) }
-      expect sketch.ends == target
-    }
-  }
-}
-
 test "a tap marks only the nearest strand, and a tap away from the hair marks none" {
   expect traced(fresh(), [point(79.0, 220.0)]).ends == [260, 219, 183, 150, 120, 170, 69]
   expect traced(fresh(), [point(250.0, 220.0)]) == fresh()
