@@ -90,7 +90,8 @@ h2 { font-family: var(--font-heading); font-size: 1.75rem; line-height: 1.15 }
 
 #brief-heading { outline: none }
 
-/* Room for the longest explanation, so that the main button stays put. */
+/* Room for four lines, so that the main button usually stays put. In a narrow window, a long lesson
+   takes a fifth and moves it down. */
 @media (min-width: 50.01rem) { #brief-heading + p { min-height: 4lh } }
 
 .brief > *, [role=tablist], [role=tabpanel] { margin: 0 }

@@ -5,15 +5,15 @@ import widgets/tabs
 import ./saved
 import ./screens/double_press { Shield }
 import ./screens/drill { Drill }
+import ./screens/free_cut { FreeCutScreen }
 import ./screens/progress { AngleStrip, Progress }
-import ./screens/studio { Studio }
 
 // No handler starts the course over unless the apprentice has just said yes.
 claim before saved.start_over() { dialog.confirm returned true }
 
 table Screen | title: Str {
   drill      | "Drill"
-  studio     | "Free cut"
+  free_cut   | "Free cut"
   progress   | "Progress"
 }
 
@@ -38,7 +38,7 @@ view Page() {
       <tabs.Panel id="screens">
         match @screen {
           :drill => <Drill/>
-          :studio => <Studio/>
+          :free_cut => <FreeCutScreen/>
           :progress => <Progress/>
         }
       </tabs.Panel>

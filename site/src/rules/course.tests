@@ -218,7 +218,7 @@ test "the drill finds the one angle that's misjudged, and the way that it leans"
   }
 
   expect Band.all.filter(band => course.record.standing(band).grade() == :misjudged) == [weak]
-  expect course.record.standing(weak).drift is some(-55..=-25)
+  expect course.record.standing(weak).lean is some(-55..=-25)
 }
 
 test "a saved course isn't read back with two pairs on one factor, or another exercise's result" {

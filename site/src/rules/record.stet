@@ -95,7 +95,7 @@ pub fn Attempt.blamed_factor(self) -> Factor? {
 }
 
 // How many degrees higher the pictured lift was than the one that the hair was cut at.
-fn Attempt.drift(self) -> Int? {
+fn Attempt.lean(self) -> Int? {
   :misread(:other_lift(pictured)) = @verdict else return none
   pictured - @exercise.cut_made(@answer).lift
 }
@@ -138,9 +138,9 @@ pub fn Record.misses_on(self, factor: Factor) -> Int {
   @attempts.count(attempt => attempt.blamed_factor() == factor)
 }
 
-// How an angle has gone lately. `drift` is the average over the misses that were put down to lift,
+// How an angle has gone lately. `lean` is the average over the misses that were put down to lift,
 // and is negative if the apprentice pictures less layering than they get.
-pub data Standing { tries: Size, misses: Size, drift: Int? }
+pub data Standing { tries: Size, misses: Size, lean: Int? }
 
 // A pass, a miss on the lift and a miss that nothing explains are all tries at the exercise's
 // angle.
@@ -154,7 +154,8 @@ spec fn last_four_tries(record: Record, band: Band) -> [Attempt] {
   tries[max(0, tries.size - 4)..]
 }
 
-// How far the lift that was pictured is above the one that the hair was cut at.
+// How far the lift that was pictured is above the one that the hair was cut at. It's written apart
+// from Attempt.lean, which it checks.
 spec fn lean(attempt: Attempt) -> Int? {
   match (attempt.verdict, attempt.answer) {
     (:misread(:other_lift(pictured)), :sketched(_)) => pictured - attempt.exercise.cut.lift
@@ -167,19 +168,15 @@ pub fn Record.standing(self, band: Band) -> Standing {
   claim result.tries == last_four_tries(self, band).size
   claim result.misses == last_four_tries(self, band).count(attempt => attempt.verdict != :passed)
   spec leans = last_four_tries(self, band).filter_map(attempt => lean(attempt))
-  claim if leans.is_empty() {
-    result.drift is none
-  } else {
-    result.drift == leans.sum() / leans.size
-  }
+  claim if leans.is_empty() { result.lean is none } else { result.lean == leans.sum() / leans.size }
 
   all = @attempts.filter(it => band.is_nearest_to(it.exercise.cut) and it.tests_lift())
   latest = all[max(0, all.size - tries_judged)..]
-  drifts = latest.filter_map(attempt => attempt.drift())
+  each_lean = latest.filter_map(attempt => attempt.lean())
   Standing {
     tries: latest.size,
     misses: latest.count(attempt => attempt.verdict != :passed),
-    drift: if drifts.is_empty() { none } else { drifts.sum() / drifts.size },
+    lean: if each_lean.is_empty() { none } else { each_lean.sum() / each_lean.size },
   }
 }
 

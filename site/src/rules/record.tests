@@ -21,8 +21,8 @@ test "misses count against their own angle, with the way that they lean" {
     sketch(75, Cut { lift: 75 }),
     sketch(135, Cut { lift: 135 }),
   ])
-  expect record.standing(:level) == Standing { tries: 3, misses: 2, drift: -35 }
-  expect record.standing(:high) == Standing { tries: 1, misses: 0, drift: none }
+  expect record.standing(:level) == Standing { tries: 3, misses: 2, lean: -35 }
+  expect record.standing(:high) == Standing { tries: 1, misses: 0, lean: none }
   expect Band.all.map(band => record.standing(band).grade().name)
     == ["untried", "untried", "misjudged", "settling", "untried", "untried", "untried", "untried"]
   expect (record.answered, record.passed) == (4, 2)
@@ -31,7 +31,7 @@ test "misses count against their own angle, with the way that they lean" {
 test "lifting too high for a shape is the same mistake as sketching too few layers" {
   exercise = parallel_at(:choose_lift, 45)
   record = record_of([judge(exercise, :lifted(90))])
-  expect record.standing(:low) == Standing { tries: 1, misses: 1, drift: -45 }
+  expect record.standing(:low) == Standing { tries: 1, misses: 1, lean: -45 }
 }
 
 test "a miss on the line isn't held against the angle" {
@@ -71,19 +71,19 @@ test "a miss on the head neither counts against the angle nor pushes an older tr
   miss = Verdict.misread(each(Misreading.no_drape, Misreading.other_head(:flat)))
   expect standing_after([miss]).grade() == :untried
   expect standing_after([:passed, :passed, miss, miss, miss, miss])
-    == Standing { tries: 2, misses: 0, drift: none }
+    == Standing { tries: 2, misses: 0, lean: none }
 }
 
 test "a miss that nothing explains counts against the angle, but leans neither way" {
-  expect standing_after([:unexplained]) == Standing { tries: 1, misses: 1, drift: none }
+  expect standing_after([:unexplained]) == Standing { tries: 1, misses: 1, lean: none }
   expect standing_after([:unexplained, :misread(:other_lift(120))])
-    == Standing { tries: 2, misses: 2, drift: 30 }
+    == Standing { tries: 2, misses: 2, lean: 30 }
 }
 
 test "the lean is that of the last four tries only" {
   (low, high) = (Verdict.misread(:other_lift(0)), Verdict.misread(:other_lift(110)))
-  expect standing_after([low, high, :passed, :passed]).drift == -35
-  expect standing_after([low, high, :passed, :passed, :passed]).drift == 20
+  expect standing_after([low, high, :passed, :passed]).lean == -35
+  expect standing_after([low, high, :passed, :passed, :passed]).lean == 20
 }
 
 test "a chosen lift is a try at the picture's angle, and not at the one that was chosen" {
@@ -142,6 +142,6 @@ test "tries with one hold neither count for the other's angle nor push its tries
   expect record_of([miss]).standing(:high).grade() == :untried
 
   record = record_of([miss] + List.filled(4, judged(135, :passed)))
-  expect record.standing(:toward_crown) == Standing { tries: 1, misses: 1, drift: none }
-  expect record.standing(:high) == Standing { tries: 4, misses: 0, drift: none }
+  expect record.standing(:toward_crown) == Standing { tries: 1, misses: 1, lean: none }
+  expect record.standing(:high) == Standing { tries: 4, misses: 0, lean: none }
 }

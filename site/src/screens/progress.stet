@@ -101,9 +101,9 @@ table grade_name(grade: Grade) -> Str {
 fn habit(band: Band, standing: Standing) -> Text {
   if standing.tries == 0 { return "Lifts from {band.lowest}° to {band.highest}°." }
   score = "{standing.tries - standing.misses} of {standing.tries} passed."
-  drift = standing.drift else return score
-  if drift.abs() < 10 { return "{score} Your misses lean neither way." }
-  "{score} You picture the fall of a lift {drift.abs()}° {if drift < 0 { "lower" } else { "higher" }}."
+  lean = standing.lean else return score
+  if lean.abs() < 10 { return "{score} Your misses lean neither way." }
+  "{score} You picture the fall of a lift {lean.abs()}° {if lean < 0 { "lower" } else { "higher" }}."
 }
 
 // The angles at a glance, for the top of the page.

@@ -1,4 +1,4 @@
-// The free cut: every control, and nothing to get right.
+// Free cut: every control, and nothing to get right.
 import icons { Icon }
 import extra/undo
 import ../picture/aiming { AimingStage }
@@ -26,7 +26,8 @@ var before_cut: Hair? = none
 live section = @work.hair
 live preview = @section.trimmed(@plan)
 
-fn hold(next: Cut) {
+// Holds the section up, ready for this cut.
+fn hold_for(next: Cut) {
   @plan = next
   @before_cut = none
 }
@@ -36,7 +37,7 @@ fn make_cut() {
   change_to(@work.trimmed(@plan))
 }
 
-fn start_over(head: Head) {
+fn start_fresh(head: Head) {
   @before_cut = none
   change_to(FreeCut(head))
 }
@@ -48,7 +49,7 @@ fn step_back() {
   @history.undo(edit @work)
 }
 
-pub view Studio() {
+pub view FreeCutScreen() {
   if aside.asked is some(exercise) {
     <Aside exercise={exercise}/>
     return
@@ -71,14 +72,14 @@ pub view Studio() {
       <LiftSlider
         hold={@plan.hold}
         lift={@plan.lift}
-        on.slide={hold(Cut { ..@plan, lift: value })}
+        on.slide={hold_for(Cut { ..@plan, lift: value })}
       />
       <TiltSlider
         tilt={@plan.tilt}
         is_locked={not @plan.hold.can_tilt}
-        on.slide={hold(Cut { ..@plan, tilt: value })}
+        on.slide={hold_for(Cut { ..@plan, tilt: value })}
       />
-      <GuideSlider guide_cm={@plan.guide_cm} on.slide={hold(Cut { ..@plan, guide_cm: value })}/>
+      <GuideSlider guide_cm={@plan.guide_cm} on.slide={hold_for(Cut { ..@plan, guide_cm: value })}/>
       <HeadPicker/>
       <Buttons/>
       <AskButton/>
@@ -98,7 +99,7 @@ view Picture() {
     label="The section, {@state}"
     head={@section.head}
     hold={@plan.hold}
-    on.aim={hold(Cut { ..@plan, lift: value })}
+    on.aim={hold_for(Cut { ..@plan, lift: value })}
   >
     if @before_cut is some(before) {
       <Fall before={before} cut={@plan}></Fall>
@@ -117,7 +118,7 @@ view HoldPicker() {
       for choice in Hold.all {
         <button
           aria-pressed={choice == @plan.hold}
-          on.click={if choice != @plan.hold { hold(@plan.with_hold(choice)) }}
+          on.click={if choice != @plan.hold { hold_for(@plan.with_hold(choice)) }}
         >
           {words.hold_name(choice)}
         </button>
@@ -133,7 +134,7 @@ view HeadPicker() {
       for head in Head.all {
         <button
           aria-pressed={head == @section.head}
-          on.click={if head != @section.head { start_over(head) }}
+          on.click={if head != @section.head { start_fresh(head) }}
         >
           {words.head_name(head)}
         </button>
@@ -149,7 +150,7 @@ view Buttons() {
     <button
       class="primary"
       disabled={@would_miss}
-      on.click={if @before_cut is none { make_cut() } else { hold(@plan) }}
+      on.click={if @before_cut is none { make_cut() } else { hold_for(@plan) }}
     >
       if @before_cut is none {
         <Icon name={icons.scissors}/>
@@ -162,7 +163,7 @@ view Buttons() {
     <button
       class="ghost"
       disabled={@section == hair.uncut(@section.head)}
-      on.click={start_over(@section.head)}
+      on.click={start_fresh(@section.head)}
     >
       "Fresh hair"
     </button>
