@@ -1,9 +1,46 @@
 import test_tabs { css, open_tab }
-import ./driving { open_at, open_small_phone }
+import ./driving { open_at, open_small_phone, place_ends }
+import ./reading { drawn_tip, facts, heading, points_of }
 import ./rules/exercise { Task }
 import ./rules/samples { traveling_at }
 
 with test_tabs
+
+test "the exercise that README.md works through goes just as it says" {
+  tab = open_tab("/")
+  expect tab.texts(css(".eyebrow")) == ["Exercise 1"] and heading(tab) == "Where will it fall?"
+  expect facts(tab) == ["90°", "Parallel", "Square", "Average", "15 cm"]
+  place_ends(tab, [190, 170, 150, 150, 150, 160, 170])
+  expect tab.texts(css(".slider b"))
+    == ["19.0 cm", "17.0 cm", "15.0 cm", "15.0 cm", "16.0 cm", "17.0 cm"]
+
+  tab.click("Cut and drop")
+  expect heading(tab) == "That's where it falls"
+  expect tab.texts(css(".brief h2 + p")) == [
+    "Every end of your sketch is within 0.5 cm. "
+      + "Near level, the lengths differ, because the head curves away from the straight line.",
+  ]
+  expect tab.texts(css(".offsets b")) == [
+    "0.5 cm long", "0.5 cm long", "0.4 cm short", "exact", "0.2 cm short", "0.1 cm long",
+    "0.4 cm short",
+  ]
+
+  tab.type("Lift the cut hair again", "90")
+  line = points_of(tab, ".cutting-line")[0]
+  for strand in 0..7 { expect drawn_tip(tab, strand).x.is_near(line.x, 0.6) }
+
+  tab.click("Next exercise")
+  expect tab.texts(css(".eyebrow")) == ["Exercise 2"]
+  expect heading(tab) == "Which lift leaves this shape?"
+}
+
+test "README.md's exercise brings a pair on the lift if its sketch is left level" {
+  tab = open_tab("/")
+  tab.click("Cut and drop")
+  expect heading(tab) == "Look again at the lift"
+  tab.click("Practice the lift")
+  expect tab.texts(css(".eyebrow")) == ["Exercise 2 · Pair on the lift, 1 of 2"]
+}
 
 test "every screen fits a phone" {
   tab = open_small_phone()
