@@ -10,7 +10,7 @@ import ./rules/samples { parallel_at, sketched_at }
 with test_tabs
 
 // A new course after these answers, each followed by a press on the button that moves on.
-fn after(answers: [Answer]) -> Course {
+fn course_after(answers: [Answer]) -> Course {
   var course = Course()
   for answer in answers {
     course.submit_at(course.place(), answer)
@@ -38,7 +38,7 @@ fn stored(tab: BrowserTab) -> Course {
 }
 
 test "an answer from a stale tab isn't counted for an exercise that it never showed" {
-  latest = after([sketched_at(45)])
+  latest = course_after([sketched_at(45)])
   tab = stale_tab(Course(), latest)
   expect tab.texts(css(".eyebrow")) == ["Exercise 1"]
   tab.click("Cut and drop")
@@ -47,8 +47,8 @@ test "an answer from a stale tab isn't counted for an exercise that it never sho
 }
 
 test "a stale tab's answer isn't counted for an exercise of the same number, after starting over" {
-  latest = after([sketched_at(90)])
-  tab = stale_tab(after([sketched_at(45)]), latest)
+  latest = course_after([sketched_at(90)])
+  tab = stale_tab(course_after([sketched_at(45)]), latest)
   tab.click("Cut and drop")
   expect stored(tab) == latest and heading(tab) == "Which lift leaves this shape?"
 }
@@ -68,15 +68,15 @@ test "when two tabs answer one exercise, the first answer stands" {
 }
 
 test "moving on in a stale tab doesn't skip the result of a later exercise" {
-  latest = answered(after([sketched_at(45)]), sketched_at(135))
+  latest = answered(course_after([sketched_at(45)]), sketched_at(135))
   tab = stale_tab(answered(Course(), sketched_at(45)), latest)
   tab.click("Practice the lift")
   expect stored(tab) == latest
 }
 
 test "a stale tab doesn't skip the result of an exercise of the same number, after starting over" {
-  latest = answered(after([sketched_at(90)]), :lifted(0))
-  tab = stale_tab(answered(after([sketched_at(45)]), sketched_at(135)), latest)
+  latest = answered(course_after([sketched_at(90)]), :lifted(0))
+  tab = stale_tab(answered(course_after([sketched_at(45)]), sketched_at(135)), latest)
   tab.click("Second of the pair")
   expect stored(tab) == latest
 }
